@@ -6,8 +6,8 @@ SPEC.md leaves these open. Removal can't be undone, so each answer errs toward k
 - **What is a season?** Each year has its own, so a view from 2023 doesn't stand in for 2024. They
   begin in May (dry) and November (wet), unless `--seasons` gives other months.
 - **Is a scene with missing files removed?** Only if the survivors show all that it would. If
-  repairing it would fill a gap in a season, or give a closer view of a clearing, it's held. It
-  still doesn't count as coverage.
+  repairing it would fill a gap in a season, or make it one of a clearing's views, it's held.
+  It still doesn't count as coverage.
 - **Which view is "last" when two have the same date?** Dates have no time of day, so all of them
   stay. A view from the day of the clearing may be from before or after it, so it stays too, in
   addition to the views from the days on either side.

@@ -1,6 +1,6 @@
 // Finds the views that bracket each clearing.
 import time
-import ./scenes { Cell, Scene }
+import ./scenes { Cell, Scene, positions }
 
 // One cell of a clearing. A larger clearing has one of these for each of its cells.
 pub data Clearing { name: Text, date: time.Date, cell: Cell }
@@ -13,11 +13,7 @@ pub fn side_of(view: time.Date, clearing: time.Date) -> Side {
   if view < clearing { :before } else if view > clearing { :after } else { :same_day }
 }
 
-pub fn is_between(one_end: time.Date, date: time.Date, other_end: time.Date) -> Bool {
-  one_end < date < other_end or other_end < date < one_end
-}
-
-// The scenes that show each cleared cell.
+// The scenes that show each cleared cell, oldest first.
 pub type Histories { by_cell: Map<Cell, List<Size>> }
 
 pub fn Histories.among(scenes: [Scene], chosen: [Bool], clearings: [Clearing]) -> Histories {
@@ -25,9 +21,9 @@ pub fn Histories.among(scenes: [Scene], chosen: [Bool], clearings: [Clearing]) -
 
   cleared = Set.of(clearings.map(clearing => clearing.cell))
   var by_cell = Map<Cell, List<Size>>()
-  for index, scene in scenes {
+  for index in positions(scenes).sorted_by(index => scenes[index].date) {
     if not chosen[index] { continue }
-    for cell in scene.clear {
+    for cell in scenes[index].clear {
       if cleared.has(cell) { by_cell.get_or_insert(cell, []).push(index) }
     }
   }
@@ -36,6 +32,19 @@ pub fn Histories.among(scenes: [Scene], chosen: [Bool], clearings: [Clearing]) -
 }
 
 pub fn Histories.of(self, cell: Cell) -> [Size] { @by_cell.get(cell) else [] }
+
+// Returns the next view of a clearing's cell on the way from a date to the clearing, if there's one
+// strictly between them.
+pub fn Histories.closer_view(self, scenes: [Scene], from: time.Date, clearing: Clearing) -> Size? {
+  views = @of(clearing.cell)
+  if from < clearing.date {
+    next = try views.get(views.partition_point(index => scenes[index].date <= from))
+    if scenes[next].date < clearing.date { next } else { none }
+  } else {
+    previous = try views.get(views.partition_point(index => scenes[index].date < from) - 1)
+    if scenes[previous].date > clearing.date { previous } else { none }
+  }
+}
 
 // Returns the views that no other view separates from the date.
 fn nearest_views(scenes: [Scene], views: [Size], date: time.Date) -> List<Size> {

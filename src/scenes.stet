@@ -14,3 +14,9 @@ pub data Scene {
   bytes: Size,
   is_complete: Bool,  // whether all of its files are there
 }
+
+pub fn positions(scenes: [Scene]) -> List<Size> {
+  var all = List<Size>()
+  for index in 0..scenes.size { all.push(index) }
+  all
+}

@@ -1,7 +1,7 @@
 // Looks for a small set of scenes that covers each season. That's weighted set cover, so the answer
 // is a good one and not always the best. It's only advice to `coverage.thin`, which means that a
 // mistake here can waste space, but can't lose a view.
-import ./scenes { Cell, Scene }
+import ./scenes { Cell, Scene, positions }
 
 // A complete scene, with its cells numbered from 0 within its season.
 type Candidate { index: Size, cells: List<Size>, bytes: Size, is_picked: Bool = false }
@@ -60,16 +60,13 @@ fn Cover.fill(edit self) {
 // Returns every scene, in the order in which to try dropping them: first those that weren't picked,
 // and then the picks from the largest down, since later picks can make an early one unnecessary.
 pub fn drop_order(scenes: [Scene], pinned: [Bool]) -> List<Size> {
-  var everything = List<Size>()
-  for index in 0..scenes.size { everything.push(index) }
-
   var is_picked = List.filled(scenes.size, false)
-  complete = everything.filter(index => scenes[index].is_complete)
+  complete = positions(scenes).filter(index => scenes[index].is_complete)
   for _, season in complete.group_by(index => scenes[index].season) {
     var cover = Cover.new(scenes, season, pinned)
     cover.fill()
     for candidate in cover.candidates { is_picked[candidate.index] = candidate.is_picked }
   }
 
-  everything.sorted_by(index => (is_picked[index], -scenes[index].bytes, -index))
+  positions(scenes).sorted_by(index => (is_picked[index], -scenes[index].bytes, -index))
 }
