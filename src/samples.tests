@@ -10,7 +10,10 @@ pub fn cell(column: Int) -> Cell { Cell { row: 0, column: u32(column) } }
 // A scene of the map's first row. `grid` has a 1 for each visible cell.
 pub fn scene(date: Str, grid: Str, bytes: Size = 100, is_complete: Bool = true) -> Scene {
   var clear = List<Cell>()
-  for column, mark in grid.bytes { if mark == '1' { clear.push(cell(column)) } }
+  for column, mark in grid.bytes {
+    if mark == '1' { clear.push(cell(column)) }
+  }
+
   season = seasons.amazon.season_of(day(date))
   Scene { name: date, date: day(date), season, clear, bytes, is_complete }
 }

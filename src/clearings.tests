@@ -1,0 +1,20 @@
+import ./samples { cell, day }
+
+test "columns are found by name, and a repeated line counts once" {
+  line = "3,0,12.5,2024-06-10,\"km 40, north\"\r\n"
+  expect parse("\u{feff}column,row,hectares,date,name\r\n{line}{line}")
+    == [Clearing { name: "km 40, north", date: day("2024-06-10"), cell: cell(3) }]
+}
+
+test "a list with no clearings needs its header" {
+  expect parse("name,date,row,column\n") == []
+  expect parse(each("", "\n", "a,2024-06-10,0,3\n", "name;date;row;column\n")) fails NoHeader {}
+}
+
+test "one bad line refuses the whole list" {
+  bad = each("b,10/06/2024,0,3", "b,2024-06-10,-1,3", "b,2024-06-10,0,")
+  expect parse("name,date,row,column\na,2024-06-10,0,3\n{bad}\n") fails csv.RecordError {
+    line: 3,
+    ..,
+  }
+}

@@ -1,0 +1,42 @@
+// Reads the scene.json that makes a folder a scene.
+import json { Json }
+import time
+import ./scenes { Cell }
+
+pub const file_name = "scene.json"
+
+type GridRow = Text where it.bytes.all(mark => mark is '0' | '1'), "must have only 0s and 1s"
+
+// A scene that lists no files would count as coverage with no picture in it.
+type Files = Map<Text, Size> where it.size > 0, "must list at least one file"
+
+// Other fields are allowed, so that the file can hold the rest of a scene's metadata.
+pub type Manifest {
+  pub readonly date: time.Date,
+  row: u32,  // the map cell at the grid's top left corner
+  column: u32,
+  grid: List<GridRow>,        // 1 for a visible cell, and 0 for cloud or no data
+  pub readonly files: Files,  // each file's path in the folder, and its size in bytes
+}
+  where grid.size > 0 and grid.all(line => line.size == grid[0].size and line.size > 0),
+    "the grid must be a rectangle",
+    grid.all(line => Int(column) + line.size <= 1 << 32) and Int(row) + grid.size <= 1 << 32,
+    "the grid runs off the map"
+
+Manifest is Json
+
+pub fn parse(bytes: [u8]) -> Manifest { json.decode<Manifest>(bytes) }
+
+// Returns the visible cells, row by row.
+pub fn Manifest.clear_cells(self) -> List<Cell> {
+  var cells = List<Cell>()
+  for down, line in @grid {
+    for across, mark in line.bytes {
+      if mark == '1' {
+        cells.push(Cell { row: u32(@row + down), column: u32(@column + across) })
+      }
+    }
+  }
+
+  cells
+}

@@ -1,0 +1,39 @@
+const good = `{"date":"2024-06-01","row":7,"column":20,"grid":["011","100"],"files":{"red.tif":5}}`
+
+fn complaint(from: Str, to: Str) -> Text {
+  _ = parse(good.replace(from, to)) catch e { return "{e}" }
+  "accepted"
+}
+
+test "the grid is placed on the map by its top left corner" {
+  expect parse(good).clear_cells()
+    == [Cell { row: 7, column: 21 }, Cell { row: 7, column: 22 }, Cell { row: 8, column: 20 }]
+}
+
+test "a grid may reach the edge of the map, but not cross it" {
+  expect parse(good.replace(":20", ":4294967293")).clear_cells()[1].column == 4294967295
+  expect complaint(":20", ":4294967294").contains("runs off the map")
+  expect complaint(":7", ":4294967295").contains("runs off the map")
+}
+
+test "a mistake is named" {
+  expect complaint("06-01", "02-30").contains("date")
+  expect complaint(`"row"`, `"rows"`).contains("row")
+  expect complaint("011", "0x1").contains("only 0s and 1s")
+  expect complaint("011", "01").contains("rectangle")
+  expect complaint(`"011","100"`, each("", `""`)).contains("rectangle")
+  expect complaint(`"red.tif":5`, "").contains("at least one file")
+  expect complaint(":5", each(":-5", `:5,"red.tif":6`)).contains("files")
+}
+
+test "other metadata is allowed" {
+  expect complaint(`"row"`, `"sensor":"MSI","row"`) == "accepted"
+}
+
+test "damage is refused or read, and never panics" (position: u8, new_byte: u8?) {
+  var bytes = copy good.bytes
+  at = Int(position) % bytes.size
+  if new_byte is some(byte) { bytes[at] = byte } else { bytes.truncate(at) }
+  manifest = parse(bytes) catch _ { return }
+  expect new_byte is not none and manifest.clear_cells().size <= 6
+}
