@@ -17,3 +17,9 @@ pub fn scene(date: Str, grid: Str, bytes: Size = 100, is_complete: Bool = true) 
   season = seasons.amazon.season_of(day(date))
   Scene { name: date, date: day(date), season, clear, bytes, is_complete }
 }
+
+// The manifest of such a scene, whose only listed file is bands/red.tif.
+pub fn manifest_text(date: Str, grid: Str, bytes: Int) -> Text {
+  place = `"row":0,"column":0`
+  "\{\"date\":\"{date}\",{place},\"grid\":[\"{grid}\"],\"files\":\{\"bands/red.tif\":{bytes}}}"
+}

@@ -1,0 +1,128 @@
+// Reads an archive: a folder with a folder for each scene. It changes nothing, and follows no link.
+import io
+import json
+import system
+import ./manifest { Manifest }
+import ./scenes { Scene }
+import ./seasons { Calendar }
+
+// A file that a scene's manifest lists, and that isn't there in full.
+pub type Flaw = missing(file: Text) | not_a_file(file: Text) | wrong_size(file: Text, Int, Size)
+
+// Why a folder is neither counted nor removed.
+pub type Skip =
+  | no_manifest
+  | link
+  | being_written(file: Text)
+  | other_disk
+  | holds_another_scene(file: Text)
+  | unreadable(io.Error)
+  | bad_manifest(json.Error)
+
+pub data Skipped { name: Text, why: Skip }
+
+// What a scene's folder held when it was surveyed.
+pub data Inventory { entries: List<io.Entry>, flaws: List<Flaw> }
+
+// There's an inventory for each scene, in the same order, which is by name.
+pub data Survey {
+  scenes: List<Scene> = [],
+  inventories: List<Inventory> = [],
+  skipped: List<Skipped> = [],
+}
+
+// Returns everything in and below a scene's folder, with its size, time and inode.
+pub fn entries_of(archive: io.Folder, name: Str) -> List<io.Entry> {
+  archive.walk(name, enter: _ => true)
+}
+
+// Returns a file that some program has open for writing, where Linux can tell. A download may have
+// its full size from the start, so sizes alone don't show that it has finished.
+pub fn file_being_written(folder: io.Folder, entries: [io.Entry]) -> Text? {
+  for entry in entries {
+    if entry.stat.kind is :file and folder.is_open_for_writing(entry.name) == true {
+      return entry.name
+    }
+  }
+
+  none
+}
+
+// Only a regular file counts, since a link may lead into a scene that's about to be removed.
+fn flaw_in(entries: [io.Entry], file: Str, size: Size) -> Flaw? {
+  claim (result is none)
+    == (entries.first_where(entry => entry.name == file) is some(entry)
+      and entry.stat.kind is :file
+      and entry.stat.size == size)
+
+  entry = entries.first_where(entry => entry.name == file) else return :missing(file)
+  if entry.stat.kind is not :file { return :not_a_file(file) }
+  if entry.stat.size != size { return :wrong_size(file, entry.stat.size, size) }
+  none
+}
+
+fn describe(
+  name: Str,
+  listed: Manifest,
+  take entries: List<io.Entry>,
+  calendar: Calendar,
+) -> (Scene, Inventory) {
+  flaws = listed.files.filter_map((file, size) => flaw_in(entries, file, size))
+  total = entries.sum(entry => if entry.stat.kind is :file { i128(entry.stat.size) } else { 0 })
+  scene = Scene {
+    name,
+    date: listed.date,
+    season: calendar.season_of(listed.date),
+    clear: listed.clear_cells(),
+    bytes: Size.of(total) else fail io.Error { path: name, reason: :too_large },
+    is_complete: flaws.is_empty(),
+  }
+
+  (scene, Inventory { entries, flaws })
+}
+
+fn read_scene(
+  archive: io.Folder,
+  device: Int,
+  entry: io.Entry,
+  calendar: Calendar,
+) -> (Scene, Inventory) {
+  if entry.stat.kind is :link { fail Skip.link }
+  if entry.stat.device != device { fail Skip.other_disk }
+  folder = archive.subfolder(entry.name)
+  if not folder.exists(manifest.file_name) { fail Skip.no_manifest }
+
+  // The entries are listed before the manifest is read, so any change after that shows in them.
+  entries = entries_of(archive, entry.name)
+  for below in entries {
+    if below.stat.kind is :folder and below.stat.device != device { fail Skip.other_disk }
+    if below.name.ends_with("/{manifest.file_name}") { fail Skip.holds_another_scene(below.name) }
+  }
+
+  if file_being_written(folder, entries) is some(file) { fail Skip.being_written(file) }
+  describe(entry.name, manifest.parse(folder.read(manifest.file_name)), entries, calendar)
+}
+
+// Plain files and hidden names aren't scenes, and are passed over in silence.
+pub fn survey(archive: io.Folder, calendar: Calendar) -> Survey {
+  top = archive.stat() else fail archive.error("", :missing)
+  var found = Survey {}
+  for entry in archive.list() {
+    if entry.name.starts_with(".") or entry.stat.kind is not :folder | :link { continue }
+    (scene, inventory) = read_scene(archive, top.device, entry, calendar) catch e {
+      why: Skip = match e {
+        Skip(skip) => skip
+        io.Error(cause) => :unreadable(cause)
+        json.Error(cause) => :bad_manifest(cause)
+      }
+
+      found.skipped.push(Skipped { name: entry.name, why })
+      continue
+    }
+
+    found.scenes.push(scene)
+    found.inventories.push(inventory)
+  }
+
+  found
+}

@@ -1,0 +1,73 @@
+import file_details
+import system { FakeDisk }
+import ./samples { cell, manifest_text }
+
+with Fs, Disk, FileInfo, FileControl = FakeDisk.new()
+
+fn add_scene(name: Str, picture: Str? = "12345") {
+  Fs.write_file("archive/{name}/scene.json", manifest_text("2024-06-01", "01", 5))
+  if picture is some(bytes) { Fs.write_file("archive/{name}/bands/red.tif", bytes) }
+}
+
+fn look() -> Survey { survey(io.Folder.open_to_read("archive"), seasons.amazon) }
+
+test "a scene's size includes the files that it doesn't list" {
+  add_scene("a")
+  Fs.write_file("archive/a/notes.txt", "abc")
+  [found] = look().scenes else panic("there's one scene")
+  expect found.name == "a" and found.is_complete and found.clear == [cell(1)]
+  expect found.bytes == manifest_text("2024-06-01", "01", 5).size + 5 + 3
+}
+
+test "a file that's absent, cut short, too long or a link makes a scene incomplete" {
+  add_scene("a", none)
+  add_scene("b", "123")
+  add_scene("c", "123456")
+  add_scene("d", none)
+  io.make_folders("archive/d/bands")
+  file_details.make_symlink("xxxxx", "archive/d/bands/red.tif")
+  found = look()
+  expect found.scenes.map(each_scene => each_scene.is_complete) == [false; 4]
+  expect found.inventories.flat_map(inventory => inventory.flaws) == [
+    :missing("bands/red.tif"),
+    :wrong_size("bands/red.tif", 3, 5),
+    :wrong_size("bands/red.tif", 6, 5),
+    :not_a_file("bands/red.tif"),
+  ]
+}
+
+test "whatever isn't plainly one scene is skipped, and the rest are still read" {
+  for name in ["a", "b", "b/inner", "c", "d", ".hidden"] { add_scene(name) }
+  Fs.write_file("archive/c/scene.json", "\{")
+  Fs.denied = ["archive/d/scene.json"]
+  Fs.write_file("archive/e/picture.tif", "")
+  file_details.make_symlink("a", "archive/f")
+  add_scene("g")
+  add_scene("h")
+  for path in ["archive/g", "archive/h/bands"] {
+    Fs.folders[path] = true
+    Fs.mount(path)
+  }
+
+  Fs.write_file("archive/list.csv", "")
+
+  found = look()
+  expect found.scenes.map(each_scene => each_scene.name) == ["a"]
+  expect found.skipped.map(skipped => skipped.why) is [
+    :holds_another_scene("inner/scene.json"),
+    :bad_manifest(_),
+    :unreadable(_),
+    :no_manifest,
+    :link,
+    :other_disk,
+    :other_disk,
+  ]
+}
+
+test "a scene is skipped while one of its files is open for writing" {
+  add_scene("a")
+  file = io.open_to_write("archive/a/bands/red.tif")
+  expect look().skipped is [Skipped { why: :being_written("bands/red.tif"), .. }]
+  _ = take file
+  expect look().scenes.size == 1
+}
