@@ -5,6 +5,7 @@ import system
 import ./brackets { Clearing }
 import ./clearings
 import ./planner { Plan }
+import ./removal
 import ./report
 import ./seasons { Calendar }
 import ./survey { Survey }
@@ -12,7 +13,8 @@ import ./survey { Survey }
 // Prunes satellite scenes, and keeps a clear view of every cell in every season and of both sides
 // of every clearing.
 type Command =
-  | plan(archive: cli.File, Options)  // say what would stay and why, and change nothing
+  | plan(archive: cli.File, Options)   // say what would stay and why, and change nothing
+  | prune(archive: cli.File, Options)  // print the plan, and then remove the scenes that can go
 
 data Options {
   clearings: cli.File,                 // the CSV list of clearings
@@ -58,13 +60,34 @@ fn survey_exit_code(found: Survey) -> u8 {
 
 fn show_plan(path: Path, options: Options) -> u8 {
   archive = io.Folder.open_to_read(path)
+  _lock = archive.lock(shared: true)
   (found, _) = announce(archive, options)
   survey_exit_code(found)
+}
+
+// Two prunes at once could each remove the scene that the other relies on, hence the lock.
+fn prune(path: Path, options: Options) -> u8 {
+  archive = io.Folder.open_to_edit(path)
+  _lock = archive.lock()
+  (found, plan) = announce(archive, options)
+  outcome = removal.carry_out(archive, found, plan)
+
+  var exit_code = survey_exit_code(found)
+  for setback in outcome.setbacks {
+    exit_code = complain(partly_done, "couldn't remove {setback.name}: {setback.cause.unquoted()}")
+  }
+
+  io.write_stdout("Removed {report.amount(found.scenes, outcome.removed)}.\n") catch e {
+    return complain(partly_done, e.unquoted())
+  }
+
+  exit_code
 }
 
 fn run(command: Command) -> u8 {
   match command {
     :plan(archive, options) => show_plan(archive.path(), options)
+    :prune(archive, options) => prune(archive.path(), options)
   }
 }
 

@@ -1,8 +1,11 @@
 // These tests run the real main on a simulated machine.
-import server/scenarios { CommandResult, read_file, run_command, write_file }
+import server/scenarios {
+  CommandResult, check_concurrent, main_host, read_file, run_command, start_command, write_file,
+}
 import ./samples { manifest_text }
 
 const plan_command = "plan archive --clearings clearings.csv"
+const prune_command = "prune archive --clearings clearings.csv"
 
 fn add_scene(name: Str, date: Str, grid: Str, bytes: Size, is_complete: Bool = true) {
   write_file("archive/{name}/scene.json", manifest_text(date, grid, bytes))
@@ -25,6 +28,13 @@ fn with_archive(steps: fn()) {
     write_file("archive/papers/draft.txt", "mine")
     steps()
   })
+}
+
+// The names at the top of the archive that still have a file in them.
+fn folders_left() -> Text {
+  paths = main_host().edit_disk(disk => disk.files.keys())
+  names = paths.filter_map(path => Text(try path.strip_prefix("archive/")?.split('/').first()))
+  Set.of(names).keys().sorted().join(" ")
 }
 
 const expected_plan = """
@@ -89,4 +99,49 @@ test "a missing archive or a bad list is refused" with scenarios {
     outcome = run_command(plan_command)
     expect outcome.exit_code == 2 and outcome.stdout == "" and outcome.stderr.contains("line 2")
   })
+}
+
+test "a prune removes what the plan says, and a second one finds nothing to do" with scenarios {
+  with_archive(() => {
+    expect run_command(prune_command)
+      == CommandResult { stdout: "{expected_plan}Removed 2 scenes (472 B).\n" }
+    expect folders_left() == "a c d e f papers"
+    expect run_command(prune_command).stdout.ends_with("Removed 0 scenes (0 B).\n")
+  })
+}
+
+test "a prune that can't print its plan removes nothing" with scenarios {
+  with_archive(() => {
+    process = start_command(prune_command)
+    process.close_output()
+    expect process.wait_for_exit(1m) == 2
+    expect folders_left() == "a b c d e f g papers"
+  })
+}
+
+test "the next prune finishes an interrupted removal, and leaves other hidden folders"
+    with scenarios {
+  with_archive(() => {
+    write_file("archive/.clearview-removing-999/red.tif", "x")
+    write_file("archive/.clearview-removing-notes/mine.txt", "x")
+    expect run_command(plan_command).stdout
+      == "remove .clearview-removing-999: left by an interrupted run\n{expected_plan}"
+    expect run_command(prune_command).exit_code == 0
+    expect folders_left() == ".clearview-removing-notes a c d e f papers"
+  })
+}
+
+// Under the first calendar x goes, and under the second x is what lets y go.
+test "two commands at once act as if one ran after the other" with scenarios {
+  scenarios.run(
+    main,
+    autostart: false,
+    files: [("clearings.csv", "name,date,row,column\n")],
+    () => {
+      add_scene("x", "2024-06-01", "1", 20)
+      add_scene("y", "2024-08-01", "1", 30)
+      add_scene("z", "2024-04-01", "1", 10)
+      check_concurrent("{prune_command} --seasons 1,7", each(prune_command, plan_command))
+    },
+  )
 }

@@ -109,7 +109,7 @@ fn summary(found: Survey, plan: Plan) -> Text {
 
 // Names come from the disk and from other people's lists, so none may start a line of its own.
 pub fn render(found: Survey, plan: Plan, calendar: Calendar) -> Text {
-  var lines = List<Text>()
+  var lines = found.leftovers.map(name => "remove {name}: left by an interrupted run")
   for index, scene in found.scenes {
     lines.append(scene_lines(scene, found.inventories[index].flaws, plan.verdicts[index], calendar))
   }

@@ -22,13 +22,23 @@ pub type Skip =
 pub data Skipped { name: Text, why: Skip }
 
 // What a scene's folder held when it was surveyed.
-pub data Inventory { entries: List<io.Entry>, flaws: List<Flaw> }
+pub data Inventory { inode: Int, entries: List<io.Entry>, flaws: List<Flaw> }
 
 // There's an inventory for each scene, in the same order, which is by name.
 pub data Survey {
   scenes: List<Scene> = [],
   inventories: List<Inventory> = [],
   skipped: List<Skipped> = [],
+  leftovers: List<Text> = [],  // the remains of scenes whose removal was interrupted
+}
+
+const leftover_prefix = ".clearview-removing-"
+
+// A scene's name while its files are deleted. The inode makes it unique, and never too long.
+pub fn leftover_name(inventory: Inventory) -> Text { "{leftover_prefix}{inventory.inode}" }
+
+fn is_leftover(entry: io.Entry) -> Bool {
+  entry.stat.kind is :folder and entry.name.strip_prefix(leftover_prefix)?.to_int() is not none
 }
 
 // Returns everything in and below a scene's folder, with its size, time and inode.
@@ -62,7 +72,7 @@ fn flaw_in(entries: [io.Entry], file: Str, size: Size) -> Flaw? {
 }
 
 fn describe(
-  name: Str,
+  top: io.Entry,
   listed: Manifest,
   take entries: List<io.Entry>,
   calendar: Calendar,
@@ -70,15 +80,15 @@ fn describe(
   flaws = listed.files.filter_map((file, size) => flaw_in(entries, file, size))
   total = entries.sum(entry => if entry.stat.kind is :file { i128(entry.stat.size) } else { 0 })
   scene = Scene {
-    name,
+    name: top.name,
     date: listed.date,
     season: calendar.season_of(listed.date),
     clear: listed.clear_cells(),
-    bytes: Size.of(total) else fail io.Error { path: name, reason: :too_large },
+    bytes: Size.of(total) else fail io.Error { path: top.name, reason: :too_large },
     is_complete: flaws.is_empty(),
   }
 
-  (scene, Inventory { entries, flaws })
+  (scene, Inventory { inode: top.stat.inode, entries, flaws })
 }
 
 fn read_scene(
@@ -100,7 +110,7 @@ fn read_scene(
   }
 
   if file_being_written(folder, entries) is some(file) { fail Skip.being_written(file) }
-  describe(entry.name, manifest.parse(folder.read(manifest.file_name)), entries, calendar)
+  describe(entry, manifest.parse(folder.read(manifest.file_name)), entries, calendar)
 }
 
 // Plain files and hidden names aren't scenes, and are passed over in silence.
@@ -108,6 +118,7 @@ pub fn survey(archive: io.Folder, calendar: Calendar) -> Survey {
   top = archive.stat() else fail archive.error("", :missing)
   var found = Survey {}
   for entry in archive.list() {
+    if is_leftover(entry) { found.leftovers.push(entry.name) }
     if entry.name.starts_with(".") or entry.stat.kind is not :folder | :link { continue }
     (scene, inventory) = read_scene(archive, top.device, entry, calendar) catch e {
       why: Skip = match e {

@@ -33,6 +33,10 @@ scene large 2024-07-01 11 2000
 expect_exit 0 "$PROGRAM" plan archive --clearings clearings.csv
 expect_text out 'keep   small'
 expect_text out 'remove large'
+test -d archive/large
+
+expect_exit 0 "$PROGRAM" prune archive --clearings clearings.csv
+test "$(ls -A archive)" = small
 
 expect_exit 0 "$PROGRAM" --help
 expect_text out usage
