@@ -74,7 +74,7 @@ fn prune(path: Path, options: Options) -> u8 {
 
   var exit_code = survey_exit_code(found)
   for setback in outcome.setbacks {
-    exit_code = complain(partly_done, "couldn't remove {setback.name}: {setback.cause.unquoted()}")
+    exit_code = complain(partly_done, report.setback_text(setback))
   }
 
   io.write_stdout("Removed {report.amount(found.scenes, outcome.removed)}.\n") catch e {

@@ -1,11 +1,18 @@
 // The only code that changes an archive. A scene leaves it in one step, by a rename to a hidden
 // name, and its files are deleted once that's durable. So no crash leaves half a scene in view.
 import io
+import unix { FileControl }
 import ./planner { Plan }
 import ./survey { Survey }
 
-// What's left of the scene or the leftover called `name` is still on the disk.
-pub data Setback { name: Text, cause: io.Error }
+// Why a removal that was planned didn't happen, or didn't finish.
+pub type Obstacle =
+  | changed
+  | stand_in_changed(name: Text)
+  | being_written(file: Text)
+  | failed(io.Error)
+
+pub data Setback { name: Text, why: Obstacle }
 
 pub data Outcome { removed: List<Size> = [], setbacks: List<Setback> = [] }
 
@@ -25,7 +32,44 @@ fn sync_survivors(archive: io.Folder, found: Survey, plan: Plan) {
   archive.sync()  // This also covers a rename that an earlier run made just before it was killed.
 }
 
-fn remove_scene(archive: io.Folder, found: Survey, index: Size) {
+fn is_as_surveyed(archive: io.Folder, found: Survey, index: Size) -> Bool {
+  entries = survey.entries_of(
+    archive,
+    found.scenes[index].name,
+  ) catch io.Error { reason: :missing, .. } {
+    return false
+  }
+
+  entries == found.inventories[index].entries
+}
+
+// A write-protected folder can be renamed but not emptied, which would leave half a scene for good.
+fn check_can_empty(folder: io.Folder) {
+  if FileControl.check_write_access_in(folder.handle, "", false) is :failed(reason) {
+    fail folder.error("", reason)
+  }
+}
+
+// The survey may be hours old by now, and other programs needn't respect the lock.
+fn check_removable(archive: io.Folder, found: Survey, index: Size, stand_ins: [Size]) {
+  for stand_in in stand_ins {
+    if not is_as_surveyed(archive, found, stand_in) {
+      fail Obstacle.stand_in_changed(found.scenes[stand_in].name)
+    }
+  }
+
+  if not is_as_surveyed(archive, found, index) { fail Obstacle.changed }
+  folder = archive.subfolder(found.scenes[index].name)
+  entries = found.inventories[index].entries
+  if survey.file_being_written(folder, entries) is some(file) { fail Obstacle.being_written(file) }
+  check_can_empty(folder)
+  for entry in entries {
+    if entry.stat.kind is :folder { check_can_empty(folder.subfolder(entry.name)) }
+  }
+}
+
+fn remove_scene(archive: io.Folder, found: Survey, index: Size, stand_ins: [Size]) {
+  check_removable(archive, found, index, stand_ins)
   hidden = survey.leftover_name(found.inventories[index])
   archive.rename_new(found.scenes[index].name, hidden)
   archive.remove_tree(hidden)
@@ -37,13 +81,20 @@ pub fn carry_out(archive: io.Folder, found: Survey, plan: Plan) -> Outcome {
 
   var outcome = Outcome {}
   for name in found.leftovers {
-    archive.remove_tree(name) catch cause { outcome.setbacks.push(Setback { name, cause }) }
+    archive.remove_tree(name) catch cause {
+      outcome.setbacks.push(Setback { name, why: :failed(cause) })
+    }
   }
 
   for index, scene in found.scenes {
-    if plan.verdicts[index] is not :remove(_) { continue }
-    remove_scene(archive, found, index) catch cause {
-      outcome.setbacks.push(Setback { name: scene.name, cause })
+    :remove(stand_ins) = plan.verdicts[index] else continue
+    remove_scene(archive, found, index, stand_ins) catch e {
+      why: Obstacle = match e {
+        Obstacle(obstacle) => obstacle
+        io.Error(cause) => :failed(cause)
+      }
+
+      outcome.setbacks.push(Setback { name: scene.name, why })
       continue
     }
 

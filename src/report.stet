@@ -2,6 +2,7 @@
 import printf
 import ./brackets { Side }
 import ./planner { Gap, Plan, Reasons, Verdict }
+import ./removal { Setback }
 import ./scenes { Cell, Scene }
 import ./seasons { Calendar }
 import ./survey { Flaw, Skip, Survey }
@@ -121,6 +122,17 @@ pub fn render(found: Survey, plan: Plan, calendar: Calendar) -> Text {
   lines.append(gap_lines(plan.gaps))
   lines.push(summary(found, plan))
   lines.map(line => "{printf.replace_control_chars(line)}\n").join("")
+}
+
+pub fn setback_text(setback: Setback) -> Text {
+  why = match setback.why {
+    :changed => "it has changed since the plan was made"
+    :stand_in_changed(name) => "{name}, which replaces it, has changed since the plan was made"
+    :being_written(file) => "{file} is being written"
+    :failed(cause) => cause.unquoted()
+  }
+
+  "couldn't remove {setback.name}: {why}"
 }
 
 test "cells are sorted, and a run ends at a hole or at the end of a row" {

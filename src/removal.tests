@@ -1,0 +1,80 @@
+// These tests change the archive between the plan and its removals.
+import file_details
+import system { FakeDisk }
+import ./brackets { Clearing }
+import ./samples { cell, day, manifest_text }
+import ./seasons
+
+with Fs, Disk, FileInfo, FileControl = FakeDisk.new()
+
+fn add_scene(name: Str, date: Str, grid: Str, picture: Str) {
+  Fs.write_file("archive/{name}/scene.json", manifest_text(date, grid, picture.size))
+  Fs.write_file("archive/{name}/bands/red.tif", picture)
+}
+
+// Plans to remove `spare`, for which `cheap` covers the season and `last` brackets the clearing,
+// and `cloudy`, which needs nothing in its place. Returns what stood in the way.
+fn prune_after<E>(interfere: fn() fails E) -> List<Setback> {
+  add_scene("cheap", "2024-05-01", "11", "1")
+  add_scene("spare", "2024-06-01", "11", "12345")
+  add_scene("last", "2024-12-01", "10", "123")
+  add_scene("cloudy", "2024-07-01", "00", "12345")
+  archive = io.Folder.open_to_edit("archive")
+  found = survey.survey(archive, seasons.amazon)
+  plan =
+    planner.plan(found.scenes, [Clearing { name: "x", date: day("2025-01-01"), cell: cell(0) }])
+
+  interfere()
+  setbacks = carry_out(archive, found, plan).setbacks
+  expect not io.exists("archive/cloudy")
+  expect io.exists("archive/spare/bands/red.tif") == not setbacks.is_empty()
+  setbacks
+}
+
+test "with no interference, everything planned is removed" {
+  expect prune_after(() => {}) == []
+}
+
+test "a scene stays if a survivor that replaces it is lost or damaged" {
+  name = each("cheap", "last")
+  damage = each(0..4)
+  setbacks = prune_after(() => match damage {
+    0 => io.remove_tree("archive/{name}")
+    1 => io.remove("archive/{name}/bands/red.tif")
+    2 => io.save("archive/{name}/bands/red.tif", "")
+    else => io.save("archive/{name}/scene.json", io.read("archive/cloudy/scene.json"))
+  })
+
+  expect setbacks == [Setback { name: "spare", why: :stand_in_changed(name) }]
+}
+
+test "a scene stays if it has changed" {
+  path = each("scene.json", "bands/nir.tif")
+  expect prune_after(() => Fs.write_file("archive/spare/{path}", "new"))
+    == [Setback { name: "spare", why: :changed }]
+}
+
+test "a scene stays if a program has begun to write to it" {
+  var files = List<io.File>()
+  expect prune_after(() => files.push(io.open_to_write("archive/spare/bands/red.tif")))
+    == [Setback { name: "spare", why: :being_written("bands/red.tif") }]
+}
+
+test "a write-protected scene stays whole" {
+  is_top = each(true, false)
+  setbacks = prune_after(() => {
+    file_details.chmod(if is_top { "archive/spare" } else { "archive/spare/bands" }, 0o555)
+  })
+
+  expect setbacks is [Setback { name: "spare", why: :failed(io.Error { reason: :denied, .. }) }]
+}
+
+test "a link in a scene is removed, and not what it leads to" {
+  add_scene("a", "2024-05-01", "1", "1")
+  add_scene("b", "2024-06-01", "1", "12345")
+  file_details.make_symlink("../a", "archive/b/neighbor")
+  archive = io.Folder.open_to_edit("archive")
+  found = survey.survey(archive, seasons.amazon)
+  expect carry_out(archive, found, planner.plan(found.scenes, [])) == Outcome { removed: [1] }
+  expect io.list_names("archive") == ["a"] and io.read_text("archive/a/bands/red.tif") == "1"
+}
