@@ -1,6 +1,7 @@
 // These tests run the real main on a simulated machine.
 import server/scenarios {
-  CommandResult, check_concurrent, main_host, read_file, run_command, start_command, write_file,
+  CommandResult, check_concurrent, main_host, power_loss, read_file, run_command, start_command,
+  write_file,
 }
 import ./samples { manifest_text }
 
@@ -144,4 +145,29 @@ test "two commands at once act as if one ran after the other" with scenarios {
       check_concurrent("{prune_command} --seasons 1,7", each(prune_command, plan_command))
     },
   )
+}
+
+fn files_of(name: Str) -> List<Text?> {
+  ["scene.json", "bands/red.tif"].map(file => read_file("archive/{name}/{file}"))
+}
+
+test "whatever fails, each scene is whole or gone, and the next prune finishes" with scenarios {
+  set_time_limit(120s)
+  with_archive(() => {
+    names = ["a", "b", "c", "d", "e", "f", "g"]
+    originals = names.map(name => files_of(name))
+    outcome = simulate(() => run_command(prune_command))
+    power_loss()
+
+    for index, name in names {
+      if name is not "b" | "g" {
+        expect files_of(name) == originals[index]
+      } else if main_host().edit_disk(disk => disk.is_folder("archive/{name}")) {
+        expect files_of(name) == originals[index] and outcome.exit_code != 0
+      }
+    }
+
+    expect run_command(prune_command).exit_code == 0
+    expect folders_left() == "a c d e f papers"
+  })
 }

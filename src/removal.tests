@@ -69,12 +69,36 @@ test "a write-protected scene stays whole" {
   expect setbacks is [Setback { name: "spare", why: :failed(io.Error { reason: :denied, .. }) }]
 }
 
+// Prunes with no clearings, and returns the scenes that were removed.
+fn prune() -> List<Size> {
+  archive = io.Folder.open_to_edit("archive")
+  found = survey.survey(archive, seasons.amazon)
+  carry_out(archive, found, planner.plan(found.scenes, [])).removed
+}
+
 test "a link in a scene is removed, and not what it leads to" {
   add_scene("a", "2024-05-01", "1", "1")
   add_scene("b", "2024-06-01", "1", "12345")
   file_details.make_symlink("../a", "archive/b/neighbor")
-  archive = io.Folder.open_to_edit("archive")
-  found = survey.survey(archive, seasons.amazon)
-  expect carry_out(archive, found, planner.plan(found.scenes, [])) == Outcome { removed: [1] }
+  expect prune() == [1]
   expect io.list_names("archive") == ["a"] and io.read_text("archive/a/bands/red.tif") == "1"
+}
+
+test "a power cut can't lose both a fresh download and the scene that it replaces" {
+  for (name, picture, is_durable) in [("old", "12345", true), ("new", "1", false)] {
+    io.make_folders("archive/{name}/bands", durable: is_durable)
+    listed = manifest_text("2024-06-01", "1", picture.size)
+    io.save("archive/{name}/scene.json", listed, durable: is_durable)
+    io.save("archive/{name}/bands/red.tif", picture, durable: is_durable)
+  }
+
+  changes = each(0..20)
+  Disk.power_loss_after = changes
+  removed = prune() catch _ { [] }
+  if changes == 19 { expect removed == [1] }  // So no moment was left out.
+
+  Disk.restart(each(0..10))
+  left = survey.survey(io.Folder.open_to_read("archive"), seasons.amazon).scenes
+  expect left.any(each_scene => each_scene.is_complete)
+  expect left.all(each_scene => each_scene.is_complete or each_scene.name == "new")
 }
