@@ -40,3 +40,33 @@ test "$(ls -A archive)" = small
 
 expect_exit 0 "$PROGRAM" --help
 expect_text out usage
+
+# What follows depends on the real kernel.
+prune() { "$PROGRAM" prune archive --clearings clearings.csv; }
+
+# A file that's open for writing doesn't count, even at its full size.
+scene download 2024-08-01 11 10
+exec 3>> archive/download/red.tif
+expect_exit 0 prune 3>&-
+exec 3>&-
+expect_text out 'skip   download: red.tif is being written'
+test -d archive/small
+rm -r archive/download
+
+# A prune waits while another program holds the archive's lock.
+scene large 2024-07-01 11 2000
+expect_exit 124 flock archive timeout 1 "$PROGRAM" prune archive --clearings clearings.csv
+test -d archive/large
+
+# Links aren't followed, pipes aren't opened, and a name may be any bytes of any length.
+mkdir outside archive/piped
+echo precious > outside/file
+ln -s ../../outside archive/large/link
+mkfifo archive/large/pipe archive/small/pipe archive/piped/scene.json
+scene "$(printf 'S\343o F\351lix')" 2024-07-02 11 3000
+scene "$(printf '%0255d' 0)" 2024-07-03 11 3000
+expect_exit 1 prune
+expect_text out 'skip   piped: '
+expect_text out 'Removed 3 scenes'
+test "$(ls -A archive | tr '\n' ' ')" = 'piped small '
+test "$(cat outside/file)" = precious
