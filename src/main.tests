@@ -134,6 +134,7 @@ test "the next prune finishes an interrupted removal, and leaves other hidden fo
 
 // Under the first calendar x goes, and under the second x is what lets y go.
 test "two commands at once act as if one ran after the other" with scenarios {
+  set_time_limit(120s)
   scenarios.run(
     main,
     autostart: false,

@@ -15,8 +15,8 @@ pub data Scene {
   is_complete: Bool,  // whether all of its files are there
 }
 
-pub fn positions(scenes: [Scene]) -> List<Size> {
+pub fn positions<T>(items: [T]) -> List<Size> {
   var all = List<Size>()
-  for index in 0..scenes.size { all.push(index) }
+  for index in 0..items.size { all.push(index) }
   all
 }

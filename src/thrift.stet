@@ -4,10 +4,19 @@
 import ./scenes { Cell, Scene, positions }
 
 // A complete scene, with its cells numbered from 0 within its season.
-type Candidate { index: Size, cells: List<Size>, bytes: Size, is_picked: Bool = false }
+type Candidate {
+  index: Size,
+  cells: List<Size>,
+  bytes: Size,
+  is_pinned: Bool,
+  is_picked: Bool = false,
+}
 
-// The choice for one season, with the number of picked scenes that show each cell.
-type Cover { candidates: List<Candidate>, views: List<Int> }
+// The picked candidates that show a cell. If there's just one, the sum of positions says which.
+type Views { count: Int = 0, position_sum: Int = 0 }
+
+// The choice for one season.
+type Cover { candidates: List<Candidate>, views: List<Views> }
 
 // What a candidate had to offer when it was last looked at. Later picks can only reduce that.
 type Offer { at: Size, bytes: Size, new_cells: Size, clear_cells: Size }
@@ -24,25 +33,31 @@ fn Cover.new(scenes: [Scene], season: [Size], pinned: [Bool]) -> Cover {
     scene = scenes[index]
     var cells = List<Size>()
     for cell in scene.clear { cells.push(numbers.get_or_insert(cell, numbers.size)) }
-    candidates.push(Candidate { index, cells, bytes: scene.bytes })
+    candidates.push(Candidate { index, cells, bytes: scene.bytes, is_pinned: pinned[index] })
   }
 
-  var cover = Cover { candidates, views: List.filled(numbers.size, 0) }
+  var cover = Cover { candidates, views: List.filled(numbers.size, Views {}) }
   for at, index in season {
-    if pinned[index] { cover.pick(at) }
+    if pinned[index] { cover.set_picked(at, true) }
   }
 
   cover
 }
 
-fn Cover.pick(edit self, at: Size) {
-  @candidates[at].is_picked = true
-  for cell in @candidates[at].cells { @views[cell] += 1 }
+fn Cover.set_picked(edit self, at: Size, is_picked: Bool) {
+  require @candidates[at].is_picked != is_picked
+
+  @candidates[at].is_picked = is_picked
+  change = if is_picked { 1 } else { -1 }
+  for cell in @candidates[at].cells {
+    @views[cell].count += change
+    @views[cell].position_sum += change * at
+  }
 }
 
 fn Cover.offer(self, at: Size) -> Offer? {
   candidate = @candidates[at]
-  new_cells = candidate.cells.count(cell => @views[cell] == 0)
+  new_cells = candidate.cells.count(cell => @views[cell].count == 0)
   if new_cells == 0 { return none }
   Offer { at, bytes: candidate.bytes, new_cells, clear_cells: candidate.cells.size }
 }
@@ -53,20 +68,62 @@ fn Cover.fill(edit self) {
   for at in 0..@candidates.size { offers.push(@offer(at) else continue, is_better) }
   while offers.pop(is_better) is some(earlier) {
     offer = @offer(earlier.at) else continue
-    if offer == earlier { @pick(offer.at) } else { offers.push(offer, is_better) }
+    if offer == earlier { @set_picked(offer.at, true) } else { offers.push(offer, is_better) }
   }
 }
 
-// Returns every scene, in the order in which to try dropping them: first those that weren't picked,
-// and then the picks from the largest down, since later picks can make an early one unnecessary.
+// Unpicks as many of these picks as the rest can do without, largest first, and returns those.
+fn Cover.drop_spare(edit self, picks: [Size]) -> List<Size> {
+  var dropped = List<Size>()
+  for at in picks.sorted_by(at => -@candidates[at].bytes) {
+    if not @candidates[at].is_pinned and @candidates[at].cells.all(cell => @views[cell].count > 1) {
+      @set_picked(at, false)
+      dropped.push(at)
+    }
+  }
+
+  dropped
+}
+
+// Picks a candidate if the picks that it makes spare are larger, or as large and more numerous.
+fn Cover.try_exchange(edit self, at: Size) -> Bool {
+  var rivals = List<Size>()
+  for cell in @candidates[at].cells {
+    if @views[cell].count == 1 { rivals.push_unique(@views[cell].position_sum) }
+  }
+
+  @set_picked(at, true)
+  dropped = @drop_spare(rivals)
+  freed = dropped.sum(rival => i128(@candidates[rival].bytes))
+  if (freed, dropped.size) > (i128(@candidates[at].bytes), 1) { return true }
+
+  for rival in dropped { @set_picked(rival, true) }
+  @set_picked(at, false)
+  false
+}
+
+// The best offer at each step can lead to a dear whole, so this makes exchanges while any helps.
+fn Cover.improve(edit self) {
+  var has_improved = true
+  while has_improved {
+    has_improved = false
+    _ = @drop_spare(positions(@candidates).filter(at => @candidates[at].is_picked))
+    for at in 0..@candidates.size {
+      if not @candidates[at].is_picked and @try_exchange(at) { has_improved = true }
+    }
+  }
+}
+
+// Returns every scene, in the order in which to try dropping them, which puts the picks last.
 pub fn drop_order(scenes: [Scene], pinned: [Bool]) -> List<Size> {
   var is_picked = List.filled(scenes.size, false)
   complete = positions(scenes).filter(index => scenes[index].is_complete)
   for _, season in complete.group_by(index => scenes[index].season) {
     var cover = Cover.new(scenes, season, pinned)
     cover.fill()
+    cover.improve()
     for candidate in cover.candidates { is_picked[candidate.index] = candidate.is_picked }
   }
 
-  positions(scenes).sorted_by(index => (is_picked[index], -scenes[index].bytes, -index))
+  positions(scenes).sorted_by(index => is_picked[index])
 }
