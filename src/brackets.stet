@@ -13,17 +13,57 @@ pub fn side_of(view: time.Date, clearing: time.Date) -> Side {
   if view < clearing { :before } else if view > clearing { :after } else { :same_day }
 }
 
+pub spec fn is_between(one_end: time.Date, date: time.Date, other_end: time.Date) -> Bool {
+  one_end < date < other_end or other_end < date < one_end
+}
+
+pub spec fn is_view_of(scene: Scene, cell: Cell) -> Bool {
+  scene.is_complete and scene.clear.has(cell)
+}
+
+// Whether a scene is a clear view of a clearing's cell, with no other between it and the clearing.
+pub spec fn is_nearest_view(scenes: [Scene], scene: Scene, clearing: Clearing) -> Bool {
+  is_view_of(scene, clearing.cell) and not any other in scenes {
+    is_view_of(other, clearing.cell) and is_between(scene.date, other.date, clearing.date)
+  }
+}
+
 // The scenes that show each cleared cell, oldest first.
 pub type Histories { by_cell: Map<Cell, List<Size>> }
 
+spec fn lists(by_cell: Map<Cell, List<Size>>, cell: Cell, index: Int) -> Bool {
+  by_cell.get(cell) is some(views) and any view in views { view == index }
+}
+
 pub fn Histories.among(scenes: [Scene], chosen: [Bool], clearings: [Clearing]) -> Histories {
   require chosen.size == scenes.size
+  claim every clearing in clearings, index: Int {
+    lists(result.by_cell, clearing.cell, index)
+      == (0 <= index < scenes.size and chosen[index] and scenes[index].clear.has(clearing.cell))
+  }
 
   cleared = Set.of(clearings.map(clearing => clearing.cell))
   var by_cell = Map<Cell, List<Size>>()
-  for index in positions(scenes).sorted_by(index => scenes[index].date) {
+  by_date = positions(scenes).sorted_by(index => scenes[index].date)
+  for done, index in by_date {
+    invariant every cell: Cell, other: Int {
+      lists(by_cell, cell, other)
+        == (cleared.has(cell)
+          and 0 <= other < scenes.size
+          and by_date[..done].has(other)
+          and chosen[other]
+          and scenes[other].clear.has(cell))
+    }
+
     if not chosen[index] { continue }
-    for cell in scenes[index].clear {
+    spec earlier = by_cell
+    for at, cell in scenes[index].clear {
+      invariant every place: Cell, other: Int {
+        lists(by_cell, place, other)
+          == (lists(earlier, place, other)
+            or (other == index and cleared.has(place) and scenes[index].clear[..at].has(place)))
+      }
+
       if cleared.has(cell) { by_cell.get_or_insert(cell, []).push(index) }
     }
   }
@@ -48,8 +88,30 @@ pub fn Histories.closer_view(self, scenes: [Scene], from: time.Date, clearing: C
 
 // Returns the views that no other view separates from the date.
 fn nearest_views(scenes: [Scene], views: [Size], date: time.Date) -> List<Size> {
+  claim every index in result { views.has(index) }
+  claim every index in views {
+    result.has(index)
+      == not any other in views { is_between(scenes[index].date, scenes[other].date, date) }
+  }
+
   var last: time.Date? = none, first: time.Date? = none
-  for index in views {
+  for at, index in views {
+    invariant if last is some(day) {
+      day < date and any seen in views[..at] { scenes[seen].date == day }
+    }
+
+    invariant if first is some(day) {
+      day > date and any seen in views[..at] { scenes[seen].date == day }
+    }
+
+    invariant every seen in views[..at] {
+      if scenes[seen].date < date { last is some(day) and scenes[seen].date <= day }
+    }
+
+    invariant every seen in views[..at] {
+      if scenes[seen].date > date { first is some(day) and scenes[seen].date >= day }
+    }
+
     taken = scenes[index].date
     if taken < date and taken >= (last else taken) { last = taken }
     if taken > date and taken <= (first else taken) { first = taken }
@@ -61,6 +123,13 @@ fn nearest_views(scenes: [Scene], views: [Size], date: time.Date) -> List<Size> 
 // Returns, for each clearing, the complete scenes that bracket it: the last clear views before it,
 // any from its own day, and the first ones after it.
 pub fn find(scenes: [Scene], clearings: [Clearing]) -> List<List<Size>> {
+  claim result.size == clearings.size
+  claim every at, clearing in clearings {
+    every index, scene in scenes {
+      result[at].has(index) == is_nearest_view(scenes, scene, clearing)
+    }
+  }
+
   histories = Histories.among(scenes, scenes.map(scene => scene.is_complete), clearings)
   clearings.map(clearing => nearest_views(scenes, histories.of(clearing.cell), clearing.date))
 }

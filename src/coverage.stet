@@ -16,16 +16,52 @@ pub spec fn is_shown_by_another(scenes: [Scene], chosen: [Bool], look: Look, exc
   }
 }
 
+// Whether the chosen scenes show every look that a complete scene does.
+pub spec fn covers(scenes: [Scene], chosen: [Bool]) -> Bool {
+  every index in 0..scenes.size, look: Look {
+    if scenes[index].is_complete and shows(scenes[index], look) {
+      is_shown_by_another(scenes, chosen, look, -1)
+    }
+  }
+}
+
 // Finds the scenes that show a look.
 pub type Viewers { by_look: Map<Look, List<Size>> }
 
+spec fn lists(by_look: Map<Look, List<Size>>, look: Look, index: Int) -> Bool {
+  by_look.get(look) is some(viewers) and any viewer in viewers { viewer == index }
+}
+
+// Whether the index has just the chosen scenes, under just the looks that they show.
+pub spec fn Viewers.describes(self, scenes: [Scene], chosen: [Bool]) -> Bool {
+  chosen.size == scenes.size and every look: Look, index: Int {
+    lists(@by_look, look, index)
+      == (0 <= index < scenes.size and chosen[index] and shows(scenes[index], look))
+  }
+}
+
 pub fn Viewers.among(scenes: [Scene], chosen: [Bool]) -> Viewers {
   require chosen.size == scenes.size
+  claim result.describes(scenes, chosen)
 
   var by_look = Map<Look, List<Size>>()
   for index, scene in scenes {
+    invariant every look: Look, other: Int {
+      lists(by_look, look, other)
+        == (0 <= other < index and chosen[other] and shows(scenes[other], look))
+    }
+
     if not chosen[index] { continue }
-    for cell in scene.clear {
+    for at, cell in scene.clear {
+      invariant every look: Look, other: Int {
+        lists(by_look, look, other)
+          == if other == index {
+            look.season == scene.season and scene.clear[..at].has(look.cell)
+          } else {
+            0 <= other < index and chosen[other] and shows(scenes[other], look)
+          }
+      }
+
       by_look.get_or_insert(Look { season: scene.season, cell }, []).push(index)
     }
   }
@@ -46,6 +82,16 @@ pub fn Viewers.sole_cells(self, scene: Scene, index: Size, chosen: [Bool]) -> Li
 // rest can do without. The order decides how much is saved, but no order can lose a view.
 pub fn thin(scenes: [Scene], pinned: [Bool], order: [Size]) -> List<Bool> {
   require pinned.size == scenes.size
+  claim result.size == scenes.size
+  claim every index, scene in scenes {
+    if result[index] { scene.is_complete }
+  }
+
+  claim every index, scene in scenes {
+    if scene.is_complete and pinned[index] { result[index] }
+  }
+
+  claim covers(scenes, result)
 
   var kept = scenes.map(scene => scene.is_complete)
   viewers = Viewers.among(scenes, kept)

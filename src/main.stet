@@ -59,6 +59,9 @@ fn survey_exit_code(found: Survey) -> u8 {
 }
 
 fn show_plan(path: Path, options: Options) -> u8 {
+  // Asking for the plan changes nothing.
+  claim never uses files except [files.read, io.Folder.lock]
+
   archive = io.Folder.open_to_read(path)
   _lock = archive.lock(shared: true)
   (found, _) = announce(archive, options)
@@ -67,6 +70,13 @@ fn show_plan(path: Path, options: Options) -> u8 {
 
 // Two prunes at once could each remove the scene that the other relies on, hence the lock.
 fn prune(path: Path, options: Options) -> u8 {
+  claim never uses files except [
+    files.read,
+    io.Folder.open_to_edit,
+    io.Folder.lock,
+    removal.carry_out,
+  ]
+
   archive = io.Folder.open_to_edit(path)
   _lock = archive.lock()
   (found, plan) = announce(archive, options)

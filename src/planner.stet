@@ -39,6 +39,8 @@ fn Survivors.new(scenes: [Scene], take kept: List<Bool>, clearings: [Clearing]) 
 }
 
 fn Survivors.verdict(self, scenes: [Scene], index: Size) -> Verdict {
+  claim (result is :keep(_)) == @kept[index]
+
   scene = scenes[index]
   var stand_ins = Set<Size>(), clearings = List<Clearing>()
   for cell in scene.clear {
@@ -64,6 +66,11 @@ fn Survivors.verdict(self, scenes: [Scene], index: Size) -> Verdict {
 }
 
 fn pin(scenes: [Scene], bracketing: [List<Size>]) -> List<Bool> {
+  claim result.size == scenes.size
+  claim every index in 0..scenes.size {
+    result[index] == any views in bracketing { views.has(index) }
+  }
+
   var pinned = List.filled(scenes.size, false)
   for views in bracketing {
     for index in views { pinned[index] = true }
@@ -85,12 +92,52 @@ fn find_gaps(scenes: [Scene], clearings: [Clearing], bracketing: [List<Size>]) -
 }
 
 pub fn plan(scenes: [Scene], clearings: [Clearing]) -> Plan {
+  claim result.verdicts.size == scenes.size
+
+  // A cell that had a clear view in a season still has one afterward.
+  claim every scene in scenes {
+    every cell in scene.clear {
+      if scene.is_complete {
+        any index, survivor in scenes {
+          result.verdicts[index] is :keep(_)
+            and survivor.is_complete
+            and survivor.season == scene.season
+            and survivor.clear.has(cell)
+        }
+      }
+    }
+  }
+
+  // The last clear view before a clearing and the first one after it always stay.
+  claim every clearing in clearings {
+    every index, scene in scenes {
+      if brackets.is_nearest_view(scenes, scene, clearing) { result.verdicts[index] is :keep(_) }
+    }
+  }
+
+  // A scene with missing files is never one of the survivors.
+  claim every index, scene in scenes {
+    if result.verdicts[index] is :keep(_) { scene.is_complete }
+  }
+
   bracketing = brackets.find(scenes, clearings)
   pinned = pin(scenes, bracketing)
   kept = coverage.thin(scenes, pinned, thrift.drop_order(scenes, pinned))
   survivors = Survivors.new(scenes, kept, clearings)
-  Plan {
-    verdicts: List.filled_by(scenes.size, index => survivors.verdict(scenes, index)),
-    gaps: find_gaps(scenes, clearings, bracketing),
+  verdicts = List.filled_by(scenes.size, index => survivors.verdict(scenes, index))
+  prove every index in 0..scenes.size { (verdicts[index] is :keep(_)) == survivors.kept[index] }
+  prove every scene in scenes {
+    every cell in scene.clear {
+      if scene.is_complete {
+        coverage.is_shown_by_another(
+          scenes,
+          survivors.kept,
+          Look { season: scene.season, cell },
+          -1,
+        )
+      }
+    }
   }
+
+  Plan { verdicts, gaps: find_gaps(scenes, clearings, bracketing) }
 }

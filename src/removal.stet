@@ -77,6 +77,27 @@ fn remove_scene(archive: io.Folder, found: Survey, index: Size, stand_ins: [Size
 
 // Fails only if it has removed nothing. After that, one scene's trouble doesn't stop the others.
 pub fn carry_out(archive: io.Folder, found: Survey, plan: Plan) -> Outcome {
+  // Only a scene that the plan removes is taken out of the archive.
+  claim before io.Folder.rename_new(_, name, _, _, _) {
+    any index, scene in found.scenes {
+      scene.name == name and plan.verdicts.get(index) is some(:remove(_))
+    }
+  }
+
+  // Files are deleted only from a folder that has been taken out, by this run or an earlier one.
+  claim before io.Folder.remove_tree(_, name, _) {
+    found.leftovers.has(name) or io.Folder.rename_new(to: name, durable: true) returned _
+  }
+
+  claim never uses files except [
+    files.read,
+    FileControl.check_write_access_in,
+    io.Folder.sync,
+    io.Folder.sync_all,
+    io.Folder.rename_new,
+    io.Folder.remove_tree,
+  ]
+
   sync_survivors(archive, found, plan)
 
   var outcome = Outcome {}

@@ -16,6 +16,8 @@ pub data Scene {
 }
 
 pub fn positions<T>(items: [T]) -> List<Size> {
+  claim result.size == items.size and every at, position in result { position == at }
+
   var all = List<Size>()
   for index in 0..items.size { all.push(index) }
   all

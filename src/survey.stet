@@ -77,6 +77,12 @@ fn describe(
   take entries: List<io.Entry>,
   calendar: Calendar,
 ) -> (Scene, Inventory) {
+  // A scene is complete just when each file that it lists is there, at its full size.
+  claim if succeeds {
+    result.0.is_complete
+      == every file, size in listed.files { flaw_in(old entries, file, size) is none }
+  }
+
   flaws = listed.files.filter_map((file, size) => flaw_in(entries, file, size))
   total = entries.sum(entry => if entry.stat.kind is :file { i128(entry.stat.size) } else { 0 })
   scene = Scene {
