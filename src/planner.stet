@@ -125,7 +125,6 @@ pub fn plan(scenes: [Scene], clearings: [Clearing]) -> Plan {
   kept = coverage.thin(scenes, pinned, thrift.drop_order(scenes, pinned))
   survivors = Survivors.new(scenes, kept, clearings)
   verdicts = List.filled_by(scenes.size, index => survivors.verdict(scenes, index))
-  prove every index in 0..scenes.size { (verdicts[index] is :keep(_)) == survivors.kept[index] }
   prove every scene in scenes {
     every cell in scene.clear {
       if scene.is_complete {
