@@ -72,7 +72,7 @@ fn skip_text(why: Skip) -> Text {
     :no_manifest => "it has no scene.json"
     :link => "it's a link"
     :being_written(file) => "{file} is being written"
-    :other_disk => "it is or holds a mount point"
+    :mount_point => "it is or holds a mount point"
     :holds_another_scene(file) => "it holds another scene, at {file}"
     :unreadable(cause) => cause.unquoted()
     :bad_manifest(cause) => "scene.json: {cause}"

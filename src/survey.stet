@@ -1,7 +1,9 @@
 // Reads an archive: a folder with a folder for each scene. It changes nothing, and follows no link.
+import file_details
 import io
 import json
 import system
+import unix { FileInfo }
 import ./manifest { Manifest }
 import ./scenes { Scene }
 import ./seasons { Calendar }
@@ -14,7 +16,7 @@ pub type Skip =
   | no_manifest
   | link
   | being_written(file: Text)
-  | other_disk
+  | mount_point
   | holds_another_scene(file: Text)
   | unreadable(io.Error)
   | bad_manifest(json.Error)
@@ -97,21 +99,38 @@ fn describe(
   (scene, Inventory { inode: top.stat.inode, entries, flaws })
 }
 
+// A bind mount has the same device as its source, and only the mount's id tells it apart. Linux
+// gives that from 5.8 on.
+data Mount { device: Int, id: Int? }
+
+fn mount_of(folder: io.Folder) -> Mount {
+  id: Int? = match FileInfo.id_of(folder.handle) {
+    :ok(identity) => identity.mount
+    :unsupported => none
+    :failed(reason) => fail folder.error("", reason)
+  }
+
+  Mount { device: file_details.metadata_of(folder).device, id }
+}
+
 fn read_scene(
   archive: io.Folder,
-  device: Int,
+  mount: Mount,
   entry: io.Entry,
   calendar: Calendar,
 ) -> (Scene, Inventory) {
   if entry.stat.kind is :link { fail Skip.link }
-  if entry.stat.device != device { fail Skip.other_disk }
   folder = archive.subfolder(entry.name)
+  if mount_of(folder) != mount { fail Skip.mount_point }
   if not folder.exists(manifest.file_name) { fail Skip.no_manifest }
 
   // The entries are listed before the manifest is read, so any change after that shows in them.
   entries = entries_of(archive, entry.name)
   for below in entries {
-    if below.stat.kind is :folder and below.stat.device != device { fail Skip.other_disk }
+    if below.stat.kind is :folder and mount_of(folder.subfolder(below.name)) != mount {
+      fail Skip.mount_point
+    }
+
     if below.name.ends_with("/{manifest.file_name}") { fail Skip.holds_another_scene(below.name) }
   }
 
@@ -121,12 +140,12 @@ fn read_scene(
 
 // Plain files and hidden names aren't scenes, and are passed over in silence.
 pub fn survey(archive: io.Folder, calendar: Calendar) -> Survey {
-  top = archive.stat() else fail archive.error("", :missing)
+  mount = mount_of(archive)
   var found = Survey {}
   for entry in archive.list() {
     if is_leftover(entry) { found.leftovers.push(entry.name) }
     if entry.name.starts_with(".") or entry.stat.kind is not :folder | :link { continue }
-    (scene, inventory) = read_scene(archive, top.device, entry, calendar) catch e {
+    (scene, inventory) = read_scene(archive, mount, entry, calendar) catch e {
       why: Skip = match e {
         Skip(skip) => skip
         io.Error(cause) => :unreadable(cause)

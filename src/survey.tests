@@ -1,5 +1,6 @@
 import file_details
 import system { FakeDisk }
+import unix { FileIdentity }
 import ./samples { cell, manifest_text }
 
 with Fs, Disk, FileInfo, FileControl = FakeDisk.new()
@@ -59,8 +60,8 @@ test "whatever isn't plainly one scene is skipped, and the rest are still read" 
     :unreadable(_),
     :no_manifest,
     :link,
-    :other_disk,
-    :other_disk,
+    :mount_point,
+    :mount_point,
   ]
 }
 
@@ -70,4 +71,14 @@ test "a scene is skipped while one of its files is open for writing" {
   expect look().skipped is [Skipped { why: :being_written("bands/red.tif"), .. }]
   _ = take file
   expect look().scenes.size == 1
+}
+
+// It could be a second name for another scene, which would then be removed as its duplicate.
+test "a bind mount from the same disk is skipped" {
+  add_scene("a")
+  for mount in [1, 2] {
+    FileInfo.id_of.answer_next(:ok(FileIdentity { mount, created: none }))
+  }
+
+  expect look().skipped is [Skipped { why: :mount_point, .. }]
 }
