@@ -21,3 +21,19 @@ SPEC.md leaves these open. Removal can't be undone, so each answer errs toward k
 4. A scene is removed whole or not at all, even if the program is killed or the power fails.
 5. Nothing is removed but the scenes that the plan names, and asking for the plan changes nothing.
 6. Every survivor is necessary, and the cells given as its reason really depend on it.
+
+## Other rules
+- A clearing is bracketed cell by cell, however many seasons away the nearest view is.
+- A listed file that's a link, or has another size than the listed one, counts as missing.
+- A scene's size is that of all its regular files, listed or not, and all of them go with it. Hard
+  links and sparse files count at their full length.
+- A folder is skipped if it has no readable and valid scene.json, is a link, is or holds a mount
+  point, holds another scene, or has a file open for writing. Linux only reveals the last for the
+  user's own files on a local disk, or to root.
+- Plain files and hidden names in the archive are ignored, except that a folder called
+  `.clearview-removing-NUMBER` is a leftover, which a prune deletes.
+- A scene with a write-protected folder isn't removed, and that's reported as a failure.
+- One bad line in the list of clearings, or a missing header, refuses the whole run. A header alone
+  means that there are no clearings.
+- A prune that can't print its plan removes nothing.
+- Both commands wait for as long as the archive is locked against them.
