@@ -18,3 +18,10 @@ test "one bad line refuses the whole list" {
     ..,
   }
 }
+
+test "lines that differ in any one column are different clearings" {
+  other = each("b,2024-06-10,1,3", "a,2024-06-11,1,3", "a,2024-06-10,2,3", "a,2024-06-10,1,4")
+  found = parse("name,date,row,column\na,2024-06-10,1,3\n{other}")
+  expect found.map(one => "{one.name},{one.date},{one.cell.row},{one.cell.column}")
+    == ["a,2024-06-10,1,3", other]
+}

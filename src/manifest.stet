@@ -25,13 +25,34 @@ pub type Manifest {
 
 Manifest is Json
 
-pub fn parse(bytes: [u8]) -> Manifest { json.decode<Manifest>(bytes) }
+pub fn parse(bytes: [u8]) -> Manifest {
+  claim if succeeds { json.means(json.unmarked(bytes), result) }
+
+  json.decode<Manifest>(bytes)
+}
+
+// Whether the grid has a 1 at a cell's place on the map.
+pub spec fn Manifest.shows(self, cell: Cell) -> Bool {
+  @grid.get(Int(cell.row) - @row) is some(line)
+    and line.bytes.get(Int(cell.column) - @column) == '1'
+}
 
 // Returns the visible cells, row by row.
 pub fn Manifest.clear_cells(self) -> List<Cell> {
+  claim every cell: Cell { result.has(cell) == @shows(cell) }
+
   var cells = List<Cell>()
   for down, line in @grid {
+    invariant every cell: Cell { cells.has(cell) == (@shows(cell) and cell.row < @row + down) }
+
     for across, mark in line.bytes {
+      invariant every cell: Cell {
+        cells.has(cell)
+          == (@shows(cell)
+            and (cell.row < @row + down
+              or (cell.row == @row + down and cell.column < @column + across)))
+      }
+
       if mark == '1' {
         cells.push(Cell { row: u32(@row + down), column: u32(@column + across) })
       }
