@@ -102,3 +102,12 @@ test "a power cut can't lose both a fresh download and the scene that it replace
   expect left.any(each_scene => each_scene.is_complete)
   expect left.all(each_scene => each_scene.is_complete or each_scene.name == "new")
 }
+
+// Linux may list a name twice if the folder changes meanwhile.
+test "a scene that's listed twice doesn't replace itself" {
+  add_scene("a", "2024-05-01", "1", "1")
+  listing = io.Folder.open_to_read("archive").list()
+  Fs.list_with_stat.answer_next(:ok(listing + listing))
+  expect prune() == []
+  expect io.list_names("archive") == ["a"]
+}

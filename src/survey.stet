@@ -141,8 +141,10 @@ fn read_scene(
 // Plain files and hidden names aren't scenes, and are passed over in silence.
 pub fn survey(archive: io.Folder, calendar: Calendar) -> Survey {
   mount = mount_of(archive)
-  var found = Survey {}
+  var found = Survey {}, seen = Set<Text>()
   for entry in archive.list() {
+    // A folder that's listed twice would be removed as a duplicate of itself.
+    if not seen.add(entry.name) { continue }
     if is_leftover(entry) { found.leftovers.push(entry.name) }
     if entry.name.starts_with(".") or entry.stat.kind is not :folder | :link { continue }
     (scene, inventory) = read_scene(archive, mount, entry, calendar) catch e {
