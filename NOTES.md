@@ -31,7 +31,8 @@ SPEC.md leaves these open. Removal can't be undone, so each answer errs toward k
   point, holds another scene, or has a file open for writing. Linux only reveals the last for the
   user's own files on a local disk, or to root.
 - Plain files and hidden names in the archive are ignored, except that a folder called
-  `.clearview-removing-NUMBER` is a leftover, which a prune deletes.
+  `.clearview-removing-NUMBER` is a leftover, which a prune deletes. One that's a mount point or
+  can't be opened is skipped.
 - A scene with a write-protected folder isn't removed, and that's reported as a failure.
 - One bad line in the list of clearings, or a missing header, refuses the whole run. A header alone
   means that there are no clearings.

@@ -111,3 +111,13 @@ test "a scene that's listed twice doesn't replace itself" {
   expect prune() == []
   expect io.list_names("archive") == ["a"]
 }
+
+test "what's mounted on a leftover, or inside one, isn't deleted" {
+  add_scene("a", "2024-05-01", "1", "1")
+  path = each("archive/.clearview-removing-7", "archive/.clearview-removing-7/bands")
+  Fs.write_file("{path}/red.tif", "precious")
+  Fs.folders[path] = true
+  Fs.mount(path)
+  expect prune() == []
+  expect Fs.files.has("{path}/red.tif")
+}

@@ -113,15 +113,21 @@ fn mount_of(folder: io.Folder) -> Mount {
   Mount { device: file_details.metadata_of(folder).device, id }
 }
 
+// Opens a folder of the archive, unless its files are really somewhere else.
+fn open_own_folder(archive: io.Folder, mount: Mount, entry: io.Entry) -> io.Folder {
+  if entry.stat.kind is :link { fail Skip.link }
+  folder = archive.subfolder(entry.name)
+  if mount_of(folder) != mount { fail Skip.mount_point }
+  folder
+}
+
 fn read_scene(
   archive: io.Folder,
   mount: Mount,
   entry: io.Entry,
   calendar: Calendar,
 ) -> (Scene, Inventory) {
-  if entry.stat.kind is :link { fail Skip.link }
-  folder = archive.subfolder(entry.name)
-  if mount_of(folder) != mount { fail Skip.mount_point }
+  folder = open_own_folder(archive, mount, entry)
   if not folder.exists(manifest.file_name) { fail Skip.no_manifest }
 
   // The entries are listed before the manifest is read, so any change after that shows in them.
@@ -139,15 +145,27 @@ fn read_scene(
 }
 
 // Plain files and hidden names aren't scenes, and are passed over in silence.
+fn may_be_scene(entry: io.Entry) -> Bool {
+  not entry.name.starts_with(".") and entry.stat.kind is :folder | :link
+}
+
 pub fn survey(archive: io.Folder, calendar: Calendar) -> Survey {
   mount = mount_of(archive)
   var found = Survey {}, seen = Set<Text>()
   for entry in archive.list() {
     // A folder that's listed twice would be removed as a duplicate of itself.
     if not seen.add(entry.name) { continue }
-    if is_leftover(entry) { found.leftovers.push(entry.name) }
-    if entry.name.starts_with(".") or entry.stat.kind is not :folder | :link { continue }
-    (scene, inventory) = read_scene(archive, mount, entry, calendar) catch e {
+    {
+      if is_leftover(entry) {
+        // Deleting a mount point would empty its source.
+        _ = open_own_folder(archive, mount, entry)
+        found.leftovers.push(entry.name)
+      } else if may_be_scene(entry) {
+        (scene, inventory) = read_scene(archive, mount, entry, calendar)
+        found.scenes.push(scene)
+        found.inventories.push(inventory)
+      }
+    } catch e {
       why: Skip = match e {
         Skip(skip) => skip
         io.Error(cause) => :unreadable(cause)
@@ -155,11 +173,7 @@ pub fn survey(archive: io.Folder, calendar: Calendar) -> Survey {
       }
 
       found.skipped.push(Skipped { name: entry.name, why })
-      continue
     }
-
-    found.scenes.push(scene)
-    found.inventories.push(inventory)
   }
 
   found
