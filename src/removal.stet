@@ -33,10 +33,8 @@ fn sync_survivors(archive: io.Folder, found: Survey, plan: Plan) {
 }
 
 fn is_as_surveyed(archive: io.Folder, found: Survey, index: Size) -> Bool {
-  entries = survey.entries_of(
-    archive,
-    found.scenes[index].name,
-  ) catch io.Error { reason: :missing, .. } {
+  name = found.scenes[index].name
+  entries = survey.entries_of(archive.subfolder(name)) catch io.Error { reason: :missing, .. } {
     return false
   }
 

@@ -1,6 +1,7 @@
 // These tests change the archive between the plan and its removals.
 import file_details
 import system { FakeDisk }
+import unix { FileInfo }
 import ./brackets { Clearing }
 import ./samples { cell, day, manifest_text }
 import ./seasons
@@ -120,4 +121,43 @@ test "what's mounted on a leftover, or inside one, isn't deleted" {
   Fs.mount(path)
   expect prune() == []
   expect Fs.files.has("{path}/red.tif")
+}
+
+// Puts archive/.incoming in the place of archive/a, just after the survey has opened that.
+shared type Swapper { calls: Int = 0 }
+
+Swapper is FileInfo {
+  forward stat,
+    stat_of,
+    open_parent,
+    read_folder,
+    read_names,
+    read_link_in,
+    disk_space,
+    get_attribute,
+    read_attributes,
+    check_access,
+    has_writer_in,
+    real_path_of,
+    take_cause,
+    forget_causes,
+    are_new_files_private
+
+  fn id_of(edit self, f: system.OpenFile) -> FileInfo.id_of {
+    @calls += 1
+    if @calls == 2 {
+      expect Fs.rename(:path("archive/a"), :path("archive/.outgoing")) == :done
+      expect Fs.rename(:path("archive/.incoming"), :path("archive/a")) == :done
+    }
+
+    FileInfo.id_of(f)
+  }
+}
+
+test "a scene that's replaced during the survey isn't judged by its old manifest" {
+  add_scene("a", "2024-05-01", "1", "1")
+  add_scene(".incoming", "2024-05-01", "0", "1")
+  add_scene("b", "2024-06-01", "1", "12345")
+  with FileInfo = Swapper {} { expect prune() == [] }
+  expect io.read_text("archive/a/scene.json") == manifest_text("2024-05-01", "0", 1)
 }

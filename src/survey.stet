@@ -44,9 +44,7 @@ fn is_leftover(entry: io.Entry) -> Bool {
 }
 
 // Returns everything in and below a scene's folder, with its size, time and inode.
-pub fn entries_of(archive: io.Folder, name: Str) -> List<io.Entry> {
-  archive.walk(name, enter: _ => true)
-}
+pub fn entries_of(folder: io.Folder) -> List<io.Entry> { folder.walk(enter: _ => true) }
 
 // Returns a file that some program has open for writing, where Linux can tell. A download may have
 // its full size from the start, so sizes alone don't show that it has finished.
@@ -131,7 +129,8 @@ fn read_scene(
   if not folder.exists(manifest.file_name) { fail Skip.no_manifest }
 
   // The entries are listed before the manifest is read, so any change after that shows in them.
-  entries = entries_of(archive, entry.name)
+  // Both come from the open folder, since its name may be another's by now.
+  entries = entries_of(folder)
   for below in entries {
     if below.stat.kind is :folder and mount_of(folder.subfolder(below.name)) != mount {
       fail Skip.mount_point
