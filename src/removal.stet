@@ -75,16 +75,27 @@ fn remove_scene(archive: io.Folder, found: Survey, index: Size, stand_ins: [Size
 
 // Fails only if it has removed nothing. After that, one scene's trouble doesn't stop the others.
 pub fn carry_out(archive: io.Folder, found: Survey, plan: Plan) -> Outcome {
-  // Only a scene that the plan removes is taken out of the archive.
+  // Only a scene that the plan removes is taken out of the archive, and never one that stays.
   claim before io.Folder.rename_new(_, name, _, _, _) {
     any index, scene in found.scenes {
       scene.name == name and plan.verdicts.get(index) is some(:remove(_))
     }
   }
 
+  claim before io.Folder.rename_new(_, name, _, _, _) {
+    every index, scene in found.scenes {
+      if scene.name == name { plan.verdicts.get(index) is some(:remove(_)) }
+    }
+  }
+
   // Files are deleted only from a folder that has been taken out, by this run or an earlier one.
   claim before io.Folder.remove_tree(_, name, _) {
     found.leftovers.has(name) or io.Folder.rename_new(to: name, durable: true) returned _
+  }
+
+  // A scene is never deleted where it stands.
+  claim before io.Folder.remove_tree(_, name, _) {
+    survey.is_hidden(name) and every scene in found.scenes { scene.name != name }
   }
 
   claim never uses files except [

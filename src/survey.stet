@@ -27,17 +27,38 @@ pub data Skipped { name: Text, why: Skip }
 pub data Inventory { inode: Int, entries: List<io.Entry>, flaws: List<Flaw> }
 
 // There's an inventory for each scene, in the same order, which is by name.
-pub data Survey {
-  scenes: List<Scene> = [],
-  inventories: List<Inventory> = [],
-  skipped: List<Skipped> = [],
-  leftovers: List<Text> = [],  // the remains of scenes whose removal was interrupted
+pub type Survey {
+  pub readonly scenes: List<Scene> = [],
+  pub readonly inventories: List<Inventory> = [],
+  pub readonly skipped: List<Skipped> = [],
+  pub readonly leftovers: List<Text> = [],  // the remains of scenes whose removal was interrupted
+}
+  claim @inventories.size == @scenes.size
+
+  // No folder counts as two scenes.
+  claim every later, scene in @scenes {
+    every earlier in 0..later { @scenes[earlier].name != scene.name }
+  }
+
+  // A leftover is never a scene, or anything else that the archive's users can see.
+  claim every scene in @scenes { not is_hidden(scene.name) }
+  claim every name in @leftovers { is_hidden(name) and has_leftover_form(name) }
+
+pub spec fn is_hidden(name: Str) -> Bool { name.bytes.first() == '.' }
+
+spec fn has_leftover_form(name: Str) -> Bool {
+  name.strip_prefix(".clearview-removing-") is some(number) and number.to_int() is not none
 }
 
 const leftover_prefix = ".clearview-removing-"
 
 // A scene's name while its files are deleted. The inode makes it unique, and never too long.
-pub fn leftover_name(inventory: Inventory) -> Text { "{leftover_prefix}{inventory.inode}" }
+pub fn leftover_name(inventory: Inventory) -> Text {
+  // If the deletion is interrupted, the next run takes it for a leftover, and not for a scene.
+  claim is_hidden(result) and has_leftover_form(result)
+
+  "{leftover_prefix}{inventory.inode}"
+}
 
 fn is_leftover(entry: io.Entry) -> Bool {
   entry.stat.kind is :folder and entry.name.strip_prefix(leftover_prefix)?.to_int() is not none
@@ -125,6 +146,8 @@ fn read_scene(
   entry: io.Entry,
   calendar: Calendar,
 ) -> (Scene, Inventory) {
+  claim if succeeds { result.0.name == entry.name }
+
   folder = open_own_folder(archive, mount, entry)
   if not folder.exists(manifest.file_name) { fail Skip.no_manifest }
 
@@ -152,6 +175,8 @@ pub fn survey(archive: io.Folder, calendar: Calendar) -> Survey {
   mount = mount_of(archive)
   var found = Survey {}, seen = Set<Text>()
   for entry in archive.list() {
+    invariant every scene in found.scenes { seen.has(scene.name) }
+
     // A folder that's listed twice would be removed as a duplicate of itself.
     if not seen.add(entry.name) { continue }
     {
