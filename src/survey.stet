@@ -5,7 +5,7 @@ import json
 import system
 import unix { FileInfo }
 import ./manifest { Manifest }
-import ./scenes { Scene }
+import ./scenes { Cell, Scene }
 import ./seasons { Calendar }
 
 // A file that a scene's manifest lists, and that isn't there in full.
@@ -43,6 +43,17 @@ pub type Survey {
   // A leftover is never a scene, or anything else that the archive's users can see.
   claim every scene in @scenes { not is_hidden(scene.name) }
   claim every name in @leftovers { is_hidden(name) and has_leftover_form(name) }
+
+// Only a name's first entry counts, if it's listed twice.
+spec fn Survey.accounts_for_all(self, listing: [io.Entry]) -> Bool {
+  every at, entry in listing {
+    entry.stat.kind is not :folder
+      or is_hidden(entry.name)
+      or (any earlier in 0..at { listing[earlier].name == entry.name })
+      or (any scene in @scenes { scene.name == entry.name })
+      or any skipped in @skipped { skipped.name == entry.name }
+  }
+}
 
 pub spec fn is_hidden(name: Str) -> Bool { name.bytes.first() == '.' }
 
@@ -92,16 +103,53 @@ fn flaw_in(entries: [io.Entry], file: Str, size: Size) -> Flaw? {
   none
 }
 
+// Whether a scene says what its manifest and its folder's listing do. It's complete just when each
+// file that it lists is there, at its full size.
+spec fn is_faithful(
+  scene: Scene,
+  listed: Manifest,
+  entries: [io.Entry],
+  calendar: Calendar,
+) -> Bool {
+  scene.date == listed.date
+    and scene.season == calendar.season_of(listed.date)
+    and (every cell: Cell { scene.clear.has(cell) == listed.shows(cell) })
+    and scene.is_complete
+      == every file, size in listed.files { flaw_in(entries, file, size) is none }
+}
+
+// Whether a scene and its inventory were read from the archive's folder of that name.
+pub spec fn was_read(
+  archive: io.Folder,
+  calendar: Calendar,
+  scene: Scene,
+  inventory: Inventory,
+) -> Bool {
+  any io.Folder.subfolder(parent, name) returned folder {
+    parent == archive
+      and name == scene.name
+      and (any io.Folder.walk(walked, below) returned entries {
+        walked == folder and below == "" and entries == inventory.entries
+      })
+      and any io.Folder.read(from, file) returned bytes {
+        from == folder
+          and file == manifest.file_name
+          and manifest.parse(bytes) returns listed
+          and is_faithful(scene, listed, inventory.entries, calendar)
+      }
+  }
+}
+
 fn describe(
   top: io.Entry,
   listed: Manifest,
   take entries: List<io.Entry>,
   calendar: Calendar,
 ) -> (Scene, Inventory) {
-  // A scene is complete just when each file that it lists is there, at its full size.
   claim if succeeds {
-    result.0.is_complete
-      == every file, size in listed.files { flaw_in(old entries, file, size) is none }
+    result.0.name == top.name
+      and result.1.entries == old entries
+      and is_faithful(result.0, listed, old entries, calendar)
   }
 
   flaws = listed.files.filter_map((file, size) => flaw_in(entries, file, size))
@@ -147,6 +195,12 @@ fn read_scene(
   calendar: Calendar,
 ) -> (Scene, Inventory) {
   claim if succeeds { result.0.name == entry.name }
+  claim if succeeds { was_read(archive, calendar, result.0, result.1) }
+
+  // A removal takes all that's below the folder, so that mustn't include another scene.
+  claim if succeeds {
+    every below in result.1.entries { not below.name.ends_with("/{manifest.file_name}") }
+  }
 
   folder = open_own_folder(archive, mount, entry)
   if not folder.exists(manifest.file_name) { fail Skip.no_manifest }
@@ -172,9 +226,29 @@ fn may_be_scene(entry: io.Entry) -> Bool {
 }
 
 pub fn survey(archive: io.Folder, calendar: Calendar) -> Survey {
+  // Each scene's name, date, season and cells are those of its folder and its scene.json.
+  claim if succeeds {
+    every index, scene in result.scenes {
+      was_read(archive, calendar, scene, result.inventories[index])
+    }
+  }
+
+  // Each folder in view is either a scene or reported as skipped.
+  claim if succeeds {
+    any io.Folder.list(folder, below) returned listing {
+      folder == archive and below == "" and result.accounts_for_all(listing)
+    }
+  }
+
   mount = mount_of(archive)
   var found = Survey {}, seen = Set<Text>()
-  for entry in archive.list() {
+  listing = archive.list()
+  for at, entry in listing {
+    invariant every name in seen {
+      any earlier in 0..at { listing[earlier].name == name }
+    }
+
+    invariant found.accounts_for_all(listing[..at])
     invariant every scene in found.scenes { seen.has(scene.name) }
 
     // A folder that's listed twice would be removed as a duplicate of itself.
