@@ -16,14 +16,48 @@ pub data Setback { name: Text, why: Obstacle }
 
 pub data Outcome { removed: List<Size> = [], setbacks: List<Setback> = [] }
 
+// Whether the paths name a scene's folder, and every file and folder in it.
+spec fn names_all_of(paths: [Text], name: Str, entries: [io.Entry]) -> Bool {
+  paths.has(name) and every entry in entries {
+    if entry.stat.kind is :file | :folder { paths.has("{name}/{entry.name}") }
+  }
+}
+
+// Whether the survivors are safely on the disk, along with the archive's own list of names.
+spec fn are_survivors_synced(archive: io.Folder, found: Survey, plan: Plan) -> Bool {
+  (any io.Folder.sync(folder, path) returned _ { folder == archive and path == "" })
+    and any io.Folder.sync_all(folder, paths) returned _ {
+      folder == archive and every index, scene in found.scenes {
+        if plan.verdicts.get(index) is some(:keep(_)) {
+          names_all_of(paths, scene.name, found.inventories[index].entries)
+        }
+      }
+    }
+}
+
 // A survivor that has just been downloaded may be only in memory. If the power failed after the
 // scenes that it replaces were removed, the view would be lost with it.
 fn sync_survivors(archive: io.Folder, found: Survey, plan: Plan) {
+  claim if succeeds { are_survivors_synced(archive, found, plan) }
+
   var paths = List<Text>()
   for index, scene in found.scenes {
+    invariant every done in 0..index {
+      if plan.verdicts.get(done) is some(:keep(_)) {
+        names_all_of(paths, found.scenes[done].name, found.inventories[done].entries)
+      }
+    }
+
     if plan.verdicts[index] is not :keep(_) { continue }
+    spec earlier = paths
     paths.push(scene.name)
-    for entry in found.inventories[index].entries {
+    for at, entry in found.inventories[index].entries {
+      invariant every path: Text {
+        if earlier.has(path) { paths.has(path) }
+      }
+
+      invariant names_all_of(paths, scene.name, found.inventories[index].entries[..at])
+
       if entry.stat.kind is :file | :folder { paths.push("{scene.name}/{entry.name}") }
     }
   }
@@ -32,7 +66,20 @@ fn sync_survivors(archive: io.Folder, found: Survey, plan: Plan) {
   archive.sync()  // This also covers a rename that an earlier run made just before it was killed.
 }
 
+// Whether a scene's folder has been listed again, and had just what the survey found in it.
+spec fn was_seen_unchanged(archive: io.Folder, found: Survey, index: Size) -> Bool {
+  index < found.scenes.size and any io.Folder.subfolder(parent, name) returned folder {
+    parent == archive
+      and name == found.scenes[index].name
+      and any io.Folder.walk(walked, below) returned entries {
+        walked == folder and below == "" and entries == found.inventories[index].entries
+      }
+  }
+}
+
 fn is_as_surveyed(archive: io.Folder, found: Survey, index: Size) -> Bool {
+  claim if succeeds and result { was_seen_unchanged(archive, found, index) }
+
   name = found.scenes[index].name
   entries = survey.entries_of(archive.subfolder(name)) catch io.Error { reason: :missing, .. } {
     return false
@@ -50,6 +97,11 @@ fn check_can_empty(folder: io.Folder) {
 
 // The survey may be hours old by now, and other programs needn't respect the lock.
 fn check_removable(archive: io.Folder, found: Survey, index: Size, stand_ins: [Size]) {
+  claim if succeeds { was_seen_unchanged(archive, found, index) }
+  claim if succeeds {
+    every stand_in in stand_ins { was_seen_unchanged(archive, found, stand_in) }
+  }
+
   for stand_in in stand_ins {
     if not is_as_surveyed(archive, found, stand_in) {
       fail Obstacle.stand_in_changed(found.scenes[stand_in].name)
@@ -96,6 +148,21 @@ pub fn carry_out(archive: io.Folder, found: Survey, plan: Plan) -> Outcome {
   // A scene is never deleted where it stands.
   claim before io.Folder.remove_tree(_, name, _) {
     survey.is_hidden(name) and every scene in found.scenes { scene.name != name }
+  }
+
+  // Nothing goes until the survivors are synced. That's slow, so it comes before the checks too.
+  claim before io.Folder.rename_new { are_survivors_synced(archive, found, plan) }
+  claim before io.Folder.remove_tree { are_survivors_synced(archive, found, plan) }
+  claim before check_removable { are_survivors_synced(archive, found, plan) }
+
+  // The latest check before each removal was of that scene and its stand-ins, and it passed.
+  claim before io.Folder.rename_new(_, name, _, _, _) {
+    last check_removable(folder, surveyed, index, stand_ins) returned _
+      and folder == archive
+      and surveyed == found
+      and found.scenes.get(index)?.name == name
+      and plan.verdicts.get(index) is some(:remove(planned))
+      and planned == stand_ins
   }
 
   claim never uses files except [
