@@ -118,14 +118,28 @@ fn check_removable(archive: io.Folder, found: Survey, index: Size, stand_ins: [S
   }
 }
 
+spec fn was_removed(found: Survey, index: Size) -> Bool {
+  any io.Folder.rename_new(_, name, hidden) returned _ {
+    found.scenes.get(index)?.name == name and io.Folder.remove_tree(path: hidden) returned _
+  }
+}
+
 fn remove_scene(archive: io.Folder, found: Survey, index: Size, stand_ins: [Size]) {
+  // A scene leaves the archive by a rename to a name that the next run knows for a leftover.
+  claim before io.Folder.rename_new(_, _, hidden) { survey.has_leftover_form(hidden) }
+  claim if succeeds { was_removed(found, index) }
+
   check_removable(archive, found, index, stand_ins)
   hidden = survey.leftover_name(found.inventories[index])
   archive.rename_new(found.scenes[index].name, hidden)
   archive.remove_tree(hidden)
 }
 
-// Fails only if it has removed nothing. After that, one scene's trouble doesn't stop the others.
+spec fn Outcome.reports(self, name: Str) -> Bool {
+  any setback in @setbacks { setback.name == name }
+}
+
+// One scene's trouble doesn't stop the others.
 pub fn carry_out(archive: io.Folder, found: Survey, plan: Plan) -> Outcome {
   // Only a scene that the plan removes is taken out of the archive, and never one that stays.
   claim before io.Folder.rename_new(_, name, _, _, _) {
@@ -165,6 +179,27 @@ pub fn carry_out(archive: io.Folder, found: Survey, plan: Plan) -> Outcome {
       and planned == stand_ins
   }
 
+  // It fails only if it has removed nothing.
+  claim if fails {
+    io.Folder.rename_new never called and io.Folder.remove_tree never called
+  }
+
+  // Each scene that the plan removes is either gone, files and all, or reported as a setback.
+  claim if succeeds {
+    every index, scene in found.scenes {
+      if plan.verdicts.get(index) is some(:remove(_)) {
+        result.removed.has(index) or result.reports(scene.name)
+      }
+    }
+  }
+
+  claim if succeeds {
+    every index in result.removed { was_removed(found, index) }
+  }
+
+  // All of that is done in the archive itself.
+  claim before io.Folder.rename_new(folder, _, _, _, into) { folder == archive and into is none }
+  claim before io.Folder.remove_tree(folder, _, _) { folder == archive }
   claim never uses files except [
     files.read,
     FileControl.check_write_access_in,
@@ -184,6 +219,12 @@ pub fn carry_out(archive: io.Folder, found: Survey, plan: Plan) -> Outcome {
   }
 
   for index, scene in found.scenes {
+    invariant every done in 0..index {
+      if plan.verdicts.get(done) is some(:remove(_)) {
+        outcome.removed.has(done) or outcome.reports(found.scenes[done].name)
+      }
+    }
+
     :remove(stand_ins) = plan.verdicts[index] else continue
     remove_scene(archive, found, index, stand_ins) catch e {
       why: Obstacle = match e {

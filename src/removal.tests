@@ -161,3 +161,16 @@ test "a scene that's replaced during the survey isn't judged by its old manifest
   with FileInfo = Swapper {} { expect prune() == [] }
   expect io.read_text("archive/a/scene.json") == manifest_text("2024-05-01", "0", 1)
 }
+
+test "a leftover that can't be deleted is reported, and the removals go on" {
+  Fs.write_file("archive/.clearview-removing-7/bands/red.tif", "x")
+  file_details.chmod("archive/.clearview-removing-7/bands", 0o555)
+  add_scene("a", "2024-05-01", "1", "1")
+  add_scene("b", "2024-06-01", "1", "12345")
+  archive = io.Folder.open_to_edit("archive")
+  found = survey.survey(archive, seasons.amazon)
+  outcome = carry_out(archive, found, planner.plan(found.scenes, []))
+  expect outcome.removed == [1]
+  expect outcome.setbacks
+    is [Setback { name: ".clearview-removing-7", why: :failed(io.Error { reason: :denied, .. }) }]
+}

@@ -57,7 +57,7 @@ spec fn Survey.accounts_for_all(self, listing: [io.Entry]) -> Bool {
 
 pub spec fn is_hidden(name: Str) -> Bool { name.bytes.first() == '.' }
 
-spec fn has_leftover_form(name: Str) -> Bool {
+pub spec fn has_leftover_form(name: Str) -> Bool {
   name.strip_prefix(".clearview-removing-") is some(number) and number.to_int() is not none
 }
 
