@@ -27,6 +27,40 @@ Options is cli.Cli {
   clearings as "--clearings FILE", seasons as "--seasons MONTHS"
 }
 
+// Whether the plan was made for this archive and these options, and has been printed.
+spec fn was_announced(archive: io.Folder, options: Options, found: Survey, plan: Plan) -> Bool {
+  (any survey.survey(folder, calendar) returned surveyed {
+    folder == archive and calendar == options.seasons and surveyed == found
+  })
+    and (any io.read_text(file) returned text {
+      file == options.clearings.path()
+        and clearings.parse(text) returns cleared
+        and plan == planner.plan(found.scenes, cleared)
+    })
+    and any io.write_stdout(printed) returned _ {
+      printed == report.render(found, plan, options.seasons).bytes
+    }
+}
+
+// Only `prune` changes anything, and what it carries out is the plan that it printed, for the
+// archive, the clearings and the seasons on its command line.
+claim never uses files except [
+  files.read,
+  io.Folder.open_to_edit,
+  io.Folder.lock,
+  removal.carry_out,
+]
+
+claim before removal.carry_out(archive, found, plan) {
+  any cli.read<Command> returned command {
+    command is :prune(named, options)
+      and (any io.Folder.open_to_edit(path) returned opened {
+        path == named.path() and opened == archive
+      })
+      and was_announced(archive, options, found, plan)
+  }
+}
+
 // A problem that ends the run before any scene is removed.
 data Refusal { message: Text }
 
@@ -44,6 +78,8 @@ fn read_clearings(file: cli.File) -> List<Clearing> {
 
 // Surveys the archive, and prints the plan for it.
 fn announce(archive: io.Folder, options: Options) -> (Survey, Plan) {
+  claim if succeeds { was_announced(archive, options, result.0, result.1) }
+
   cleared = read_clearings(options.clearings)
   found = survey.survey(archive, options.seasons)
   plan = planner.plan(found.scenes, cleared)
@@ -76,6 +112,10 @@ fn prune(path: Path, options: Options) -> u8 {
     io.Folder.lock,
     removal.carry_out,
   ]
+
+  claim before survey.survey(archive, _) {
+    any io.Folder.lock(locked, _, shared) returned _ { locked == archive and not shared }
+  }
 
   archive = io.Folder.open_to_edit(path)
   _lock = archive.lock()
