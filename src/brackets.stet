@@ -28,6 +28,11 @@ pub spec fn is_nearest_view(scenes: [Scene], scene: Scene, clearing: Clearing) -
   }
 }
 
+// Whether a scene shows a clearing's cell, from strictly between a date and the clearing.
+pub spec fn is_closer(scene: Scene, from: time.Date, clearing: Clearing) -> Bool {
+  scene.clear.has(clearing.cell) and is_between(from, scene.date, clearing.date)
+}
+
 // The scenes that show each cleared cell, oldest first.
 pub type Histories { by_cell: Map<Cell, List<Size>> }
 
@@ -35,12 +40,23 @@ spec fn lists(by_cell: Map<Cell, List<Size>>, cell: Cell, index: Int) -> Bool {
   by_cell.get(cell) is some(views) and any view in views { view == index }
 }
 
+spec fn is_oldest_first(scenes: [Scene], views: [Size]) -> Bool {
+  (every view in views { view < scenes.size }) and every later, view in views {
+    every earlier in 0..later { scenes[views[earlier]].date <= scenes[view].date }
+  }
+}
+
+// Whether a cell's history has just the chosen scenes that show it, in order.
+pub spec fn Histories.describes(self, scenes: [Scene], chosen: [Bool], cell: Cell) -> Bool {
+  chosen.size == scenes.size and is_oldest_first(scenes, @of(cell)) and every index: Int {
+    lists(@by_cell, cell, index)
+      == (0 <= index < scenes.size and chosen[index] and scenes[index].clear.has(cell))
+  }
+}
+
 pub fn Histories.among(scenes: [Scene], chosen: [Bool], clearings: [Clearing]) -> Histories {
   require chosen.size == scenes.size
-  claim every clearing in clearings, index: Int {
-    lists(result.by_cell, clearing.cell, index)
-      == (0 <= index < scenes.size and chosen[index] and scenes[index].clear.has(clearing.cell))
-  }
+  claim every clearing in clearings { result.describes(scenes, chosen, clearing.cell) }
 
   cleared = Set.of(clearings.map(clearing => clearing.cell))
   var by_cell = Map<Cell, List<Size>>()
@@ -55,9 +71,24 @@ pub fn Histories.among(scenes: [Scene], chosen: [Bool], clearings: [Clearing]) -
           and scenes[other].clear.has(cell))
     }
 
+    invariant every cell: Cell {
+      if by_cell.get(cell) is some(views) { is_oldest_first(scenes, views) }
+    }
+
     if not chosen[index] { continue }
     spec earlier = by_cell
+    prove every other in by_date[..done] { scenes[other].date <= scenes[index].date }
     for at, cell in scenes[index].clear {
+      invariant every place: Cell {
+        if by_cell.get(place) is some(views) { is_oldest_first(scenes, views) }
+      }
+
+      invariant every place: Cell {
+        if by_cell.get(place) is some(views) {
+          every view in views { scenes[view].date <= scenes[index].date }
+        }
+      }
+
       invariant every place: Cell, other: Int {
         lists(by_cell, place, other)
           == (lists(earlier, place, other)
@@ -76,6 +107,13 @@ pub fn Histories.of(self, cell: Cell) -> [Size] { @by_cell.get(cell) else [] }
 // Returns the next view of a clearing's cell on the way from a date to the clearing, if there's one
 // strictly between them.
 pub fn Histories.closer_view(self, scenes: [Scene], from: time.Date, clearing: Clearing) -> Size? {
+  proved require is_oldest_first(scenes, @of(clearing.cell))
+  claim if result is some(view) {
+    @of(clearing.cell).has(view) and is_between(from, scenes[view].date, clearing.date)
+  } else {
+    every view in @of(clearing.cell) { not is_between(from, scenes[view].date, clearing.date) }
+  }
+
   views = @of(clearing.cell)
   if from < clearing.date {
     next = try views.get(views.partition_point(index => scenes[index].date <= from))

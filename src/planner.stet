@@ -21,34 +21,163 @@ pub data Gap { clearing: Clearing, side: Side }
 // There's a verdict for each scene, in the same order.
 pub data Plan { verdicts: List<Verdict>, gaps: List<Gap> }
 
+spec fn Plan.kept(self) -> [Bool] { @verdicts.map(verdict => verdict is :keep(_)) }
+
+// Whether a scene shows a cell that no other survivor does in its season.
+spec fn is_sole_view(scenes: [Scene], kept: [Bool], index: Int, cell: Cell) -> Bool {
+  scenes.get(index) is some(scene)
+    and scene.clear.has(cell)
+    and not coverage.is_shown_by_another(scenes, kept, Look { season: scene.season, cell }, index)
+}
+
+// Whether a scene shows a clearing's cell, and no survivor does from a date in between.
+spec fn is_bracket(scenes: [Scene], kept: [Bool], index: Int, clearing: Clearing) -> Bool {
+  scenes.get(index) is some(scene)
+    and scene.clear.has(clearing.cell)
+    and not any other in 0..min(scenes.size, kept.size) {
+      kept[other] and brackets.is_closer(scenes[other], scene.date, clearing)
+    }
+}
+
+spec fn is_needed(scenes: [Scene], clearings: [Clearing], kept: [Bool], index: Int) -> Bool {
+  (any cell: Cell { is_sole_view(scenes, kept, index, cell) })
+    or any clearing in clearings { is_bracket(scenes, kept, index, clearing) }
+}
+
+// Whether the reasons are all that would be lost with a scene, and nothing else.
+spec fn Reasons.are_exact(
+  self,
+  scenes: [Scene],
+  clearings: [Clearing],
+  kept: [Bool],
+  index: Int,
+) -> Bool {
+  (every cell: Cell {
+    @sole_cells.has(cell) == is_sole_view(scenes, kept, index, cell)
+  })
+    and every clearing: Clearing {
+      @clearings.has(clearing)
+        == (clearings.has(clearing) and is_bracket(scenes, kept, index, clearing))
+    }
+}
+
+// Whether the stand-ins show each of a scene's cells in its season, and are closer than it is to
+// each clearing that it shows.
+pub spec fn can_replace(
+  stand_ins: [Size],
+  scene: Scene,
+  scenes: [Scene],
+  clearings: [Clearing],
+) -> Bool {
+  (every cell in scene.clear {
+    any other in stand_ins {
+      other < scenes.size and coverage.shows(scenes[other], Look { season: scene.season, cell })
+    }
+  })
+    and every clearing in clearings {
+      if scene.clear.has(clearing.cell) {
+        any other in stand_ins {
+          other < scenes.size and brackets.is_closer(scenes[other], scene.date, clearing)
+        }
+      }
+    }
+}
+
 // The scenes that are kept, indexed by what they show.
 type Survivors {
   kept: List<Bool>,
   viewers: Viewers,
   histories: Histories,
   clearings_at: Map<Cell, List<Clearing>>,
+  listed: ProofOnly<List<Clearing>>,
+}
+
+spec fn Survivors.describes(self, scenes: [Scene]) -> Bool {
+  @viewers.describes(scenes, @kept)
+    and (every clearing in @listed { @histories.describes(scenes, @kept, clearing.cell) })
+    and every cell: Cell, clearing: Clearing {
+      (@clearings_at.get(cell) is some(here) and here.has(clearing))
+        == (@listed.has(clearing) and clearing.cell == cell)
+    }
 }
 
 fn Survivors.new(scenes: [Scene], take kept: List<Bool>, clearings: [Clearing]) -> Survivors {
+  claim result.kept == old kept and result.listed == clearings and result.describes(scenes)
+
   Survivors {
     viewers: Viewers.among(scenes, kept),
     histories: Histories.among(scenes, kept, clearings),
     clearings_at: clearings.group_by(clearing => clearing.cell),
     kept,
+    listed: proof_only(clearings),
   }
 }
 
 fn Survivors.verdict(self, scenes: [Scene], index: Size) -> Verdict {
+  proved require @describes(scenes)
   claim (result is :keep(_)) == @kept[index]
+  claim if result is :keep(reasons) | :hold(reasons) {
+    reasons.are_exact(scenes, @listed, @kept, index)
+  }
+
+  claim (result is :hold(_)) == (not @kept[index] and is_needed(scenes, @listed, @kept, index))
+  claim if result is :remove(stand_ins) {
+    (every other in stand_ins { @kept.get(other) == true })
+      and can_replace(stand_ins, scenes[index], scenes, @listed)
+  }
 
   scene = scenes[index]
   var stand_ins = Set<Size>(), clearings = List<Clearing>()
-  for cell in scene.clear {
+  for at, cell in scene.clear {
+    invariant every other in stand_ins { @kept.get(other) == true }
+    invariant every done in scene.clear[..at] {
+      if coverage.is_shown_by_another(
+        scenes,
+        @kept,
+        Look { season: scene.season, cell: done },
+        -1,
+      ) {
+        any other in stand_ins {
+          coverage.shows(scenes[other], Look { season: scene.season, cell: done })
+        }
+      }
+    }
+
+    invariant every clearing: Clearing {
+      clearings.has(clearing)
+        == (@listed.has(clearing)
+          and scene.clear[..at].has(clearing.cell)
+          and is_bracket(scenes, @kept, index, clearing))
+    }
+
+    invariant every clearing in @listed {
+      if scene.clear[..at].has(clearing.cell) {
+        clearings.has(clearing)
+          or any other in stand_ins { brackets.is_closer(scenes[other], scene.date, clearing) }
+      }
+    }
+
     if @viewers.of(Look { season: scene.season, cell }).first() is some(viewer) {
       stand_ins.add(viewer)
     }
 
-    for clearing in @clearings_at.get(cell) else continue {
+    here = @clearings_at.get(cell) else continue
+    spec earlier = stand_ins
+    for next, clearing in here {
+      invariant every other in earlier { stand_ins.has(other) }
+      invariant every other in stand_ins { @kept.get(other) == true }
+      invariant every one: Clearing {
+        clearings.has(one)
+          == (@listed.has(one)
+            and (scene.clear[..at].has(one.cell) or here[..next].has(one))
+            and is_bracket(scenes, @kept, index, one))
+      }
+
+      invariant every one in here[..next] {
+        clearings.has(one)
+          or any other in stand_ins { brackets.is_closer(scenes[other], scene.date, one) }
+      }
+
       match @histories.closer_view(scenes, scene.date, clearing) {
         some(closer) => stand_ins.add(closer)
         none => clearings.push(clearing)
@@ -57,6 +186,13 @@ fn Survivors.verdict(self, scenes: [Scene], index: Size) -> Verdict {
   }
 
   reasons = Reasons { sole_cells: @viewers.sole_cells(scene, index, @kept), clearings }
+
+  // If there are any reasons, the first of them shows that the scene is needed.
+  prove if reasons.sole_cells.first() is some(cell) { is_sole_view(scenes, @kept, index, cell) }
+  prove if reasons.clearings.first() is some(clearing) {
+    @listed.has(clearing) and is_bracket(scenes, @kept, index, clearing)
+  }
+
   if @kept[index] { return :keep(reasons) }
   if reasons.sole_cells.is_empty() and reasons.clearings.is_empty() {
     return :remove(stand_ins.keys().sorted())
@@ -120,6 +256,28 @@ pub fn plan(scenes: [Scene], clearings: [Clearing]) -> Plan {
     if result.verdicts[index] is :keep(_) { scene.is_complete }
   }
 
+  // The reasons for keeping or holding a scene are exactly what depends on it.
+  claim every index, verdict in result.verdicts {
+    if verdict is :keep(reasons) | :hold(reasons) {
+      reasons.are_exact(scenes, clearings, result.kept(), index)
+    }
+  }
+
+  // A scene that's removed has stand-ins, which all survive, and which show all that it did.
+  claim every index, verdict in result.verdicts {
+    if verdict is :remove(stand_ins) {
+      (every other in stand_ins { result.verdicts.get(other) is some(:keep(_)) })
+        and can_replace(stand_ins, scenes[index], scenes, clearings)
+    }
+  }
+
+  // A scene with missing files is held just when repairing it would add to the survivors' views.
+  claim every index, scene in scenes {
+    if not scene.is_complete {
+      (result.verdicts[index] is :hold(_)) == is_needed(scenes, clearings, result.kept(), index)
+    }
+  }
+
   bracketing = brackets.find(scenes, clearings)
   pinned = pin(scenes, bracketing)
   kept = coverage.thin(scenes, pinned, thrift.drop_order(scenes, pinned))
@@ -138,5 +296,6 @@ pub fn plan(scenes: [Scene], clearings: [Clearing]) -> Plan {
     }
   }
 
+  prove verdicts.map(verdict => verdict is :keep(_)) == survivors.kept
   Plan { verdicts, gaps: find_gaps(scenes, clearings, bracketing) }
 }
