@@ -132,6 +132,11 @@ fn nearest_views(scenes: [Scene], views: [Size], date: time.Date) -> List<Size> 
       == not any other in views { is_between(scenes[index].date, scenes[other].date, date) }
   }
 
+  claim every index in views {
+    result.has(index)
+      or any other in result { is_between(scenes[index].date, scenes[other].date, date) }
+  }
+
   var last: time.Date? = none, first: time.Date? = none
   for at, index in views {
     invariant if last is some(day) {
@@ -158,6 +163,34 @@ fn nearest_views(scenes: [Scene], views: [Size], date: time.Date) -> List<Size> 
   views.filter(index => (last else date) <= scenes[index].date <= (first else date))
 }
 
+// Whether every other view of a clearing's cell has one of these between it and the clearing.
+pub spec fn hide_other_views(scenes: [Scene], nearest: [Size], clearing: Clearing) -> Bool {
+  every index, scene in scenes {
+    if is_view_of(scene, clearing.cell) and not nearest.has(index) {
+      any other in nearest {
+        other < scenes.size and is_closer(scenes[other], scene.date, clearing)
+      }
+    }
+  }
+}
+
+fn Histories.bracket(self, scenes: [Scene], clearing: Clearing) -> List<Size> {
+  proved require @describes(scenes, scenes.map(scene => scene.is_complete), clearing.cell)
+  claim every index, scene in scenes {
+    result.has(index) == is_nearest_view(scenes, scene, clearing)
+  }
+
+  claim hide_other_views(scenes, result, clearing)
+
+  views = @of(clearing.cell)
+  prove every index, scene in scenes { views.has(index) == is_view_of(scene, clearing.cell) }
+  prove every index in views {
+    index < scenes.size and is_view_of(scenes[index], clearing.cell)
+  }
+
+  nearest_views(scenes, views, clearing.date)
+}
+
 // Returns, for each clearing, the complete scenes that bracket it: the last clear views before it,
 // any from its own day, and the first ones after it.
 pub fn find(scenes: [Scene], clearings: [Clearing]) -> List<List<Size>> {
@@ -168,6 +201,8 @@ pub fn find(scenes: [Scene], clearings: [Clearing]) -> List<List<Size>> {
     }
   }
 
+  claim every at, clearing in clearings { hide_other_views(scenes, result[at], clearing) }
+
   histories = Histories.among(scenes, scenes.map(scene => scene.is_complete), clearings)
-  clearings.map(clearing => nearest_views(scenes, histories.of(clearing.cell), clearing.date))
+  clearings.map(clearing => histories.bracket(scenes, clearing))
 }

@@ -16,6 +16,17 @@ pub spec fn is_shown_by_another(scenes: [Scene], chosen: [Bool], look: Look, exc
   }
 }
 
+// Whether a scene shows a cell that no other chosen one does in its season.
+pub spec fn is_sole_view(scenes: [Scene], chosen: [Bool], index: Int, cell: Cell) -> Bool {
+  scenes.get(index) is some(scene)
+    and scene.clear.has(cell)
+    and not is_shown_by_another(scenes, chosen, Look { season: scene.season, cell }, index)
+}
+
+pub spec fn has_sole_view(scenes: [Scene], chosen: [Bool], index: Int) -> Bool {
+  any cell: Cell { is_sole_view(scenes, chosen, index, cell) }
+}
+
 // Whether the chosen scenes show every look that a complete scene does.
 pub spec fn covers(scenes: [Scene], chosen: [Bool]) -> Bool {
   every index in 0..scenes.size, look: Look {
@@ -92,13 +103,21 @@ pub fn thin(scenes: [Scene], pinned: [Bool], order: [Size]) -> List<Bool> {
   }
 
   claim covers(scenes, result)
+  claim every index in order {
+    if result.get(index) == true and not pinned[index] { has_sole_view(scenes, result, index) }
+  }
 
   var kept = scenes.map(scene => scene.is_complete)
   viewers = Viewers.among(scenes, kept)
-  for index in order {
-    if not pinned[index] and viewers.sole_cells(scenes[index], index, kept).is_empty() {
-      kept[index] = false
+  for done, index in order {
+    invariant every tried in order[..done] {
+      if kept.get(tried) == true and not pinned[tried] { has_sole_view(scenes, kept, tried) }
     }
+
+    if pinned[index] { continue }
+    sole_cells = viewers.sole_cells(scenes[index], index, kept)
+    prove if sole_cells.first() is some(cell) { is_sole_view(scenes, kept, index, cell) }
+    if sole_cells.is_empty() { kept[index] = false }
   }
 
   kept

@@ -23,13 +23,6 @@ pub data Plan { verdicts: List<Verdict>, gaps: List<Gap> }
 
 spec fn Plan.kept(self) -> [Bool] { @verdicts.map(verdict => verdict is :keep(_)) }
 
-// Whether a scene shows a cell that no other survivor does in its season.
-spec fn is_sole_view(scenes: [Scene], kept: [Bool], index: Int, cell: Cell) -> Bool {
-  scenes.get(index) is some(scene)
-    and scene.clear.has(cell)
-    and not coverage.is_shown_by_another(scenes, kept, Look { season: scene.season, cell }, index)
-}
-
 // Whether a scene shows a clearing's cell, and no survivor does from a date in between.
 spec fn is_bracket(scenes: [Scene], kept: [Bool], index: Int, clearing: Clearing) -> Bool {
   scenes.get(index) is some(scene)
@@ -40,7 +33,7 @@ spec fn is_bracket(scenes: [Scene], kept: [Bool], index: Int, clearing: Clearing
 }
 
 spec fn is_needed(scenes: [Scene], clearings: [Clearing], kept: [Bool], index: Int) -> Bool {
-  (any cell: Cell { is_sole_view(scenes, kept, index, cell) })
+  coverage.has_sole_view(scenes, kept, index)
     or any clearing in clearings { is_bracket(scenes, kept, index, clearing) }
 }
 
@@ -53,7 +46,7 @@ spec fn Reasons.are_exact(
   index: Int,
 ) -> Bool {
   (every cell: Cell {
-    @sole_cells.has(cell) == is_sole_view(scenes, kept, index, cell)
+    @sole_cells.has(cell) == coverage.is_sole_view(scenes, kept, index, cell)
   })
     and every clearing: Clearing {
       @clearings.has(clearing)
@@ -188,7 +181,10 @@ fn Survivors.verdict(self, scenes: [Scene], index: Size) -> Verdict {
   reasons = Reasons { sole_cells: @viewers.sole_cells(scene, index, @kept), clearings }
 
   // If there are any reasons, the first of them shows that the scene is needed.
-  prove if reasons.sole_cells.first() is some(cell) { is_sole_view(scenes, @kept, index, cell) }
+  prove if reasons.sole_cells.first() is some(cell) {
+    coverage.is_sole_view(scenes, @kept, index, cell)
+  }
+
   prove if reasons.clearings.first() is some(clearing) {
     @listed.has(clearing) and is_bracket(scenes, @kept, index, clearing)
   }
@@ -256,6 +252,15 @@ pub fn plan(scenes: [Scene], clearings: [Clearing]) -> Plan {
     if result.verdicts[index] is :keep(_) { scene.is_complete }
   }
 
+  // Every survivor is necessary, and a complete scene that isn't one is removed.
+  claim every index, verdict in result.verdicts {
+    if verdict is :keep(_) { is_needed(scenes, clearings, result.kept(), index) }
+  }
+
+  claim every index, scene in scenes {
+    if result.verdicts[index] is :hold(_) { not scene.is_complete }
+  }
+
   // The reasons for keeping or holding a scene are exactly what depends on it.
   claim every index, verdict in result.verdicts {
     if verdict is :keep(reasons) | :hold(reasons) {
@@ -293,6 +298,18 @@ pub fn plan(scenes: [Scene], clearings: [Clearing]) -> Plan {
           -1,
         )
       }
+    }
+  }
+
+  prove every index in 0..scenes.size {
+    if survivors.kept[index] { is_needed(scenes, clearings, survivors.kept, index) }
+  } by {
+    cases pinned[index]
+  }
+
+  prove every index in 0..scenes.size {
+    if scenes[index].is_complete and not survivors.kept[index] {
+      every clearing in clearings { not is_bracket(scenes, survivors.kept, index, clearing) }
     }
   }
 

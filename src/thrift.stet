@@ -116,6 +116,8 @@ fn Cover.improve(edit self) {
 
 // Returns every scene, in the order in which to try dropping them, which puts the picks last.
 pub fn drop_order(scenes: [Scene], pinned: [Bool]) -> List<Size> {
+  claim every index in 0..scenes.size { result.has(index) }
+
   var is_picked = List.filled(scenes.size, false)
   complete = positions(scenes).filter(index => scenes[index].is_complete)
   for _, season in complete.group_by(index => scenes[index].season) {
