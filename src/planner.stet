@@ -76,6 +76,17 @@ pub spec fn can_replace(
     }
 }
 
+// Whether each scene that's removed has complete stand-ins, which stay and show all of its cells.
+pub spec fn Plan.is_safe_for(self, scenes: [Scene]) -> Bool {
+  @verdicts.size == scenes.size and every index, verdict in @verdicts {
+    if verdict is :remove(stand_ins) {
+      can_replace(stand_ins, scenes[index], scenes, []) and every other in stand_ins {
+        @verdicts.get(other) is some(:keep(_)) and scenes[other].is_complete
+      }
+    }
+  }
+}
+
 // The scenes that are kept, indexed by what they show.
 type Survivors {
   kept: List<Bool>,
@@ -275,6 +286,8 @@ pub fn plan(scenes: [Scene], clearings: [Clearing]) -> Plan {
         and can_replace(stand_ins, scenes[index], scenes, clearings)
     }
   }
+
+  claim result.is_safe_for(scenes)
 
   // A scene with missing files is held just when repairing it would add to the survivors' views.
   claim every index, scene in scenes {

@@ -3,6 +3,7 @@
 import io
 import unix { FileControl }
 import ./planner { Plan }
+import ./scenes { Scene }
 import ./survey { Survey }
 
 // Why a removal that was planned didn't happen, or didn't finish.
@@ -139,8 +140,32 @@ spec fn Outcome.reports(self, name: Str) -> Bool {
   any setback in @setbacks { setback.name == name }
 }
 
+// Whether each cell that a scene shows is shown in that season by another, which is complete, has
+// been found unchanged, and hasn't been taken out.
+spec fn is_spare(archive: io.Folder, found: Survey, scene: Scene) -> Bool {
+  every cell in scene.clear {
+    any index, other in found.scenes {
+      other.name != scene.name
+        and other.is_complete
+        and other.season == scene.season
+        and other.clear.has(cell)
+        and was_seen_unchanged(archive, found, index)
+        and io.Folder.rename_new(from: other.name) never called
+    }
+  }
+}
+
 // One scene's trouble doesn't stop the others.
 pub fn carry_out(archive: io.Folder, found: Survey, plan: Plan) -> Outcome {
+  proved require plan.is_safe_for(found.scenes)
+
+  // The folder that's taken out never has the last view of a cell in its season.
+  claim before io.Folder.rename_new(_, name, _, _, _) {
+    every scene in found.scenes {
+      if scene.name == name { is_spare(archive, found, scene) }
+    }
+  }
+
   // Only a scene that the plan removes is taken out of the archive, and never one that stays.
   claim before io.Folder.rename_new(_, name, _, _, _) {
     any index, scene in found.scenes {
@@ -219,6 +244,10 @@ pub fn carry_out(archive: io.Folder, found: Survey, plan: Plan) -> Outcome {
   }
 
   for index, scene in found.scenes {
+    invariant every at, other in found.scenes {
+      if plan.verdicts[at] is :keep(_) { io.Folder.rename_new(from: other.name) never called }
+    }
+
     invariant every done in 0..index {
       if plan.verdicts.get(done) is some(:remove(_)) {
         outcome.removed.has(done) or outcome.reports(found.scenes[done].name)
