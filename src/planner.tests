@@ -1,31 +1,23 @@
-// Checks plans against the words of SPEC.md and NOTES.md, on a small map and a few dates, so that
-// overlaps and ties are common.
+// Checks plans against the words of SPEC.md and NOTES.md.
 import time
 import ./samples { cell, day, scene }
+import ./seasons { Calendar }
+import ./sketches { CalendarChoice, ClearingSketch, SceneSketch, months }
 
-const dates: [Str; 7] = [
-  "2023-06-01",
-  "2024-04-30",
-  "2024-05-01",
-  "2024-05-02",
-  "2024-08-15",
-  "2024-10-31",
-  "2024-11-01",
-]
-
-type When = Int where 0 <= it < 7
-type Column = Int where 0 <= it < 4
-type Bytes = Int where 0 <= it <= 5
-type Luck = Int where 0 <= it <= 3
-data Sketch { when: When, visible: [Bool; 4], bytes: Bytes, luck: Luck }
-
-fn Sketch.scene(self) -> Scene {
-  grid = @visible.map(is_visible => if is_visible { "1" } else { "0" }).join("")
-  scene(dates[@when], grid, @bytes, is_complete: @luck < 3)
+fn scene_of(sketch: SceneSketch, calendar: Calendar) -> Scene {
+  Scene {
+    name: "",
+    date: sketch.date(),
+    season: calendar.season_of(sketch.date()),
+    clear: sketch.places().map(((row, column)) => Cell { row: u32(row), column: u32(column) }),
+    bytes: sketch.bytes,
+    is_complete: sketch.is_complete(),
+  }
 }
 
-fn clearing_at(when: When, column: Column) -> Clearing {
-  Clearing { name: "x", date: day(dates[when]), cell: cell(column) }
+fn clearing_of(sketch: ClearingSketch) -> Clearing {
+  place = Cell { row: u32(sketch.row), column: u32(sketch.column) }
+  Clearing { name: sketch.name(), date: sketch.date(), cell: place }
 }
 
 fn views_of(scenes: [Scene], place: Cell) -> List<Scene> {
@@ -51,12 +43,20 @@ fn model_reasons(subject: Scene, others: [Scene], clearings: [Clearing]) -> Reas
       and (subject.date == last or subject.date == first or subject.date == clearing.date)
   })
 
-  Reasons { sole_cells, clearings: bracketed.sorted_by(clearing => clearing.cell.column) }
+  Reasons {
+    sole_cells,
+    clearings: bracketed.sorted_by(clearing => (clearing.cell.row, clearing.cell.column)),
+  }
 }
 
-test "a plan follows the rules" (sketches: List<Sketch>, cleared: List<(When, Column)>) {
-  scenes = sketches.map(sketch => sketch.scene())
-  clearings = cleared.first_items(3).map(((when, column)) => clearing_at(when, column))
+test "a plan follows the rules" (
+  drawn: List<SceneSketch>,
+  cleared: List<ClearingSketch>,
+  choice: CalendarChoice,
+) {
+  calendar = Calendar.read(months(choice)) else panic("those are months")
+  scenes = drawn.map(sketch => scene_of(sketch, calendar))
+  clearings = cleared.map(clearing_of)
   made = plan(scenes, clearings)
   kept =
     List.filled_by(scenes.size, index => index).filter(index => made.verdicts[index] is :keep(_))
@@ -100,7 +100,7 @@ test "a scene with missing files goes only if the survivors show all that it wou
 }
 
 test "an empty archive has gaps on both sides of a clearing" {
-  clearing = clearing_at(0, 0)
+  clearing = Clearing { name: "x", date: day("2023-06-01"), cell: cell(0) }
   expect plan([], [clearing]) == Plan {
     verdicts: [],
     gaps: [Gap { clearing, side: :before }, Gap { clearing, side: :after }],

@@ -1,0 +1,63 @@
+// What the generated tests draw archives from. The map is small and the dates are few, so that
+// overlaps and ties are common.
+import time
+import ./samples { day }
+
+const dates: [Str; 8] = [
+  "2023-06-01",
+  "2024-04-30",
+  "2024-05-01",
+  "2024-05-02",
+  "2024-08-15",
+  "2024-10-31",
+  "2024-11-01",
+  "2025-01-01",
+]
+
+// The first is the default, and the third is out of order.
+const calendars: [Str; 5] = ["5,11", "1", "11,2,8", "5,6", "1,2,3,4,5,6,7,8,9,10,11,12"]
+
+const clearing_names: [Str; 3] = ["x", "y", "km 40, north"]
+
+type When = Int where 0 <= it < 8
+type Nudge = Int where 0 <= it <= 1
+type Row = Int where 0 <= it < 3
+type Column = Int where 0 <= it < 5
+type Bytes = Int where 0 <= it <= 5
+type Luck = Int where 0 <= it <= 7
+type NameChoice = Int where 0 <= it < 3
+pub type CalendarChoice = Int where 0 <= it < 5
+
+// A grid of two rows and four columns, anywhere on a map of three rows and five columns.
+pub data SceneSketch {
+  when: When,
+  top: Nudge,
+  left: Nudge,
+  visible: [[Bool; 4]; 2],
+  bytes: Bytes,
+  luck: Luck,
+}
+
+pub data ClearingSketch { which: NameChoice, when: When, row: Row, column: Column }
+
+pub fn months(choice: CalendarChoice) -> Str { calendars[choice] }
+
+pub fn SceneSketch.date(self) -> time.Date { day(dates[@when]) }
+
+pub fn SceneSketch.is_complete(self) -> Bool { @luck < 6 }
+
+// The row and column on the map of each visible cell, row by row.
+pub fn SceneSketch.places(self) -> List<(Int, Int)> {
+  var places = List<(Int, Int)>()
+  for down, line in @visible {
+    for across, is_visible in line {
+      if is_visible { places.push((@top + down, @left + across)) }
+    }
+  }
+
+  places
+}
+
+pub fn ClearingSketch.date(self) -> time.Date { day(dates[@when]) }
+
+pub fn ClearingSketch.name(self) -> Str { clearing_names[@which] }
