@@ -3,7 +3,10 @@ import server/scenarios {
   CommandResult, check_concurrent, main_host, power_loss, read_file, run_command, start_command,
   write_file,
 }
+import ./model { World }
 import ./samples { manifest_text }
+import ./scenes { positions }
+import ./sketches { CalendarChoice, ClearingSketch, SceneSketch }
 
 const plan_command = "plan archive --clearings clearings.csv"
 const prune_command = "prune archive --clearings clearings.csv"
@@ -170,5 +173,42 @@ test "whatever fails, each scene is whole or gone, and the next prune finishes" 
 
     expect run_command(prune_command).exit_code == 0
     expect folders_left() == "a c d e f papers"
+  })
+}
+
+type SceneSketches = List<SceneSketch> where it.size <= 12
+
+test "any archive's printed plan is the model's, and a prune does just that" (
+  drawn: SceneSketches,
+  cleared: List<ClearingSketch>,
+  choice: CalendarChoice,
+) with scenarios {
+  set_time_limit(120s)
+  world = World { scenes: drawn, clearings: cleared, months: sketches.months(choice) }
+  options = if choice == 0 { "" } else { " --seasons {world.months}" }
+  scenarios.run(main, autostart: false, files: [("clearings.csv", world.clearings_file())], () => {
+    write_file("archive/list.txt", "")
+    for index, scene in drawn {
+      (manifest, picture) = model.files(scene)
+      write_file("archive/s{index}/scene.json", manifest)
+      if picture is some(bytes) { write_file("archive/s{index}/bands/red.tif", bytes) }
+    }
+
+    planned = run_command(plan_command + options)
+    expect (planned.exit_code, planned.stderr) == (0, "")
+    expected =
+      world.expected(positions(drawn).filter(index => planned.stdout.contains("keep   s{index} ")))
+    expect model.outline(planned.stdout) == expected.lines
+
+    freed = model.amount(expected.removed.map(index => drawn[index]))
+    expect run_command(prune_command + options)
+      == CommandResult { stdout: "{planned.stdout}Removed {freed}.\n" }
+    staying = positions(drawn).filter(index => not expected.removed.has(index))
+    expect folders_left()
+      == ([Text("list.txt")] + staying.map(index => "s{index}").sorted()).join(" ")
+    for index in staying {
+      (manifest, picture) = model.files(drawn[index])
+      expect files_of("s{index}") == [some(manifest), picture]
+    }
   })
 }

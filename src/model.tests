@@ -1,0 +1,171 @@
+// Works out what a plan should print, from the words of SPEC.md, NOTES.md and README.md. It shares
+// no code with the program. Which scenes to keep is partly a matter of thrift, so it's told that.
+import printf
+import time
+import ./sketches { ClearingSketch, SceneSketch }
+
+pub data World { scenes: List<SceneSketch>, clearings: List<ClearingSketch>, months: Text }
+
+// A scene's two files. The picture is absent or too long if the scene is incomplete.
+pub fn files(scene: SceneSketch) -> (Text, Text?) {
+  grid =
+    scene.visible.map(line => line.map(is_visible => if is_visible { "1" } else { "0" }).join(""))
+  manifest = `{"date":"`
+    + "{scene.date()}"
+    + `","row":`
+    + "{scene.top}"
+    + `,"column":`
+    + "{scene.left}"
+    + `,"grid":["`
+    + grid.join(`","`)
+    + `"],"files":{"bands/red.tif":`
+    + "{scene.bytes}}}"
+  if scene.luck == 7 { return (manifest, none) }
+  (manifest, "x".repeat(if scene.is_complete() { scene.bytes } else { scene.bytes + 1 }))
+}
+
+pub fn World.clearings_file(self) -> Text {
+  lines = @clearings.map(one => "\"{one.name()}\",{one.date()},{one.row},{one.column}\n")
+  "name,date,row,column\n" + lines.join("")
+}
+
+fn bytes_of(scene: SceneSketch) -> Int {
+  (manifest, picture) = files(scene)
+  manifest.size + (picture?.size else 0)
+}
+
+fn World.season(self, date: time.Date) -> Text {
+  var starts = List<(Int, Int)>()
+  for year in 2022..=2026 {
+    for month in 1..=12 {
+      if @months.split(',').has("{month}") { starts.push((year, month)) }
+    }
+  }
+
+  next = starts.count(start => start <= (Int(date.year), Int(date.month)))
+  (year, month) = starts[next - 1]
+  (end_year, end) = if starts[next].1 == 1 {
+    (starts[next].0 - 1, 12)
+  } else {
+    (starts[next].0, starts[next].1 - 1)
+  }
+
+  "{year}-{month.zero_pad(2)}..{end_year}-{end.zero_pad(2)}"
+}
+
+fn places_text(places: [(Int, Int)]) -> Text {
+  var runs = List<Text>()
+  for (row, first) in Set.of(places).keys().sorted() {
+    if places.has((row, first - 1)) { continue }
+    var last = first
+    while places.has((row, last + 1)) { last += 1 }
+    runs.push(if last == first { "r{row}c{first}" } else { "r{row}c{first}-{last}" })
+  }
+
+  runs.join(" ")
+}
+
+fn list_places(places: [(Text, (Int, Int))]) -> List<Text> {
+  places
+    .group_by(place => copy place.0)
+    .map((label, group) => "{label}: {places_text(group.map(place => place.1))}")
+}
+
+// What would be lost with a scene, if it were complete and only the others were left.
+fn World.reasons(self, scene: SceneSketch, others: [SceneSketch]) -> List<Text> {
+  var lost = List<(Text, (Int, Int))>()
+  season = @season(scene.date())
+  for place in scene.places() {
+    seen = others.filter(other => other.places().has(place)).map(other => other.date())
+    if seen.all(date => @season(date) != season) { lost.push(("only view in {season}", place)) }
+    for clearing in @clearings.filter(one => (Int(one.row), Int(one.column)) == place) {
+      taken = scene.date()
+      cleared = clearing.date()
+      event = "{clearing.name()} ({cleared})"
+      if taken == cleared { lost.push(("view on the day of {event}", place)) }
+      if taken < cleared and not seen.any(date => taken < date < cleared) {
+        lost.push(("last view before {event}", place))
+      }
+
+      if taken > cleared and not seen.any(date => cleared < date < taken) {
+        lost.push(("first view after {event}", place))
+      }
+    }
+  }
+
+  list_places(lost)
+}
+
+fn World.gaps(self) -> List<Text> {
+  var gaps = List<(Text, (Int, Int))>()
+  for clearing in @clearings {
+    place = (Int(clearing.row), Int(clearing.column))
+    views = @scenes.filter(scene => scene.is_complete() and scene.places().has(place))
+    event = "{clearing.name()} ({clearing.date()})"
+    if views.all(view => view.date() >= clearing.date()) {
+      gaps.push(("gap    no view before {event}", place))
+    }
+
+    if views.all(view => view.date() <= clearing.date()) {
+      gaps.push(("gap    no view after {event}", place))
+    }
+  }
+
+  list_places(gaps)
+}
+
+pub fn amount(scenes: [SceneSketch]) -> Text {
+  "{scenes.size.with_noun("scene", "scenes")} ({printf.format_size(scenes.sum(bytes_of), :decimal)})"
+}
+
+// Each of the lines has the details that are indented below it, which may come in any order.
+pub data Expected { lines: Map<Text, List<Text>>, removed: List<Size> }
+
+// Scene n is called sn. It fails the test if the kept scenes break a rule.
+pub fn World.expected(self, kept: [Size]) -> Expected {
+  var lines = Map<Text, List<Text>>(), held = List<Size>(), removed = List<Size>()
+  for index, scene in @scenes {
+    reasons = @reasons(scene, kept.filter(other => other != index).map(other => @scenes[other]))
+    expect kept.has(index) == (scene.is_complete() and not reasons.is_empty())
+
+    var action = "keep  ", details = List<Text>()
+    if scene.luck == 6 {
+      details.push("bands/red.tif has {scene.bytes + 1} bytes, and should have {scene.bytes}")
+    }
+
+    if scene.luck == 7 { details.push("bands/red.tif is missing") }
+    if kept.has(index) {
+      details.append(reasons)
+    } else if reasons.is_empty() {
+      action = "remove"
+      removed.push(index)
+    } else {
+      action = "hold  "
+      held.push(index)
+      details.append(reasons.map(reason => "if repaired, {reason}"))
+    }
+
+    lines["{action} s{index} ({scene.date()}, {bytes_of(scene)} B)"] = details.sorted()
+  }
+
+  for gap in @gaps() { lines[gap] = [] }
+  amounts = [copy kept, held, removed].map(which => amount(which.map(index => @scenes[index])))
+  lines["Plan: keep {amounts[0]}, hold {amounts[1]}, remove {amounts[2]}, skip 0."] = []
+  Expected { lines, removed }
+}
+
+// Reads a printed plan into the form of `Expected.lines`.
+pub fn outline(printed: Str) -> Map<Text, List<Text>> {
+  var lines = Map<Text, List<Text>>(), heading = ""
+  for line in printed.lines() {
+    if line.strip_prefix("         ") is some(detail) {
+      lines[heading] = (lines[heading] + [Text(detail)]).sorted()
+    } else {
+      expect not lines.has(line)
+      heading = line
+      lines[heading] = []
+    }
+  }
+
+  lines
+}
