@@ -3,6 +3,7 @@ import server/scenarios {
   CommandResult, check_concurrent, main_host, power_loss, read_file, run_command, start_command,
   write_file,
 }
+import unix { FileControl }
 import ./model { World }
 import ./samples { manifest_text }
 import ./scenes { positions }
@@ -119,6 +120,34 @@ test "a prune that can't print its plan removes nothing" with scenarios {
     process = start_command(prune_command)
     process.close_output()
     expect process.wait_for_exit(1m) == 2
+    expect folders_left() == "a b c d e f g papers"
+  })
+}
+
+test "a removal that fails is reported and not counted, and the others go on" with scenarios {
+  with_archive(() => {
+    FileControl.check_write_access_in.answer_next(:failed(:denied))
+    expect run_command(prune_command) == CommandResult {
+      exit_code: 1,
+      stdout: "{expected_plan}Removed 1 scene (86 B).\n",
+      stderr: "clearview: couldn't remove b: archive/b: access is denied\n",
+    }
+
+    expect folders_left() == "a b c d e f papers"
+  })
+}
+
+test "a prune with a bad list of clearings, or none, removes nothing" with scenarios {
+  with_archive(() => {
+    write_file("clearings.csv", "")
+    expect run_command(prune_command) == CommandResult {
+      exit_code: 2,
+      stderr: "clearview: clearings.csv: the first line must name the columns name, date, row and column\n",
+    }
+
+    write_file("clearings.csv", "name,date,row,column\nx,2024-08-10,0,0\nx,2024-08-10,0")
+    expect run_command(prune_command).exit_code == 2
+    expect run_command("prune archive --clearings nowhere.csv").exit_code == 2
     expect folders_left() == "a b c d e f g papers"
   })
 }
