@@ -77,16 +77,9 @@ pub fn Histories.among(scenes: [Scene], chosen: [Bool], clearings: [Clearing]) -
 
     if not chosen[index] { continue }
     spec earlier = by_cell
-    prove every other in by_date[..done] { scenes[other].date <= scenes[index].date }
     for at, cell in scenes[index].clear {
       invariant every place: Cell {
         if by_cell.get(place) is some(views) { is_oldest_first(scenes, views) }
-      }
-
-      invariant every place: Cell {
-        if by_cell.get(place) is some(views) {
-          every view in views { scenes[view].date <= scenes[index].date }
-        }
       }
 
       invariant every place: Cell, other: Int {

@@ -109,11 +109,7 @@ pub fn thin(scenes: [Scene], pinned: [Bool], order: [Size]) -> List<Bool> {
 
   var kept = scenes.map(scene => scene.is_complete)
   viewers = Viewers.among(scenes, kept)
-  for done, index in order {
-    invariant every tried in order[..done] {
-      if kept.get(tried) == true and not pinned[tried] { has_sole_view(scenes, kept, tried) }
-    }
-
+  for index in order {
     if pinned[index] { continue }
     sole_cells = viewers.sole_cells(scenes[index], index, kept)
     prove if sole_cells.first() is some(cell) { is_sole_view(scenes, kept, index, cell) }

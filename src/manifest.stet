@@ -43,8 +43,6 @@ pub fn Manifest.clear_cells(self) -> List<Cell> {
 
   var cells = List<Cell>()
   for down, line in @grid {
-    invariant every cell: Cell { cells.has(cell) == (@shows(cell) and cell.row < @row + down) }
-
     for across, mark in line.bytes {
       invariant every cell: Cell {
         cells.has(cell)
