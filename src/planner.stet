@@ -287,7 +287,7 @@ pub fn plan(scenes: [Scene], clearings: [Clearing]) -> Plan {
     }
   }
 
-  claim result.is_safe_for(scenes)
+  claim result.is_safe_for(scenes)  // `removal.carry_out` accepts no other plan.
 
   // A scene with missing files is held just when repairing it would add to the survivors' views.
   claim every index, scene in scenes {

@@ -65,6 +65,27 @@ test "whatever isn't plainly one scene is skipped, and the rest are still read" 
   ]
 }
 
+test "a scene's folder is read all the way down" {
+  deep = ".a/b/c/d/e/f"
+  listed = manifest_text("2024-06-01", "01", 5).replace("bands", deep)
+  Fs.write_file("archive/a/scene.json", listed)
+  Fs.write_file("archive/a/{deep}/red.tif", "12345")
+  expect look().scenes is [Scene { is_complete: true, .. }]
+  add_scene("a/{deep}")
+  expect look().skipped.map(skipped => skipped.why) == [:holds_another_scene("{deep}/scene.json")]
+}
+
+test "only a folder with just the right name is a leftover" {
+  names = ["7", "clearview-removing-7", ".7", ".clearview-removing-", ".clearview-removing-7.bak"]
+  for name in names { add_scene(name) }
+  add_scene(".clearview-removing-7")
+  Fs.write_file("archive/.clearview-removing-8", "")
+  file_details.make_symlink("7", "archive/.clearview-removing-9")
+  found = look()
+  expect found.leftovers == [".clearview-removing-7"] and found.skipped.is_empty()
+  expect found.scenes.map(each_scene => each_scene.name) == ["7", "clearview-removing-7"]
+}
+
 test "a scene is skipped while one of its files is open for writing" {
   add_scene("a")
   file = io.open_to_write("archive/a/bands/red.tif")
