@@ -72,24 +72,61 @@ A change in the instant between that check and the rename isn't noticed, so run 
 same lock: `flock --shared ARCHIVE COMMAND`. On NFS, that lock may cover only one machine.
 
 ## What's proved, and what's tested
-Proved, for any scenes and clearings that the planner is given:
+### Proved
+Reading the inputs:
+- A scene's name, date and visible cells are those of its folder and the `scene.json` in it, and
+  its season is the latest that has begun by that date.
+- A scene is complete just when its folder's listing has each of its files, as a regular file of
+  the right size.
+- Each folder in the archive's listing that isn't hidden is a scene or is recorded as skipped. No
+  name counts as two scenes. A leftover always has a hidden name, and a scene never does.
+- Each line that the CSV reader returns reaches the planner, and no other clearing does.
+
+The plan, for any scenes and clearings:
 - Every cell that a complete scene shows in a season is shown in that season by one that's kept.
 - The last clear views before a clearing, the first ones after it and any from its own day are kept.
 - Only complete scenes count toward either of those.
+- Every scene that's kept is the only survivor to show some cell in its season, or is one of a
+  clearing's views. Every other complete scene is removed.
+- A scene with missing files is held just when it would be needed in that way if it were repaired.
+- The reasons for keeping or holding a scene are exactly the cells and clearings that need it.
+- A removed scene's stand-ins are kept. They show each of its cells in its season, and each cleared
+  cell of it from a date between its own and the clearing's.
 
-Also proved:
-- A date is put in the latest season that has begun.
-- A scene is complete just when the folder's listing has each of its files, as a regular file of the
-  right size. The files' contents aren't checked.
-- `plan` only reads and locks the archive. `prune` takes out only scenes that the plan removes, and
-  deletes files only from a folder that it took out or that the survey found left over.
+Removing:
+- Only `prune` changes the archive. It locks it before the survey, and carries out only the plan
+  that it has printed, for the archive, clearings and seasons on its command line.
+- The kept scenes are synced before anything is renamed or deleted.
+- Only a scene that the plan removes is taken out, and only after it and its stand-ins were listed
+  again and found unchanged. So it never has the last view of a cell in its season.
+- Files are deleted only from a leftover, or from a folder that has been durably renamed to a
+  leftover's name.
+- Each planned removal is either finished or recorded as a failure.
 
-Only tested:
-- Reading the folders, manifests and clearings, recognizing leftovers, and printing the plan.
-- That every survivor is necessary, its reasons are exact, and the right scenes are held. These are
-  compared with a plain model on generated archives.
+### Where the proofs stop
+- They're about what the system's calls returned, and take a sync or a rename at its word. They
+  don't cover a change after the last check.
+- "Unchanged" means the same names, sizes, times and inodes. Pictures are never read.
+- They begin at the rows that the library's CSV reader returns, and at the options as parsed.
+- They end at the plan's verdicts and reasons. The text is proved to be made from that same plan,
+  but not to say the right thing.
+- They don't say that a run finishes, or that it reads or removes anything: a program that skipped
+  every folder, or reported every removal as failed, would pass them.
+
+### Only tested
+- That a sound archive is read and pruned, and that the printed verdicts, reasons, gaps and sizes
+  are right. Whole runs are compared with a plain model, on generated archives, clearings and
+  seasons.
+- That a folder's listing goes all the way down, which folders are skipped and why, and that
+  leftovers are found.
+- The checks for links, mount points, write protection and files that are being written. Mount
+  points and write protection are tested only on a simulated disk.
 - That small scenes are favored. The choice is a good one, but not always the smallest possible.
-- That a scene is whole or gone after a kill, a power cut or a failing disk, that two runs can't
-  interfere, and that a change made after the plan stops the removals that it affects.
+- That a scene is whole or gone after a kill, a power cut or a failing disk.
+- That the lock is held to the end, so that two runs can't interfere.
+- Messages and exit codes.
+
+The form of a `scene.json` and of `--seasons` is checked as it's read. An index or a sum that isn't
+proved to be in range is checked as the program runs, and stops it with exit code 101.
 
 Planning 60,000 scenes of 32 by 32 cells takes about 13 s and 750 MB of memory.
