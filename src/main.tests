@@ -152,6 +152,21 @@ test "a prune with a bad list of clearings, or none, removes nothing" with scena
   })
 }
 
+test "an option that's given twice is refused, and not replaced by the second" with scenarios {
+  with_archive(() => {
+    write_file("none.csv", "name,date,row,column\n")
+    (option, rest) =
+      each(("--clearings", "--clearings none.csv"), ("--seasons", "--seasons 6 --seasons 11"))
+
+    outcome = run_command("{prune_command} {rest}")
+    expect folders_left() == "a b c d e f g papers"
+    expect outcome == CommandResult {
+      exit_code: 2,
+      stderr: "clearview: {option} was given twice (see --help)\n",
+    }
+  })
+}
+
 test "the next prune finishes an interrupted removal, and leaves other hidden folders"
     with scenarios {
   with_archive(() => {
