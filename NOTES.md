@@ -36,5 +36,6 @@ SPEC.md leaves these open. Removal can't be undone, so each answer errs toward k
 - A scene with a write-protected folder isn't removed, and that's reported as a failure.
 - One bad line in the list of clearings, or a missing header, refuses the whole run. A header alone
   means that there are no clearings.
+- An option that's given twice refuses the run, so several lists of clearings have to be joined.
 - A prune that can't print its plan removes nothing.
 - Both commands wait for as long as the archive is locked against them.

@@ -142,7 +142,8 @@ fn run(command: Command) -> u8 {
 }
 
 fn main() -> u8 {
-  command = cli.read<Command>("clearview") catch e { return cli.report(e) }
+  // If a second list of clearings replaced the first, the views that bracket those would go.
+  command = cli.read<Command>("clearview", reject_repeats: true) catch e { return cli.report(e) }
   run(command) catch e {
     match e {
       Refusal(refusal) => complain(refused, refusal.message)
