@@ -87,6 +87,21 @@ test "a damaged manifest is reported, and the rest are planned without it" with 
   })
 }
 
+test "a scene with no picture doesn't replace one that has a picture" with scenarios {
+  with_archive(() => {
+    add_scene("h", "2024-05-21", "1111", 0)
+    if each(false, true) {
+      itself = manifest_text("2024-05-21", "1111", 82).replace("bands/red.tif", "scene.json")
+      expect itself.size == 82
+      write_file("archive/h/scene.json", itself)
+    }
+
+    outcome = run_command(prune_command)
+    expect folders_left() == "a c d e f h papers"
+    expect outcome.exit_code == 1 and outcome.stdout.contains("skip   h: scene.json: ")
+  })
+}
+
 test "a name can't forge a line of the plan" with scenarios {
   with_archive(() => {
     add_scene("h\nkeep   b\u{1b}[2J", "2024-06-01", "0", 1)
