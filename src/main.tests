@@ -254,14 +254,16 @@ test "any archive's printed plan is the model's, and a prune does just that" (
     }
 
     planned = run_command(plan_command + options)
-    expect (planned.exit_code, planned.stderr) == (0, "")
+    blank = drawn.count(model.is_blank)
+    complaint = "clearview: {blank.with_noun("folder", "folders")} couldn't be read\n"
+    expect (planned.exit_code, planned.stderr) == if blank == 0 { (0, "") } else { (1, complaint) }
     expected =
       world.expected(positions(drawn).filter(index => planned.stdout.contains("keep   s{index} ")))
     expect model.outline(planned.stdout) == expected.lines
 
     freed = model.amount(expected.removed.map(index => drawn[index]))
     expect run_command(prune_command + options)
-      == CommandResult { stdout: "{planned.stdout}Removed {freed}.\n" }
+      == CommandResult { ..planned, stdout: "{planned.stdout}Removed {freed}.\n" }
     staying = positions(drawn).filter(index => not expected.removed.has(index))
     expect folders_left()
       == ([Text("list.txt")] + staying.map(index => "s{index}").sorted()).join(" ")

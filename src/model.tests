@@ -6,6 +6,13 @@ import ./sketches { ClearingSketch, SceneSketch }
 
 pub data World { scenes: List<SceneSketch>, clearings: List<ClearingSketch>, months: Text }
 
+// Whether its manifest lists a picture of no bytes, which makes it no scene at all.
+pub fn is_blank(scene: SceneSketch) -> Bool { scene.luck == 8 }
+
+fn listed_size(scene: SceneSketch) -> Int {
+  if is_blank(scene) { 0 } else { scene.bytes + 1 }
+}
+
 // A scene's two files. The picture is absent or too long if the scene is incomplete.
 pub fn files(scene: SceneSketch) -> (Text, Text?) {
   grid =
@@ -19,9 +26,9 @@ pub fn files(scene: SceneSketch) -> (Text, Text?) {
     + `,"grid":["`
     + grid.join(`","`)
     + `"],"files":{"bands/red.tif":`
-    + "{scene.bytes}}}"
+    + "{listed_size(scene)}}}"
   if scene.luck == 7 { return (manifest, none) }
-  (manifest, "x".repeat(if scene.is_complete() { scene.bytes } else { scene.bytes + 1 }))
+  (manifest, "x".repeat(listed_size(scene) + if scene.luck == 6 { 1 } else { 0 }))
 }
 
 pub fn World.clearings_file(self) -> Text {
@@ -125,12 +132,19 @@ pub data Expected { lines: Map<Text, List<Text>>, removed: List<Size> }
 pub fn World.expected(self, kept: [Size]) -> Expected {
   var lines = Map<Text, List<Text>>(), held = List<Size>(), removed = List<Size>()
   for index, scene in @scenes {
+    if is_blank(scene) {
+      why = `"files": must list at least one file that isn't empty, besides scene.json`
+      lines["skip   s{index}: scene.json: {why}"] = []
+      continue
+    }
+
     reasons = @reasons(scene, kept.filter(other => other != index).map(other => @scenes[other]))
     expect kept.has(index) == (scene.is_complete() and not reasons.is_empty())
 
     var action = "keep  ", details = List<Text>()
     if scene.luck == 6 {
-      details.push("bands/red.tif has {scene.bytes + 1} bytes, and should have {scene.bytes}")
+      size = listed_size(scene)
+      details.push("bands/red.tif has {size + 1} bytes, and should have {size}")
     }
 
     if scene.luck == 7 { details.push("bands/red.tif is missing") }
@@ -150,7 +164,8 @@ pub fn World.expected(self, kept: [Size]) -> Expected {
 
   for gap in @gaps() { lines[gap] = [] }
   amounts = [copy kept, held, removed].map(which => amount(which.map(index => @scenes[index])))
-  lines["Plan: keep {amounts[0]}, hold {amounts[1]}, remove {amounts[2]}, skip 0."] = []
+  skipped = @scenes.count(is_blank)
+  lines["Plan: keep {amounts[0]}, hold {amounts[1]}, remove {amounts[2]}, skip {skipped}."] = []
   Expected { lines, removed }
 }
 

@@ -24,7 +24,7 @@ type Nudge = Int where 0 <= it <= 1
 type Row = Int where 0 <= it < 3
 type Column = Int where 0 <= it < 5
 type Bytes = Int where 0 <= it <= 5
-type Luck = Int where 0 <= it <= 7
+type Luck = Int where 0 <= it <= 8
 type NameChoice = Int where 0 <= it < 3
 pub type CalendarChoice = Int where 0 <= it < 5
 

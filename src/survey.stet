@@ -40,6 +40,11 @@ pub type Survey {
     every earlier in 0..later { @scenes[earlier].name != scene.name }
   }
 
+  // A scene that counts as a view has something in it besides its own description.
+  claim every index, scene in @scenes {
+    if scene.is_complete { has_contents(@inventories[index].entries) }
+  }
+
   // A leftover is never a scene, or anything else that the archive's users can see.
   claim every scene in @scenes { not is_hidden(scene.name) }
   claim every name in @leftovers { is_hidden(name) and has_leftover_form(name) }
@@ -52,6 +57,12 @@ spec fn Survey.accounts_for_all(self, listing: [io.Entry]) -> Bool {
       or (any earlier in 0..at { listing[earlier].name == entry.name })
       or (any scene in @scenes { scene.name == entry.name })
       or any skipped in @skipped { skipped.name == entry.name }
+  }
+}
+
+spec fn has_contents(entries: [io.Entry]) -> Bool {
+  any entry in entries {
+    entry.stat.kind is :file and entry.stat.size > 0 and entry.name != manifest.file_name
   }
 }
 
