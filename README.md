@@ -24,7 +24,8 @@ Each folder directly in the archive is a scene, if it has a `scene.json`:
 
 All scenes share one map, whose rows and columns count from 0. `row` and `column` place the grid's
 top left corner on it. In the grid, 1 is a visible cell, and 0 is cloud or no data. `files` gives the
-size in bytes of each file that the scene should have. Other fields are ignored.
+size in bytes of each file that the scene should have, and they can't all be empty. Other fields are
+ignored.
 
 The clearings are CSV with the columns `name,date,row,column`, and a line for each cleared cell.
 
@@ -77,7 +78,7 @@ Reading the inputs:
 - A scene's name, date and visible cells are those of its folder and the `scene.json` in it, and
   its season is the latest that has begun by that date.
 - A scene is complete just when its folder's listing has each of its files, as a regular file of
-  the right size.
+  the right size. A complete scene has a file that isn't empty, besides its `scene.json`.
 - Each folder in the archive's listing that isn't hidden is a scene or is recorded as skipped. No
   name counts as two scenes. A leftover always has a hidden name, and a scene never does.
 - Each line that the CSV reader returns reaches the planner, and no other clearing does.

@@ -26,6 +26,10 @@ test "a mistake is named" {
   expect complaint(":5", each(":-5", `:5,"red.tif":6`)).contains("files")
 }
 
+test "an empty file may be listed beside a picture" {
+  expect complaint(`"red.tif"`, `"done":0,"red.tif"`) == "accepted"
+}
+
 test "other metadata is allowed" {
   expect complaint(`"row"`, `"sensor":"MSI","row"`) == "accepted"
 }

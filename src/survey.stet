@@ -163,6 +163,8 @@ fn describe(
       and is_faithful(result.0, listed, old entries, calendar)
   }
 
+  claim if succeeds and result.0.is_complete { has_contents(result.1.entries) }
+
   flaws = listed.files.filter_map((file, size) => flaw_in(entries, file, size))
   total = entries.sum(entry => if entry.stat.kind is :file { i128(entry.stat.size) } else { 0 })
   scene = Scene {
@@ -207,6 +209,7 @@ fn read_scene(
 ) -> (Scene, Inventory) {
   claim if succeeds { result.0.name == entry.name }
   claim if succeeds { was_read(archive, calendar, result.0, result.1) }
+  claim if succeeds and result.0.is_complete { has_contents(result.1.entries) }
 
   // A removal takes all that's below the folder, so that mustn't include another scene.
   claim if succeeds {
