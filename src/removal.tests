@@ -61,8 +61,9 @@ test "a scene stays if a program has begun to write to it" {
     == [Setback { name: "spare", why: :being_written("bands/red.tif") }]
 }
 
-test "a write-protected scene stays whole" {
+test "a write-protected scene stays whole, even for root" {
   is_top = each(true, false)
+  Fs.ignores_modes = each(false, true)
   setbacks = prune_after(() => {
     file_details.chmod(if is_top { "archive/spare" } else { "archive/spare/bands" }, 0o555)
   })
