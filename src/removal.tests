@@ -78,6 +78,35 @@ fn prune() -> List<Size> {
   carry_out(archive, found, planner.plan(found.scenes, [])).removed
 }
 
+// Who may write to a file or a folder.
+table Writers | bits: u8 {
+  owner       | 0o200
+  all         | 0o222
+  others      | 0o022
+  nobody      | 0
+}
+
+test "whoever prunes, a spare scene goes just when its owner may write to all of its folders" (
+  folders: [Writers; 3],
+  picture: Writers,
+  is_root: Bool,
+) {
+  add_scene("a", "2024-05-01", "1", "1")
+  add_scene("b", "2024-06-01", "1", "12345")
+  Fs.write_file("archive/b/bands/previews/red.png", "x")
+  files = Fs.files
+  paths: [Path; 3] = ["archive/b", "archive/b/bands", "archive/b/bands/previews"]
+  for at, writers in folders { file_details.chmod(paths[at], 0o555 | Int(writers.bits)) }
+  file_details.chmod("archive/b/bands/red.tif", 0o444 | Int(picture.bits))
+  Fs.ignores_modes = is_root
+
+  if folders.all(writers => writers is :owner | :all) {
+    expect prune() == [1] and io.list_names("archive") == ["a"]
+  } else {
+    expect prune() == [] and Fs.files == files
+  }
+}
+
 test "a link in a scene is removed, and not what it leads to" {
   add_scene("a", "2024-05-01", "1", "1")
   add_scene("b", "2024-06-01", "1", "12345")
