@@ -121,7 +121,7 @@ Removing:
 - That a folder's listing goes all the way down, which folders are skipped and why, and that
   leftovers are found.
 - The checks for links, mount points, write protection and files that are being written. Mount
-  points and write protection are tested only on a simulated disk.
+  points are tested only on a simulated disk.
 - That small scenes are favored. The choice is a good one, but not always the smallest possible.
 - That a scene is whole or gone after a kill, a power cut or a failing disk.
 - That the lock is held to the end, so that two runs can't interfere.

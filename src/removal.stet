@@ -1,5 +1,6 @@
 // The only code that changes an archive. A scene leaves it in one step, by a rename to a hidden
 // name, and its files are deleted once that's durable. So no crash leaves half a scene in view.
+import file_details
 import io
 import unix { FileControl }
 import ./planner { Plan }
@@ -89,8 +90,15 @@ fn is_as_surveyed(archive: io.Folder, found: Survey, index: Size) -> Bool {
   entries == found.inventories[index].entries
 }
 
+const owner_may_write = 0o200
+
 // A write-protected folder can be renamed but not emptied, which would leave half a scene for good.
+// The system would let root empty it, so the mode is looked at too.
 fn check_can_empty(folder: io.Folder) {
+  if (file_details.metadata_of(folder).mode & owner_may_write) == 0 {
+    fail folder.error("", :denied)
+  }
+
   if FileControl.check_write_access_in(folder.handle, "", false) is :failed(reason) {
     fail folder.error("", reason)
   }

@@ -70,3 +70,12 @@ expect_text out 'skip   piped: '
 expect_text out 'Removed 3 scenes'
 test "$(ls -A archive | tr '\n' ' ')" = 'piped small '
 test "$(cat outside/file)" = precious
+
+# A write-protected scene stays, even if this runs as root.
+rm -r archive/piped
+scene protected 2024-07-01 11 2000
+chmod a-w archive/protected
+expect_exit 1 prune
+chmod u+w archive/protected
+expect_text err "couldn't remove protected: archive/protected: access is denied"
+rm -r archive/protected
