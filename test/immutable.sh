@@ -1,0 +1,37 @@
+#!/bin/sh
+# Tests that a scene with an immutable file stays whole. The fake disk has no such files.
+set -eu
+
+# scene NAME BYTES
+scene() {
+  mkdir -p "archive/$1/bands"
+  truncate -s "$2" "archive/$1/bands/red.tif"
+  printf '{"date":"2024-06-01","row":0,"column":0,"grid":["1"],"files":{"bands/red.tif":%s}}' "$2" \
+    > "archive/$1/scene.json"
+}
+
+echo name,date,row,column > clearings.csv
+if ! { chattr +i clearings.csv && chattr -i clearings.csv; } 2> /dev/null; then
+  echo "only root can make a file immutable, and only on some disks" > "$SKIP_FILE"
+  exit 0
+fi
+
+thaw() { find archive \( -type f -o -type d \) -exec chattr -i {} +; }
+trap thaw EXIT
+
+scene small 1000
+scene large 2000
+whole=$(find archive | sort)
+
+# expect_whole_when_immutable PATH
+expect_whole_when_immutable() {
+  chattr +i "$1"
+  code=0
+  "$PROGRAM" prune archive --clearings clearings.csv > out 2> err || code=$?
+  thaw
+  test "$(find archive | sort)" = "$whole" || { echo "$1: all that's left is" $(find archive); exit 1; }
+  test "$code: $(cat err)" = "1: clearview: couldn't remove large: $1: access is denied" \
+    || { echo "$1: exit code $code: $(cat err)"; exit 1; }
+}
+
+expect_whole_when_immutable archive/large/bands/red.tif
