@@ -1,5 +1,5 @@
 #!/bin/sh
-# Tests that a scene with an immutable file stays whole. The fake disk has no such files.
+# Tests that a scene with anything immutable in it stays whole. The fake disk has no such files.
 set -eu
 
 # scene NAME BYTES
@@ -21,6 +21,11 @@ trap thaw EXIT
 
 scene small 1000
 scene large 2000
+mkdir archive/large/empty
+echo unlisted > archive/large/notes.txt
+chmod a-w archive/large/notes.txt
+ln -s notes.txt archive/large/link
+mkfifo archive/large/pipe
 whole=$(find archive | sort)
 
 # expect_whole_when_immutable PATH
@@ -34,4 +39,8 @@ expect_whole_when_immutable() {
     || { echo "$1: exit code $code: $(cat err)"; exit 1; }
 }
 
-expect_whole_when_immutable archive/large/bands/red.tif
+for path in $(find archive/large -type f -o -type d); do expect_whole_when_immutable "$path"; done
+
+# With nothing immutable it goes, read-only files and all.
+"$PROGRAM" prune archive --clearings clearings.csv > out
+test "$(ls -A archive)" = small
