@@ -33,8 +33,8 @@ SPEC.md leaves these open. Removal can't be undone, so each answer errs toward k
 - Plain files and hidden names in the archive are ignored, except that a folder called
   `.clearview-removing-NUMBER` is a leftover, which a prune deletes. One that's a mount point or
   can't be opened is skipped.
-- A scene with a write-protected folder isn't removed, even by root, and that's reported as a
-  failure. A read-only file doesn't protect it.
+- A scene with a write-protected folder or an immutable file (`chattr +i`) isn't removed, even by
+  root, and that's reported as a failure. A file that's only read-only doesn't protect it.
 - One bad line in the list of clearings, or a missing header, refuses the whole run. A header alone
   means that there are no clearings.
 - An option that's given twice refuses the run, so several lists of clearings have to be joined.

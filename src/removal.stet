@@ -2,7 +2,8 @@
 // name, and its files are deleted once that's durable. So no crash leaves half a scene in view.
 import file_details
 import io
-import unix { FileControl }
+import system
+import unix { FileControl, FileInfo }
 import ./planner { Plan }
 import ./scenes { Scene }
 import ./survey { Survey }
@@ -104,6 +105,18 @@ fn check_can_empty(folder: io.Folder) {
   }
 }
 
+// Nobody can delete a file that has had `chattr +i`. Linux refuses to write to one with EPERM, and
+// to one that's merely read-only, and so can be deleted, with EACCES.
+fn check_not_immutable(folder: io.Folder, file: Str) {
+  folder.with_parent(file, (parent, name) => {
+    FileInfo.forget_causes()
+    access = FileControl.check_write_access_in(parent.handle, system.raw_name_bytes(name), true)
+    if access is :failed(reason) and FileInfo.take_cause(reason)?.name() == "EPERM" {
+      fail parent.error(name, reason)
+    }
+  })
+}
+
 // The survey may be hours old by now, and other programs needn't respect the lock.
 fn check_removable(archive: io.Folder, found: Survey, index: Size, stand_ins: [Size]) {
   claim if succeeds { was_seen_unchanged(archive, found, index) }
@@ -124,6 +137,7 @@ fn check_removable(archive: io.Folder, found: Survey, index: Size, stand_ins: [S
   check_can_empty(folder)
   for entry in entries {
     if entry.stat.kind is :folder { check_can_empty(folder.subfolder(entry.name)) }
+    if entry.stat.kind is :file { check_not_immutable(folder, entry.name) }
   }
 }
 
