@@ -3,6 +3,7 @@ import file_details
 import system { FakeDisk }
 import unix { FileInfo }
 import ./brackets { Clearing }
+import ./report
 import ./samples { cell, day, manifest_text }
 import ./seasons
 
@@ -203,4 +204,19 @@ test "a leftover that can't be deleted is reported, and the removals go on" {
   expect outcome.removed == [1]
   expect outcome.setbacks
     is [Setback { name: ".clearview-removing-7", why: :failed(io.Error { reason: :denied, .. }) }]
+}
+
+test "a scene that's partly deleted isn't reported as if it were still there" {
+  add_scene("a", "2024-05-01", "1", "1")
+  add_scene("b", "2024-06-01", "1", "12345")
+  archive = io.Folder.open_to_edit("archive")
+  found = survey.survey(archive, seasons.amazon)
+  leftover = survey.leftover_name(found.inventories[1])
+  Fs.denied = ["archive/{leftover}/bands/red.tif"]
+  outcome = carry_out(archive, found, planner.plan(found.scenes, []))
+  expect io.list_names("archive") == [leftover, "a"] and outcome.removed == []
+  expect outcome.setbacks.map(report.setback_text) == [
+    "couldn't finish removing b, and what's left of it may be in {leftover}: "
+      + "archive/{leftover}: access is denied",
+  ]
 }
