@@ -220,3 +220,32 @@ test "a scene that's partly deleted isn't reported as if it were still there" {
       + "archive/{leftover}: access is denied",
   ]
 }
+
+test "whichever call fails, what's said of a scene is true" {
+  add_scene("a", "2024-05-01", "1", "1")
+  add_scene("b", "2024-06-01", "1", "12345")
+  archive = io.Folder.open_to_edit("archive")
+  found = survey.survey(archive, seasons.amazon)
+  files = Fs.files
+  calls = each(0..120)
+  Fs.failing_calls = [calls]
+  outcome: Outcome? = carry_out(archive, found, planner.plan(found.scenes, [])) catch _ { none }
+  if calls == 119 { expect not Fs.failing_calls.is_empty() }  // So no call was left out.
+
+  Fs.failing_calls = []
+  leftover = survey.leftover_name(found.inventories[1])
+  match outcome {
+    none => expect Fs.files == files
+    some(Outcome { removed: [1], setbacks: [] }) => expect io.list_names("archive") == ["a"]
+    some(Outcome { removed: [], setbacks: [setback] }) => {
+      said = report.setback_text(setback)
+      if said.starts_with("couldn't remove b: ") {
+        expect Fs.files == files
+      } else {
+        expect said.contains("what's left of it may be in {leftover}: ")
+        expect Fs.files == files or not io.exists("archive/b")
+      }
+    }
+    else => panic("b is either removed or reported")
+  }
+}
