@@ -67,7 +67,8 @@ neither counted nor touched, and its line says why.
 ## How scenes are removed
 A prune locks the archive and syncs the survivors to the disk. Just before each removal, it checks
 that the scene and the survivors that replace it haven't changed. It then renames the scene to a
-hidden name and deletes that. If it's interrupted, run it again.
+hidden name and deletes that. If it's interrupted, run it again. If the deletion fails, the scene is
+already out of the archive, and the message says where its remains are.
 
 A change in the instant between that check and the rename isn't noticed, so run downloads under the
 same lock: `flock --shared ARCHIVE COMMAND`. On NFS, that lock may cover only one machine.

@@ -14,6 +14,7 @@ pub type Obstacle =
   | stand_in_changed(name: Text)
   | being_written(file: Text)
   | failed(io.Error)
+  | unfinished(leftover: Text, io.Error)  // Only after this one may the scene have been taken out.
 
 pub data Setback { name: Text, why: Obstacle }
 
@@ -154,8 +155,18 @@ fn remove_scene(archive: io.Folder, found: Survey, index: Size, stand_ins: [Size
 
   check_removable(archive, found, index, stand_ins)
   hidden = survey.leftover_name(found.inventories[index])
-  archive.rename_new(found.scenes[index].name, hidden)
-  archive.remove_tree(hidden)
+  name = found.scenes[index].name
+  archive.rename_new(name, hidden) catch cause {
+    // A rename also fails if it was made, and then couldn't be synced.
+    is_surely_in_place = archive.exists(name) catch _ { false }
+    fail if is_surely_in_place {
+      Obstacle.failed(cause)
+    } else {
+      Obstacle.unfinished(hidden, cause)
+    }
+  }
+
+  archive.remove_tree(hidden) catch cause { fail Obstacle.unfinished(hidden, cause) }
 }
 
 spec fn Outcome.reports(self, name: Str) -> Bool {

@@ -130,6 +130,10 @@ pub fn setback_text(setback: Setback) -> Text {
     :stand_in_changed(name) => "{name}, which replaces it, has changed since the plan was made"
     :being_written(file) => "{file} is being written"
     :failed(cause) => cause.unquoted()
+    :unfinished(leftover, cause) => {
+      remains = "what's left of it may be in {leftover}"
+      return "couldn't finish removing {setback.name}, and {remains}: {cause.unquoted()}"
+    }
   }
 
   "couldn't remove {setback.name}: {why}"
