@@ -106,3 +106,10 @@ test "an empty archive has gaps on both sides of a clearing" {
     gaps: [Gap { clearing, side: :before }, Gap { clearing, side: :after }],
   }
 }
+
+// It's the time limit that this tests. Each scene mustn't look through all that went before it.
+test "a season may have a great many views of one place" {
+  scenes = List.filled_by(50_000, number => scene("2024-06-01", "1".repeat(32), 100_000 - number))
+  verdicts = plan(scenes, []).verdicts
+  expect verdicts[..49_999].all(verdict => verdict == :remove([49_999]))
+}

@@ -103,3 +103,15 @@ test "a bind mount from the same disk is skipped" {
 
   expect look().skipped is [Skipped { why: :mount_point, .. }]
 }
+
+// It's the time limit that this tests. Searching the listing for each file takes minutes.
+test "a scene may be cut into a great many tiles" {
+  add_scene("a")
+  archive = io.Folder.open_to_read("archive")
+  stat = archive.stat("a/bands/red.tif") else panic("that was just written")
+  entries = List.filled_by(200_000, number => io.Entry { name: "tiles/{number}.png", stat })
+  files = entries.map(entry => "\"{entry.name}\":5").join(",")
+  listed = manifest.parse(manifest_text("2024-06-01", "1", 5).replace(`"bands/red.tif":5`, files))
+  (scene, _) = describe(archive.list()[0], listed, entries, seasons.amazon)
+  expect scene.is_complete and scene.bytes == 1_000_000
+}
