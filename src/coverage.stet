@@ -85,7 +85,9 @@ pub fn Viewers.of(self, look: Look) -> [Size] { @by_look.get(look) else [] }
 // Returns the cells of a scene that no other chosen scene shows in its season.
 pub fn Viewers.sole_cells(self, scene: Scene, index: Size, chosen: [Bool]) -> List<Cell> {
   scene.clear.filter(cell => {
-    not @of(Look { season: scene.season, cell }).any(other => other != index and chosen[other])
+    // Scenes are mostly dropped from the front, so the search begins at the back.
+    viewers = @of(Look { season: scene.season, cell })
+    viewers.find_last_where(other => other != index and chosen[other]) is none
   })
 }
 

@@ -102,15 +102,40 @@ pub fn file_being_written(folder: io.Folder, entries: [io.Entry]) -> Text? {
 }
 
 // Only a regular file counts, since a link may lead into a scene that's about to be removed.
-fn flaw_in(entries: [io.Entry], file: Str, size: Size) -> Flaw? {
-  claim (result is none)
-    == (entries.first_where(entry => entry.name == file) is some(entry)
-      and entry.stat.kind is :file
-      and entry.stat.size == size)
+spec fn has_in_full(entries: [io.Entry], file: Str, size: Size) -> Bool {
+  entries.first_where(entry => entry.name == file) is some(entry)
+    and entry.stat.kind is :file
+    and entry.stat.size == size
+}
 
-  entry = entries.first_where(entry => entry.name == file) else return :missing(file)
-  if entry.stat.kind is not :file { return :not_a_file(file) }
-  if entry.stat.size != size { return :wrong_size(file, entry.stat.size, size) }
+fn stats_by_name(entries: [io.Entry]) -> Map<Text, io.Stat> {
+  claim every name: Text {
+    result.get(name) == entries.first_where(entry => entry.name == name)?.stat
+  }
+
+  var stats = Map<Text, io.Stat>()
+  for at, next in entries {
+    invariant every name: Text {
+      stats.get(name) == entries[..at].first_where(entry => entry.name == name)?.stat
+    }
+
+    if not stats.has(next.name) { stats[next.name] = next.stat }
+  }
+
+  stats
+}
+
+fn flaws_of(listed: Manifest, entries: [io.Entry]) -> List<Flaw> {
+  claim result.is_empty() == every file, size in listed.files { has_in_full(entries, file, size) }
+
+  stats = stats_by_name(entries)
+  listed.files.filter_map((file, size) => flaw_in(stats.get(file), file, size))
+}
+
+fn flaw_in(found: io.Stat?, file: Str, size: Size) -> Flaw? {
+  stat = found else return :missing(file)
+  if stat.kind is not :file { return :not_a_file(file) }
+  if stat.size != size { return :wrong_size(file, stat.size, size) }
   none
 }
 
@@ -125,8 +150,7 @@ spec fn is_faithful(
   scene.date == listed.date
     and scene.season == calendar.season_of(listed.date)
     and (every cell: Cell { scene.clear.has(cell) == listed.shows(cell) })
-    and scene.is_complete
-      == every file, size in listed.files { flaw_in(entries, file, size) is none }
+    and scene.is_complete == every file, size in listed.files { has_in_full(entries, file, size) }
 }
 
 // Whether a scene and its inventory were read from the archive's folder of that name.
@@ -165,7 +189,7 @@ fn describe(
 
   claim if succeeds and result.0.is_complete { has_contents(result.1.entries) }
 
-  flaws = listed.files.filter_map((file, size) => flaw_in(entries, file, size))
+  flaws = flaws_of(listed, entries)
   total = entries.sum(entry => if entry.stat.kind is :file { i128(entry.stat.size) } else { 0 })
   scene = Scene {
     name: top.name,
