@@ -62,6 +62,28 @@ test "a scene stays if a program has begun to write to it" {
     == [Setback { name: "spare", why: :being_written("bands/red.tif") }]
 }
 
+// A corrected grid or date has the size of the old one, and `cp -p` or `tar` may put the time back.
+fn correct_quietly(path: Path, from: Str, to: Str) {
+  before = io.stat(path) else panic("that file is there")
+  io.open_to_write(path).write_at(0, io.read_text(path).replace(from, to))
+  file_details.set_times(path, before.modified, before.modified)
+  expect io.stat(path) == before
+}
+
+test "a scene stays if its manifest or a stand-in's is corrected, whatever the file's time says" {
+  (name, why) = each(("cheap", Obstacle.stand_in_changed("cheap")), ("spare", Obstacle.changed))
+  (from, to) = each((`"11"`, `"10"`), ("2024", "2023"), (`"row":0`, `"row":1`), ("red", "nir"))
+  expect prune_after(() => correct_quietly("archive/{name}/scene.json", from, to))
+    == [Setback { name: "spare", why }]
+}
+
+test "a scene stays if a program has begun to write to a survivor that replaces it" {
+  path = each("cheap/bands/red.tif", "last/scene.json")
+  var files = List<io.File>()
+  expect prune_after(() => files.push(io.Folder.open_to_edit("archive").open_to_write(path)))
+    == [Setback { name: "spare", why: :being_written(path) }]
+}
+
 test "a write-protected scene stays whole, even for root" {
   is_top = each(true, false)
   Fs.ignores_modes = each(false, true)
