@@ -70,15 +70,10 @@ fn sync_survivors(archive: io.Folder, found: Survey, plan: Plan) {
   archive.sync()  // This also covers a rename that an earlier run made just before it was killed.
 }
 
-// Whether a scene's folder has been listed again, and had just what the survey found in it.
+// Whether a scene has been read again, and is still all that the survey took it for.
 spec fn was_seen_unchanged(archive: io.Folder, found: Survey, index: Size) -> Bool {
-  index < found.scenes.size and any io.Folder.subfolder(parent, name) returned folder {
-    parent == archive
-      and name == found.scenes[index].name
-      and any io.Folder.walk(walked, below) returned entries {
-        walked == folder and below == "" and entries == found.inventories[index].entries
-      }
-  }
+  index < found.scenes.size
+    and survey.was_read(archive, found.calendar, found.scenes[index], found.inventories[index])
 }
 
 fn is_as_surveyed(archive: io.Folder, found: Survey, index: Size) -> Bool {

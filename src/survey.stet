@@ -28,6 +28,7 @@ pub data Inventory { inode: Int, entries: List<io.Entry>, flaws: List<Flaw> }
 
 // There's an inventory for each scene, in the same order, which is by name.
 pub type Survey {
+  pub readonly calendar: Calendar,
   pub readonly scenes: List<Scene> = [],
   pub readonly inventories: List<Inventory> = [],
   pub readonly skipped: List<Skipped> = [],
@@ -153,7 +154,8 @@ spec fn is_faithful(
     and scene.is_complete == every file, size in listed.files { has_in_full(entries, file, size) }
 }
 
-// Whether a scene and its inventory were read from the archive's folder of that name.
+// Whether a scene and its inventory were read from the archive's folder of that name, and no file
+// in it was found to be open for writing.
 pub spec fn was_read(
   archive: io.Folder,
   calendar: Calendar,
@@ -165,6 +167,9 @@ pub spec fn was_read(
       and name == scene.name
       and (any io.Folder.walk(walked, below) returned entries {
         walked == folder and below == "" and entries == inventory.entries
+      })
+      and (any file_being_written(asked, entries) returned file {
+        asked == folder and entries == inventory.entries and file is none
       })
       and any io.Folder.read(from, file) returned bytes {
         from == folder
@@ -279,7 +284,7 @@ pub fn survey(archive: io.Folder, calendar: Calendar) -> Survey {
   }
 
   mount = mount_of(archive)
-  var found = Survey {}, seen = Set<Text>()
+  var found = Survey { calendar }, seen = Set<Text>()
   listing = archive.list()
   for at, entry in listing {
     invariant every name in seen {
