@@ -65,10 +65,11 @@ it's worth repairing. A `gap` is a view that the archive doesn't have. A folder 
 neither counted nor touched, and its line says why.
 
 ## How scenes are removed
-A prune locks the archive and syncs the survivors to the disk. Just before each removal, it checks
-that the scene and the survivors that replace it haven't changed. It then renames the scene to a
-hidden name and deletes that. If it's interrupted, run it again. If the deletion fails, the scene is
-already out of the archive, and the message says where its remains are.
+A prune locks the archive and syncs the survivors to the disk. Just before each removal, it reads
+the scene and the survivors that replace it again, and checks that none has changed or is being
+written. It then renames the scene to a hidden name and deletes that. If it's interrupted, run it
+again. If the deletion fails, the scene is already out of the archive, and the message says where
+its remains are.
 
 A change in the instant between that check and the rename isn't noticed, so run downloads under the
 same lock: `flock --shared ARCHIVE COMMAND`. On NFS, that lock may cover only one machine.
@@ -99,7 +100,7 @@ Removing:
 - Only `prune` changes the archive. It locks it before the survey, and carries out only the plan
   that it has printed, for the archive, clearings and seasons on its command line.
 - The kept scenes are synced before anything is renamed or deleted.
-- Only a scene that the plan removes is taken out, and only after it and its stand-ins were listed
+- Only a scene that the plan removes is taken out, and only after it and its stand-ins were read
   again and found unchanged. So it never has the last view of a cell in its season.
 - Files are deleted only from a leftover, or from a folder that has been durably renamed to a
   leftover's name.
@@ -108,7 +109,8 @@ Removing:
 ### Where the proofs stop
 - They're about what the system's calls returned, and take a sync or a rename at its word. They
   don't cover a change after the last check.
-- "Unchanged" means the same names, sizes, times and inodes. Pictures are never read.
+- "Unchanged" means the same names, sizes, times and inodes, and a `scene.json` that gives the same
+  date, cells and completeness. Pictures are never read.
 - They begin at the rows that the library's CSV reader returns, and at the options as parsed.
 - They end at the plan's verdicts and reasons. The text is proved to be made from that same plan,
   but not to say the right thing.

@@ -2,11 +2,12 @@
 // name, and its files are deleted once that's durable. So no crash leaves half a scene in view.
 import file_details
 import io
+import json
 import system
 import unix { FileControl, FileInfo }
 import ./planner { Plan }
 import ./scenes { Scene }
-import ./survey { Survey }
+import ./survey { Skip, Survey }
 
 // Why a removal that was planned didn't happen, or didn't finish.
 pub type Obstacle =
@@ -80,11 +81,17 @@ fn is_as_surveyed(archive: io.Folder, found: Survey, index: Size) -> Bool {
   claim if succeeds and result { was_seen_unchanged(archive, found, index) }
 
   name = found.scenes[index].name
-  entries = survey.entries_of(archive.subfolder(name)) catch io.Error { reason: :missing, .. } {
-    return false
+  now = survey.read_again(archive, name, found.calendar) catch e {
+    match e {
+      Skip(:being_written(file)) => fail Obstacle.being_written("{name}/{file}")
+      Skip(_) | json.Error(_) => return false
+      io.Error(cause) => fail cause
+    }
   }
 
-  entries == found.inventories[index].entries
+  now is some((scene, inventory))
+    and scene == found.scenes[index]
+    and inventory == found.inventories[index]
 }
 
 const owner_may_write = 0o200
@@ -120,6 +127,10 @@ fn check_removable(archive: io.Folder, found: Survey, index: Size, stand_ins: [S
     every stand_in in stand_ins { was_seen_unchanged(archive, found, stand_in) }
   }
 
+  claim if succeeds {
+    every stand_in in stand_ins { is_as_surveyed(archive, found, stand_in) returned true }
+  }
+
   for stand_in in stand_ins {
     if not is_as_surveyed(archive, found, stand_in) {
       fail Obstacle.stand_in_changed(found.scenes[stand_in].name)
@@ -128,10 +139,8 @@ fn check_removable(archive: io.Folder, found: Survey, index: Size, stand_ins: [S
 
   if not is_as_surveyed(archive, found, index) { fail Obstacle.changed }
   folder = archive.subfolder(found.scenes[index].name)
-  entries = found.inventories[index].entries
-  if survey.file_being_written(folder, entries) is some(file) { fail Obstacle.being_written(file) }
   check_can_empty(folder)
-  for entry in entries {
+  for entry in found.inventories[index].entries {
     if entry.stat.kind is :folder { check_can_empty(folder.subfolder(entry.name)) }
     if entry.stat.kind is :file { check_not_immutable(folder, entry.name) }
   }
@@ -177,7 +186,7 @@ spec fn is_spare(archive: io.Folder, found: Survey, scene: Scene) -> Bool {
         and other.is_complete
         and other.season == scene.season
         and other.clear.has(cell)
-        and was_seen_unchanged(archive, found, index)
+        and is_as_surveyed(archive, found, index) returned true
         and io.Folder.rename_new(from: other.name) never called
     }
   }
@@ -283,6 +292,19 @@ pub fn carry_out(archive: io.Folder, found: Survey, plan: Plan) -> Outcome {
     }
 
     :remove(stand_ins) = plan.verdicts[index] else continue
+    prove every other in stand_ins {
+      other < found.scenes.size
+        and found.scenes[other].name != scene.name
+        and found.scenes[other].is_complete
+        and io.Folder.rename_new(from: found.scenes[other].name) never called
+    }
+
+    prove every cell in scene.clear {
+      any other in stand_ins {
+        found.scenes[other].season == scene.season and found.scenes[other].clear.has(cell)
+      }
+    }
+
     remove_scene(archive, found, index, stand_ins) catch e {
       why: Obstacle = match e {
         Obstacle(obstacle) => obstacle

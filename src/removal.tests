@@ -59,7 +59,7 @@ test "a scene stays if it has changed" {
 test "a scene stays if a program has begun to write to it" {
   var files = List<io.File>()
   expect prune_after(() => files.push(io.open_to_write("archive/spare/bands/red.tif")))
-    == [Setback { name: "spare", why: :being_written("bands/red.tif") }]
+    == [Setback { name: "spare", why: :being_written("spare/bands/red.tif") }]
 }
 
 // A corrected grid or date has the size of the old one, and `cp -p` or `tar` may put the time back.

@@ -88,11 +88,11 @@ fn is_leftover(entry: io.Entry) -> Bool {
 }
 
 // Returns everything in and below a scene's folder, with its size, time and inode.
-pub fn entries_of(folder: io.Folder) -> List<io.Entry> { folder.walk(enter: _ => true) }
+fn entries_of(folder: io.Folder) -> List<io.Entry> { folder.walk(enter: _ => true) }
 
 // Returns a file that some program has open for writing, where Linux can tell. A download may have
 // its full size from the start, so sizes alone don't show that it has finished.
-pub fn file_being_written(folder: io.Folder, entries: [io.Entry]) -> Text? {
+fn file_being_written(folder: io.Folder, entries: [io.Entry]) -> Text? {
   for entry in entries {
     if entry.stat.kind is :file and folder.is_open_for_writing(entry.name) == true {
       return entry.name
@@ -261,6 +261,16 @@ fn read_scene(
 
   if file_being_written(folder, entries) is some(file) { fail Skip.being_written(file) }
   describe(entry, manifest.parse(folder.read(manifest.file_name)), entries, calendar)
+}
+
+// Reads a scene as the survey did. Returns none if it's gone.
+pub fn read_again(archive: io.Folder, name: Str, calendar: Calendar) -> (Scene, Inventory)? {
+  claim if succeeds and result is some((scene, inventory)) {
+    was_read(archive, calendar, scene, inventory)
+  }
+
+  entry = io.Entry { name, stat: try archive.stat(name) }
+  read_scene(archive, mount_of(archive), entry, calendar)
 }
 
 // Plain files and hidden names aren't scenes, and are passed over in silence.
