@@ -54,13 +54,8 @@ fn sync_survivors(archive: io.Folder, found: Survey, plan: Plan) {
     }
 
     if plan.verdicts[index] is not :keep(_) { continue }
-    spec earlier = paths
     paths.push(scene.name)
     for at, entry in found.inventories[index].entries {
-      invariant every path: Text {
-        if earlier.has(path) { paths.has(path) }
-      }
-
       invariant names_all_of(paths, scene.name, found.inventories[index].entries[..at])
 
       if entry.stat.kind is :file | :folder { paths.push("{scene.name}/{entry.name}") }
@@ -285,6 +280,7 @@ pub fn carry_out(archive: io.Folder, found: Survey, plan: Plan) -> Outcome {
       if plan.verdicts[at] is :keep(_) { io.Folder.rename_new(from: other.name) never called }
     }
 
+    // Each removal so far has been accounted for.
     invariant every done in 0..index {
       if plan.verdicts.get(done) is some(:remove(_)) {
         outcome.removed.has(done) or outcome.reports(found.scenes[done].name)
@@ -292,6 +288,8 @@ pub fn carry_out(archive: io.Folder, found: Survey, plan: Plan) -> Outcome {
     }
 
     :remove(stand_ins) = plan.verdicts[index] else continue
+
+    // The stand-ins are the other scenes that `is_spare` asks for.
     prove every other in stand_ins {
       other < found.scenes.size
         and found.scenes[other].name != scene.name
