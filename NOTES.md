@@ -14,6 +14,24 @@ SPEC.md leaves these open. Removal can't be undone, so each answer errs toward k
 - **What about clearings that nobody has listed yet?** Only the listed ones are bracketed. One that's
   added after a prune gets the nearest views that are left, so the list should be current.
 
+These can still lose a view or a file, and need the owner's decision.
+
+- **Is a picture of the right size a real picture?** It's taken to be. So an abandoned download that
+  reserved its full size counts, as does an empty band that's listed as empty beside another file,
+  and either can replace a real scene. Checksums in scene.json would catch the first, at the cost
+  of reading every survivor. Counting each empty file as missing would catch the second, but would
+  also discount every scene that lists an empty marker file.
+- **Can the list of clearings be trusted to be whole?** It's read once, before the survey. A list
+  that's cut short, or a line that's added during the run, isn't noticed, and those clearings lose
+  their views. Keeping the last list in the archive would let a prune refuse a shorter one.
+- **Does a link protect what it leads to?** No. If a held scene's picture is a link into a spare
+  scene, as after `rdfind -makesymlinks`, that picture goes with the spare one. So does a list of
+  clearings that's kept in one. The alternative is to hold any scene that a link leads into.
+- **What if a file can't be deleted, and that wasn't foreseen?** That's so of an append-only file,
+  another user's file in a sticky folder, or a file that's a mount point. The scene is taken out
+  of the archive whole, but its remains stay as a leftover, which each prune reports. The
+  alternative is to move scenes to a trash folder, which frees nothing until it's emptied.
+
 ## Rules that must always hold
 1. A cell that had a clear view in a season still has one afterward.
 2. The last clear view before a clearing and the first one after it always stay.
@@ -24,7 +42,8 @@ SPEC.md leaves these open. Removal can't be undone, so each answer errs toward k
 
 ## Other rules
 - A clearing is bracketed cell by cell, however many seasons away the nearest view is.
-- A listed file that's a link, or has another size than the listed one, counts as missing.
+- A listed file that's a link, or has another size than the listed one, counts as missing. So does
+  one whose path isn't spelled plainly, such as `./red.tif`.
 - A scene's size is that of all its regular files, listed or not, and all of them go with it. Hard
   links and sparse files count at their full length.
 - A folder is skipped if it has no readable and valid scene.json, is a link, is or holds a mount

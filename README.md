@@ -104,13 +104,14 @@ Removing:
   again and found unchanged. So it never has the last view of a cell in its season.
 - Files are deleted only from a leftover, or from a folder that has been durably renamed to a
   leftover's name.
-- Each planned removal is either finished or recorded as a failure.
+- Each scene that the plan removes is either deleted or recorded as a failure.
 
 ### Where the proofs stop
 - They're about what the system's calls returned, and take a sync or a rename at its word. They
   don't cover a change after the last check.
 - "Unchanged" means the same names, sizes, times and inodes, and a `scene.json` that gives the same
-  date, cells and completeness. Pictures are never read.
+  date, cells and completeness.
+- Pictures are never read, so one of the listed size counts even if it's blank or damaged.
 - They begin at the rows that the library's CSV reader returns, and at the options as parsed.
 - They end at the plan's verdicts and reasons. The text is proved to be made from that same plan,
   but not to say the right thing.
@@ -123,12 +124,13 @@ Removing:
   seasons.
 - That a folder's listing goes all the way down, which folders are skipped and why, and that
   leftovers are found.
-- The checks for links, mount points, write protection and files that are being written. Mount
-  points are tested only on a simulated disk.
-- That small scenes are favored. The choice is a good one, but not always the smallest possible.
+- The checks for links, mount points, write protection, immutable files and files that are being
+  written. Mount points are tested only on a simulated disk, and immutable files only as root.
+- That small scenes are favored. The choice isn't always the smallest possible. In 300 random
+  seasons of 11 scenes it was 1.5% larger on average, and 80% larger at worst.
 - That a scene is whole or gone after a kill, a power cut or a failing disk.
 - That the lock is held to the end, so that two runs can't interfere.
-- Messages and exit codes.
+- Messages and exit codes, and that an option which is given twice is refused.
 
 The form of a `scene.json` and of `--seasons` is checked as it's read. An index or a sum that isn't
 proved to be in range is checked as the program runs, and stops it with exit code 101.
