@@ -102,6 +102,66 @@ test "a scene with no picture doesn't replace one that has a picture" with scena
   })
 }
 
+const header = "name,date,row,column\n"
+const red = "red picture of the forest"
+const nir = "near infrared picture"
+
+// Runs a test on an archive that it fills itself.
+fn with_clearings(lines: Str, steps: fn()) {
+  scenarios.run(main, autostart: false, files: [("clearings.csv", header + lines)], steps)
+}
+
+// `listed` is the rest of the manifest, from "files" on.
+fn add_download(name: Str, date: Str, grid: Str, listed: Str, files: [(Str, Str)]) {
+  place = `"row":0,"column":0`
+  manifest = "\{\"date\":\"{date}\",{place},\"grid\":[\"{grid}\"],{listed}}"
+  write_file("archive/{name}/scene.json", manifest)
+  for (file, contents) in files { write_file("archive/{name}/{file}", contents) }
+}
+
+const both_bands = `"files":{"red.tif":25,"nir.tif":21}`
+const red_band = `"files":{"red.tif":25}`
+const empty_band = `"files":{"red.tif":25,"nir.tif":0}`
+
+test "a scene with an empty band doesn't replace a real one" with scenarios {
+  with_clearings("", () => {
+    add_download("good", "2024-06-01", "11", both_bands, [("red.tif", red), ("nir.tif", nir)])
+    add_download("bad", "2024-07-01", "11", empty_band, [("red.tif", red), ("nir.tif", "")])
+    stdout = """
+      remove bad (2024-07-01, 114 B)
+               nir.tif is empty
+      keep   good (2024-06-01, 136 B)
+               only view in 2024-05..2024-10: r0c0-1
+      Plan: keep 1 scene (136 B), hold 0 scenes (0 B), remove 1 scene (114 B), skip 0.
+
+      """
+
+    expect run_command(plan_command) == CommandResult { stdout }
+  })
+}
+
+test "an empty band isn't a clearing's view, and an unlisted empty file does no harm"
+    with scenarios {
+  with_clearings("km 40,2024-06-15,0,0\n", () => {
+    add_download("good", "2024-06-01", "10", red_band, [("red.tif", red), ("done", "")])
+    add_download("bad", "2024-07-01", "11", empty_band, [("red.tif", red), ("nir.tif", "")])
+    stdout = """
+      hold   bad (2024-07-01, 114 B)
+               nir.tif is empty
+               if repaired, only view in 2024-05..2024-10: r0c1
+               if repaired, first view after km 40 (2024-06-15): r0c0
+      keep   good (2024-06-01, 102 B)
+               only view in 2024-05..2024-10: r0c0
+               last view before km 40 (2024-06-15): r0c0
+      gap    no view after km 40 (2024-06-15): r0c0
+      Plan: keep 1 scene (102 B), hold 1 scene (114 B), remove 0 scenes (0 B), skip 0.
+
+      """
+
+    expect run_command(plan_command) == CommandResult { stdout }
+  })
+}
+
 test "a name can't forge a line of the plan" with scenarios {
   with_archive(() => {
     add_scene("h\nkeep   b\u{1b}[2J", "2024-06-01", "0", 1)
