@@ -308,9 +308,7 @@ test "any archive's printed plan is the model's, and a prune does just that" (
   scenarios.run(main, autostart: false, files: [("clearings.csv", world.clearings_file())], () => {
     write_file("archive/list.txt", "")
     for index, scene in drawn {
-      (manifest, picture) = model.files(scene)
-      write_file("archive/s{index}/scene.json", manifest)
-      if picture is some(bytes) { write_file("archive/s{index}/bands/red.tif", bytes) }
+      for file, contents in model.files(scene) { write_file("archive/s{index}/{file}", contents) }
     }
 
     planned = run_command(plan_command + options)
@@ -328,8 +326,10 @@ test "any archive's printed plan is the model's, and a prune does just that" (
     expect folders_left()
       == ([Text("list.txt")] + staying.map(index => "s{index}").sorted()).join(" ")
     for index in staying {
-      (manifest, picture) = model.files(drawn[index])
-      expect files_of("s{index}") == [some(manifest), picture]
+      files = model.files(drawn[index])
+      for file in ["scene.json", "bands/red.tif", "nir.tif", "done"] {
+        expect read_file("archive/s{index}/{file}") == files.get(file)
+      }
     }
   })
 }

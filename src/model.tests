@@ -6,18 +6,29 @@ import ./sketches { ClearingSketch, SceneSketch }
 
 pub data World { scenes: List<SceneSketch>, clearings: List<ClearingSketch>, months: Text }
 
-// Whether its manifest lists a picture of no bytes, which makes it no scene at all.
-pub fn is_blank(scene: SceneSketch) -> Bool { scene.luck == 8 }
+// Whether its manifest lists only pictures of no bytes, which makes it no scene at all.
+pub fn is_blank(scene: SceneSketch) -> Bool { scene.luck == 8 and scene.extra is not :band }
 
 fn listed_size(scene: SceneSketch) -> Int {
-  if is_blank(scene) { 0 } else { scene.bytes + 1 }
+  if scene.luck == 8 { 0 } else { scene.bytes + 1 }
 }
 
-// A scene's two files. The picture is absent or too long if the scene is incomplete.
-pub fn files(scene: SceneSketch) -> (Text, Text?) {
+// A scene's files, by their paths. With bad luck, the red band is too long, absent or empty.
+pub fn files(scene: SceneSketch) -> Map<Text, Text> {
+  var contents = Map<Text, Text>(), listed = `"bands/red.tif":` + "{listed_size(scene)}"
+  if scene.luck != 7 {
+    contents["bands/red.tif"] = "x".repeat(listed_size(scene) + if scene.luck == 6 { 1 } else { 0 })
+  }
+
+  if scene.extra is :marker { contents["done"] = "" }
+  if scene.extra is :band | :empty_band {
+    contents["nir.tif"] = if scene.extra is :band { "nir" } else { "" }
+    listed.add(`,"nir.tif":` + "{contents["nir.tif"].size}")
+  }
+
   grid =
     scene.visible.map(line => line.map(is_visible => if is_visible { "1" } else { "0" }).join(""))
-  manifest = `{"date":"`
+  contents["scene.json"] = `{"date":"`
     + "{scene.date()}"
     + `","row":`
     + "{scene.top}"
@@ -25,10 +36,9 @@ pub fn files(scene: SceneSketch) -> (Text, Text?) {
     + "{scene.left}"
     + `,"grid":["`
     + grid.join(`","`)
-    + `"],"files":{"bands/red.tif":`
-    + "{listed_size(scene)}}}"
-  if scene.luck == 7 { return (manifest, none) }
-  (manifest, "x".repeat(listed_size(scene) + if scene.luck == 6 { 1 } else { 0 }))
+    + `"],"files":{`
+    + "{listed}}}"
+  contents
 }
 
 pub fn World.clearings_file(self) -> Text {
@@ -36,10 +46,7 @@ pub fn World.clearings_file(self) -> Text {
   "name,date,row,column\n" + lines.join("")
 }
 
-fn bytes_of(scene: SceneSketch) -> Int {
-  (manifest, picture) = files(scene)
-  manifest.size + (picture?.size else 0)
-}
+fn bytes_of(scene: SceneSketch) -> Int { files(scene).values().sum(contents => contents.size) }
 
 fn World.season(self, date: time.Date) -> Text {
   var starts = List<(Int, Int)>()
@@ -148,6 +155,8 @@ pub fn World.expected(self, kept: [Size]) -> Expected {
     }
 
     if scene.luck == 7 { details.push("bands/red.tif is missing") }
+    if scene.luck == 8 { details.push("bands/red.tif is empty") }
+    if scene.extra is :empty_band { details.push("nir.tif is empty") }
     if kept.has(index) {
       details.append(reasons)
     } else if reasons.is_empty() {

@@ -28,6 +28,9 @@ type Luck = Int where 0 <= it <= 8
 type NameChoice = Int where 0 <= it < 3
 pub type CalendarChoice = Int where 0 <= it < 5
 
+// What a scene has besides its red band. A marker is an empty file that isn't listed.
+pub type Extra = nothing | marker | band | empty_band
+
 // A grid of two rows and four columns, anywhere on a map of three rows and five columns.
 pub data SceneSketch {
   when: When,
@@ -36,6 +39,7 @@ pub data SceneSketch {
   visible: [[Bool; 4]; 2],
   bytes: Bytes,
   luck: Luck,
+  extra: Extra,
 }
 
 pub data ClearingSketch { which: NameChoice, when: When, row: Row, column: Column }
@@ -44,7 +48,7 @@ pub fn months(choice: CalendarChoice) -> Str { calendars[choice] }
 
 pub fn SceneSketch.date(self) -> time.Date { day(dates[@when]) }
 
-pub fn SceneSketch.is_complete(self) -> Bool { @luck < 6 }
+pub fn SceneSketch.is_complete(self) -> Bool { @luck < 6 and @extra is not :empty_band }
 
 // The row and column on the map of each visible cell, row by row.
 pub fn SceneSketch.places(self) -> List<(Int, Int)> {

@@ -107,6 +107,7 @@ spec fn has_in_full(entries: [io.Entry], file: Str, size: Size) -> Bool {
   entries.first_where(entry => entry.name == file) is some(entry)
     and entry.stat.kind is :file
     and entry.stat.size == size
+    and entry.stat.size > 0
 }
 
 fn stats_by_name(entries: [io.Entry]) -> Map<Text, io.Stat> {
@@ -141,7 +142,7 @@ fn flaw_in(found: io.Stat?, file: Str, size: Size) -> Flaw? {
 }
 
 // Whether a scene says what its manifest and its folder's listing do. It's complete just when each
-// file that it lists is there, at its full size.
+// file that it lists is there, at its full size, and isn't empty.
 spec fn is_faithful(
   scene: Scene,
   listed: Manifest,
