@@ -17,10 +17,8 @@ SPEC.md leaves these open. Removal can't be undone, so each answer errs toward k
 These can still lose a view or a file, and need the owner's decision.
 
 - **Is a picture of the right size a real picture?** It's taken to be. So an abandoned download that
-  reserved its full size counts, as does an empty band that's listed as empty beside another file,
-  and either can replace a real scene. Checksums in scene.json would catch the first, at the cost
-  of reading every survivor. Counting each empty file as missing would catch the second, but would
-  also discount every scene that lists an empty marker file.
+  reserved its full size counts, and can replace a real scene. Checksums in scene.json would catch
+  that, at the cost of reading every survivor.
 - **Can the list of clearings be trusted to be whole?** It's read once, before the survey. A list
   that's cut short, or a line that's added during the run, isn't noticed, and those clearings lose
   their views. Keeping the last list in the archive would let a prune refuse a shorter one.
@@ -39,6 +37,7 @@ These can still lose a view or a file, and need the owner's decision.
 4. A scene is removed whole or not at all, even if the program is killed or the power fails.
 5. Nothing is removed but the scenes that the plan names, and asking for the plan changes nothing.
 6. Every survivor is necessary, and the cells given as its reason really depend on it.
+7. A scene with a listed file that's empty never counts as coverage or as a clearing's view.
 
 ## Other rules
 - A clearing is bracketed cell by cell, however many seasons away the nearest view is.

@@ -24,8 +24,11 @@ Each folder directly in the archive is a scene, if it has a `scene.json`:
 
 All scenes share one map, whose rows and columns count from 0. `row` and `column` place the grid's
 top left corner on it. In the grid, 1 is a visible cell, and 0 is cloud or no data. `files` gives the
-size in bytes of each file that the scene should have, and they can't all be empty. Other fields are
-ignored.
+size in bytes of each file that the scene should have. Other fields are ignored.
+
+**Don't list empty marker files.** A listed file that's empty is taken for a failed download, and
+counts as missing. One that isn't listed does no harm. A `scene.json` that lists only empty files is
+invalid, so its folder is skipped.
 
 The clearings are CSV with the columns `name,date,row,column`, and a line for each cleared cell.
 
@@ -80,7 +83,7 @@ Reading the inputs:
 - A scene's name, date and visible cells are those of its folder and the `scene.json` in it, and
   its season is the latest that has begun by that date.
 - A scene is complete just when its folder's listing has each of its files, as a regular file of
-  the right size. A complete scene has a file that isn't empty, besides its `scene.json`.
+  the right size that isn't empty. A complete scene has such a file besides its `scene.json`.
 - Each folder in the archive's listing that isn't hidden is a scene or is recorded as skipped. No
   name counts as two scenes. A leftover always has a hidden name, and a scene never does.
 - Each line that the CSV reader returns reaches the planner, and no other clearing does.

@@ -7,7 +7,7 @@ pub const file_name = "scene.json"
 
 type GridRow = Text where it.bytes.all(mark => mark is '0' | '1'), "must have only 0s and 1s"
 
-// Otherwise a scene could count as coverage with no picture in it, and be favored for its size.
+// Otherwise it doesn't describe a scene, since there's no picture in it.
 type Files = Map<Text, Size>
   where it.any((name, size) => name != file_name and size > 0),
     "must list at least one file that isn't empty, besides scene.json"

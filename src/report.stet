@@ -64,6 +64,7 @@ fn flaw_text(flaw: Flaw) -> Text {
     :missing(file) => "{file} is missing"
     :not_a_file(file) => "{file} isn't a regular file"
     :wrong_size(file, found, listed) => "{file} has {found} bytes, and should have {listed}"
+    :empty(file) => "{file} is empty"
   }
 }
 

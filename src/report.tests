@@ -4,6 +4,7 @@ test flaw_text {
   :missing("a.tif")          => "a.tif is missing"
   :not_a_file("a.tif")       => "a.tif isn't a regular file"
   :wrong_size("a.tif", 3, 5) => "a.tif has 3 bytes, and should have 5"
+  :empty("a.tif")            => "a.tif is empty"
 }
 
 test skip_text {

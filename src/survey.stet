@@ -9,7 +9,11 @@ import ./scenes { Cell, Scene }
 import ./seasons { Calendar }
 
 // A file that a scene's manifest lists, and that isn't there in full.
-pub type Flaw = missing(file: Text) | not_a_file(file: Text) | wrong_size(file: Text, Int, Size)
+pub type Flaw =
+  | missing(file: Text)
+  | not_a_file(file: Text)
+  | wrong_size(file: Text, Int, Size)
+  | empty(file: Text)
 
 // Why a folder is neither counted nor removed.
 pub type Skip =
@@ -138,6 +142,7 @@ fn flaw_in(found: io.Stat?, file: Str, size: Size) -> Flaw? {
   stat = found else return :missing(file)
   if stat.kind is not :file { return :not_a_file(file) }
   if stat.size != size { return :wrong_size(file, stat.size, size) }
+  if size == 0 { return :empty(file) }
   none
 }
 
