@@ -162,6 +162,111 @@ test "an empty band isn't a clearing's view, and an unlisted empty file does no 
   })
 }
 
+const red_sum = "5a0314d772555683f4b1fdbb1a8989f950544c1391032c912c2424c77f2df968"
+const nir_sum = "ef45f88adccc72ac468eefea5990d5c44f81c8fde4631da28a613dab1ec1a381"
+const reserved = "000000000000000000000"  // It's as long as `nir`.
+
+fn with_sums(listed: Str, sums: [(Str, Str)]) -> Text {
+  members = sums.map(((file, sum)) => "\"{file}\":\"{sum}\"").join(",")
+  "{listed},\"sha256\":\{{members}}"
+}
+
+test "an abandoned download doesn't replace a real scene" with scenarios {
+  with_clearings("", () => {
+    june_sum = "89a4cc0cfdcb7a4503fed9fcc7edd49a9eaf69bf2c3e4228160497f159e810a4"
+    good = with_sums(both_bands.replace("25", "33"), [("red.tif", june_sum), ("nir.tif", nir_sum)])
+    add_download("good", "2024-06-01", "11", good, [("red.tif", "{red} in June"), ("nir.tif", nir)])
+    bad = with_sums(both_bands, [("red.tif", red_sum), ("nir.tif", nir_sum)])
+    add_download("bad", "2024-07-01", "11", bad, [("red.tif", red), ("nir.tif", reserved)])
+    pruned = """
+      remove bad (2024-07-01, 301 B)
+               nir.tif doesn't match its checksum
+      keep   good (2024-06-01, 309 B)
+               only view in 2024-05..2024-10: r0c0-1
+      Plan: keep 1 scene (309 B), hold 0 scenes (0 B), remove 1 scene (301 B), skip 0.
+      Removed 1 scene (301 B).
+
+      """
+
+    expect run_command(prune_command) == CommandResult { stdout: pruned }
+    left = """
+      keep   good (2024-06-01, 309 B)
+               only view in 2024-05..2024-10: r0c0-1
+      Plan: keep 1 scene (309 B), hold 0 scenes (0 B), remove 0 scenes (0 B), skip 0.
+
+      """
+
+    expect run_command(plan_command) == CommandResult { stdout: left }
+  })
+}
+
+test "a picture that doesn't match its checksum isn't a clearing's view" with scenarios {
+  with_clearings("km 40,2024-06-15,0,0\n", () => {
+    capitals = with_sums(red_band, [("red.tif", red_sum.upper_ascii())])
+    add_download("a", "2024-06-01", "1", capitals, [("red.tif", red)])
+    below = with_sums(`"files":{"bands/nir.tif":21}`, [("bands/nir.tif", nir_sum)])
+    add_download("b", "2024-07-01", "1", below, [("bands/nir.tif", "near infrared picturx")])
+    add_download("c", "2024-08-01", "1", red_band, [("red.tif", red)])
+    stdout = """
+      keep   a (2024-06-01, 189 B)
+               last view before km 40 (2024-06-15): r0c0
+      hold   b (2024-07-01, 197 B)
+               bands/nir.tif doesn't match its checksum
+               if repaired, first view after km 40 (2024-06-15): r0c0
+      keep   c (2024-08-01, 101 B)
+               first view after km 40 (2024-06-15): r0c0
+      Plan: keep 2 scenes (290 B), hold 1 scene (197 B), remove 0 scenes (0 B), skip 0.
+
+      """
+
+    expect run_command(plan_command) == CommandResult { stdout }
+  })
+}
+
+test "only a file with a checksum, and with nothing else wrong, is judged by its contents"
+    with scenarios {
+  with_clearings("", () => {
+    only_red = with_sums(both_bands, [("red.tif", red_sum)])
+    add_download("a", "2024-06-01", "1", only_red, [("red.tif", red), ("nir.tif", reserved)])
+    cut_short = with_sums(red_band, [("red.tif", red_sum)])
+    add_download("b", "2024-07-01", "1", cut_short, [("red.tif", "red pictur")])
+    only_nir = with_sums(both_bands, [("nir.tif", nir_sum)])
+    add_download("c", "2024-08-01", "1", only_nir, [("red.tif", red)])
+    stdout = """
+      keep   a (2024-06-01, 223 B)
+               only view in 2024-05..2024-10: r0c0
+      remove b (2024-07-01, 174 B)
+               red.tif has 10 bytes, and should have 25
+      remove c (2024-08-01, 202 B)
+               nir.tif is missing
+      Plan: keep 1 scene (223 B), hold 0 scenes (0 B), remove 2 scenes (376 B), skip 0.
+
+      """
+
+    expect run_command(plan_command) == CommandResult { stdout }
+  })
+}
+
+test "a scene whose checksums can't be checked is skipped, and replaces nothing" with scenarios {
+  with_clearings("", () => {
+    add_scene("a", "2024-06-01", "1", 1000)
+    (file, sum, why) = each(
+      ("nir.tif", red_sum, "scene.json: "),
+      ("red.tif", "5a0314", "scene.json: "),
+      ("red.tif", red_sum, "archive/b/red.tif: access is denied\n"),
+    )
+
+    add_download("b", "2024-07-01", "1", with_sums(red_band, [(file, sum)]), [("red.tif", red)])
+    if why.contains("denied") {
+      main_host().edit_disk(disk => disk.denied = ["archive/b/red.tif"])
+    }
+
+    outcome = run_command(each(plan_command, prune_command))
+    expect outcome.stdout.contains("skip   b: {why}") and folders_left() == "a b"
+    expect (outcome.exit_code, outcome.stderr) == (1, "clearview: 1 folder couldn't be read\n")
+  })
+}
+
 test "a name can't forge a line of the plan" with scenarios {
   with_archive(() => {
     add_scene("h\nkeep   b\u{1b}[2J", "2024-06-01", "0", 1)
