@@ -1,6 +1,8 @@
 // Works out what a plan should print, from the words of SPEC.md, NOTES.md and README.md. It shares
 // no code with the program. Which scenes to keep is partly a matter of thrift, so it's told that.
+import codec
 import printf
+import sha256
 import time
 import ./sketches { ClearingSketch, SceneSketch }
 
@@ -13,19 +15,36 @@ fn listed_size(scene: SceneSketch) -> Int {
   if scene.luck == 8 { 0 } else { scene.bytes + 1 }
 }
 
+// The pictures that a scene's manifest describes, by their paths.
+fn bands(scene: SceneSketch) -> Map<Text, Text> {
+  var listed = Map<Text, Text>()
+  listed["bands/red.tif"] = "x".repeat(listed_size(scene))
+  if scene.extra is :band { listed["nir.tif"] = "nir" }
+  if scene.extra is :empty_band { listed["nir.tif"] = "" }
+  listed
+}
+
+fn checksums_field(scene: SceneSketch) -> Text {
+  if scene.sums is :neither { return "" }
+  members = bands(scene).filter_map((file, contents) => {
+    if scene.sums is :red and file == "nir.tif" { return none }
+    digits = codec.hex(sha256.sha256(contents))
+    "\"{file}\":\"{if scene.sums is :capitals { digits.upper_ascii() } else { digits }}\""
+  })
+
+  `,"sha256":{` + "{members.join(",")}}"
+}
+
 // A scene's files, by their paths. With bad luck, the red band is too long, absent or empty.
 pub fn files(scene: SceneSketch) -> Map<Text, Text> {
-  var contents = Map<Text, Text>(), listed = `"bands/red.tif":` + "{listed_size(scene)}"
-  if scene.luck != 7 {
-    contents["bands/red.tif"] = "x".repeat(listed_size(scene) + if scene.luck == 6 { 1 } else { 0 })
-  }
-
+  var contents = bands(scene)
+  if scene.sums is :bad_red { contents["bands/red.tif"] = "\0".repeat(listed_size(scene)) }
+  if scene.sums is :bad_nir and scene.extra is :band { contents["nir.tif"] = "\0\0\0" }
+  if scene.luck == 6 { contents["bands/red.tif"].add("x") }
+  if scene.luck == 7 { contents.swap_remove("bands/red.tif") }
   if scene.extra is :marker { contents["done"] = "" }
-  if scene.extra is :band | :empty_band {
-    contents["nir.tif"] = if scene.extra is :band { "nir" } else { "" }
-    listed.add(`,"nir.tif":` + "{contents["nir.tif"].size}")
-  }
 
+  listed = bands(scene).map((file, band) => "\"{file}\":{band.size}").join(",")
   grid =
     scene.visible.map(line => line.map(is_visible => if is_visible { "1" } else { "0" }).join(""))
   contents["scene.json"] = `{"date":"`
@@ -37,7 +56,7 @@ pub fn files(scene: SceneSketch) -> Map<Text, Text> {
     + `,"grid":["`
     + grid.join(`","`)
     + `"],"files":{`
-    + "{listed}}}"
+    + "{listed}}{checksums_field(scene)}}"
   contents
 }
 
@@ -157,6 +176,14 @@ pub fn World.expected(self, kept: [Size]) -> Expected {
     if scene.luck == 7 { details.push("bands/red.tif is missing") }
     if scene.luck == 8 { details.push("bands/red.tif is empty") }
     if scene.extra is :empty_band { details.push("nir.tif is empty") }
+    if scene.sums is :bad_red and scene.luck is not 6..=8 {
+      details.push("bands/red.tif doesn't match its checksum")
+    }
+
+    if scene.sums is :bad_nir and scene.extra is :band {
+      details.push("nir.tif doesn't match its checksum")
+    }
+
     if kept.has(index) {
       details.append(reasons)
     } else if reasons.is_empty() {

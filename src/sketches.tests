@@ -24,12 +24,15 @@ type Nudge = Int where 0 <= it <= 1
 type Row = Int where 0 <= it < 3
 type Column = Int where 0 <= it < 5
 type Bytes = Int where 0 <= it <= 5
-type Luck = Int where 0 <= it <= 8
+type Luck = Int where 0 <= it < 24  // Only 6, 7 and 8 are bad.
 type NameChoice = Int where 0 <= it < 3
 pub type CalendarChoice = Int where 0 <= it < 5
 
 // What a scene has besides its red band. A marker is an empty file that isn't listed.
 pub type Extra = nothing | marker | band | empty_band
+
+// Which of the listed bands have a checksum. Where one is bad, both have, and that band is zeros.
+pub type Sums = neither | red | both | capitals | bad_red | bad_nir
 
 // A grid of two rows and four columns, anywhere on a map of three rows and five columns.
 pub data SceneSketch {
@@ -40,6 +43,7 @@ pub data SceneSketch {
   bytes: Bytes,
   luck: Luck,
   extra: Extra,
+  sums: Sums,
 }
 
 pub data ClearingSketch { which: NameChoice, when: When, row: Row, column: Column }
@@ -48,7 +52,12 @@ pub fn months(choice: CalendarChoice) -> Str { calendars[choice] }
 
 pub fn SceneSketch.date(self) -> time.Date { day(dates[@when]) }
 
-pub fn SceneSketch.is_complete(self) -> Bool { @luck < 6 and @extra is not :empty_band }
+pub fn SceneSketch.is_complete(self) -> Bool {
+  @luck is not 6..=8
+    and @extra is not :empty_band
+    and @sums is not :bad_red
+    and not (@extra is :band and @sums is :bad_nir)
+}
 
 // The row and column on the map of each visible cell, row by row.
 pub fn SceneSketch.places(self) -> List<(Int, Int)> {

@@ -1,4 +1,6 @@
+import codec
 import file_details
+import sha256
 import system { FakeDisk }
 import unix { FileIdentity }
 import ./samples { cell, manifest_text }
@@ -35,6 +37,19 @@ test "a file that's absent, cut short, too long or a link makes a scene incomple
     :wrong_size("bands/red.tif", 6, 5),
     :not_a_file("bands/red.tif"),
   ]
+}
+
+// The sizes are on both sides of each power of two, since a picture is read in pieces.
+test "with a checksum, a scene counts just when every byte of its picture is right" {
+  size = (1 << each(1..=19)) + each(-1, 0, 1)
+  var picture = List.filled_by(size, at => u8(at % 251))
+  sum = codec.hex(sha256.sha256(picture))
+  listed = manifest_text("2024-06-01", "1", size).trim_suffix("}")
+  Fs.write_file("archive/a/scene.json", listed + `,"sha256":{"bands/red.tif":"` + sum + `"}}`)
+  damaged: Int? = each(none, 0, size / 2, size - 1)
+  if damaged is some(at) { picture[at] ^= 1 }
+  Fs.write_file("archive/a/bands/red.tif", picture)
+  expect look().scenes.map(each_scene => each_scene.is_complete) == [damaged is none]
 }
 
 test "whatever isn't plainly one scene is skipped, and the rest are still read" {
