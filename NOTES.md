@@ -16,9 +16,6 @@ SPEC.md leaves these open. Removal can't be undone, so each answer errs toward k
 
 These can still lose a view or a file, and need the owner's decision.
 
-- **Is a picture of the right size a real picture?** It's taken to be. So an abandoned download that
-  reserved its full size counts, and can replace a real scene. Checksums in scene.json would catch
-  that, at the cost of reading every survivor.
 - **Can the list of clearings be trusted to be whole?** It's read once, before the survey. A list
   that's cut short, or a line that's added during the run, isn't noticed, and those clearings lose
   their views. Keeping the last list in the archive would let a prune refuse a shorter one.
@@ -37,12 +34,15 @@ These can still lose a view or a file, and need the owner's decision.
 4. A scene is removed whole or not at all, even if the program is killed or the power fails.
 5. Nothing is removed but the scenes that the plan names, and asking for the plan changes nothing.
 6. Every survivor is necessary, and the cells given as its reason really depend on it.
-7. A scene with a listed file that's empty never counts as coverage or as a clearing's view.
+7. A scene with a listed file that's empty, or that doesn't match its checksum, never counts as
+   coverage or as a clearing's view.
 
 ## Other rules
 - A clearing is bracketed cell by cell, however many seasons away the nearest view is.
 - A listed file that's a link, or has another size than the listed one, counts as missing. So does
   one whose path isn't spelled plainly, such as `./red.tif`.
+- `"sha256": {}` is valid, and `"sha256": null` isn't. A picture that has several names, by hard
+  links, is read once for each name that has a checksum.
 - A scene's size is that of all its regular files, listed or not, and all of them go with it. Hard
   links and sparse files count at their full length.
 - A folder is skipped if it has no readable and valid scene.json, is a link, is or holds a mount

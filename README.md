@@ -19,7 +19,8 @@ Each folder directly in the archive is a scene, if it has a `scene.json`:
       "row": 7, "column": 20,
       "grid": ["1100",
                "1110"],
-      "files": {"red.tif": 104857600, "bands/nir.tif": 98304000}
+      "files": {"red.tif": 104857600, "bands/nir.tif": 98304000},
+      "sha256": {"red.tif": "5a0314d772555683f4b1fdbb1a8989f950544c1391032c912c2424c77f2df968"}
     }
 
 All scenes share one map, whose rows and columns count from 0. `row` and `column` place the grid's
@@ -29,6 +30,11 @@ size in bytes of each file that the scene should have. Other fields are ignored.
 **Don't list empty marker files.** A listed file that's empty is taken for a failed download, and
 counts as missing. One that isn't listed does no harm. A `scene.json` that lists only empty files is
 invalid, so its folder is skipped.
+
+`sha256` is optional. It gives the checksums of some or all of the files in `files`, each as 64
+hexadecimal digits in either case. Any other name or form makes the `scene.json` invalid. Both
+commands read each of those files once, unless something else is wrong with it. One that doesn't
+match counts as missing, and if one can't be read, its folder is skipped.
 
 The clearings are CSV with the columns `name,date,row,column`, and a line for each cleared cell.
 
@@ -70,7 +76,7 @@ neither counted nor touched, and its line says why.
 ## How scenes are removed
 A prune locks the archive and syncs the survivors to the disk. Just before each removal, it reads
 the scene and the survivors that replace it again, and checks that none has changed or is being
-written. It then renames the scene to a hidden name and deletes that. If it's interrupted, run it
+written. It doesn't read their pictures again. It then renames the scene to a hidden name and deletes that. If it's interrupted, run it
 again. If the deletion fails, the scene is already out of the archive, and the message says where
 its remains are.
 
@@ -114,7 +120,8 @@ Removing:
   don't cover a change after the last check.
 - "Unchanged" means the same names, sizes, times and inodes, and a `scene.json` that gives the same
   date, cells and completeness.
-- Pictures are never read, so one of the listed size counts even if it's blank or damaged.
+- A picture without a checksum is never read, so one of the listed size counts even if it's blank or
+  damaged.
 - They begin at the rows that the library's CSV reader returns, and at the options as parsed.
 - They end at the plan's verdicts and reasons. The text is proved to be made from that same plan,
   but not to say the right thing.

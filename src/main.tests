@@ -1,4 +1,5 @@
 // These tests run the real main on a simulated machine.
+import file_details
 import server/scenarios {
   CommandResult, check_concurrent, main_host, power_loss, read_file, run_command, start_command,
   write_file,
@@ -247,6 +248,12 @@ test "only a file with a checksum, and with nothing else wrong, is judged by its
   })
 }
 
+fn forbid_reading(path: Path) {
+  main_host().edit_disk(disk => {
+    with Fs, Disk, FileInfo, FileControl = edit disk { file_details.chmod(path, 0o200) }
+  })
+}
+
 test "a scene whose checksums can't be checked is skipped, and replaces nothing" with scenarios {
   with_clearings("", () => {
     add_scene("a", "2024-06-01", "1", 1000)
@@ -257,10 +264,7 @@ test "a scene whose checksums can't be checked is skipped, and replaces nothing"
     )
 
     add_download("b", "2024-07-01", "1", with_sums(red_band, [(file, sum)]), [("red.tif", red)])
-    if why.contains("denied") {
-      main_host().edit_disk(disk => disk.denied = ["archive/b/red.tif"])
-    }
-
+    if why.contains("denied") { forbid_reading("archive/b/red.tif") }
     outcome = run_command(each(plan_command, prune_command))
     expect outcome.stdout.contains("skip   b: {why}") and folders_left() == "a b"
     expect (outcome.exit_code, outcome.stderr) == (1, "clearview: 1 folder couldn't be read\n")

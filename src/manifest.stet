@@ -12,26 +12,35 @@ type Files = Map<Text, Size>
   where it.any((name, size) => name != file_name and size > 0),
     "must list at least one file that isn't empty, besides scene.json"
 
+type Checksum = Text
+  where it.size == 64 and it.bytes.all(digit => digit is '0'..='9' | 'a'..='f' | 'A'..='F'),
+    "must be 64 hexadecimal digits"
+
 // Other fields are allowed, so that the file can hold the rest of a scene's metadata.
 pub type Manifest {
   pub readonly date: time.Date,
   row: u32,  // the map cell at the grid's top left corner
   column: u32,
-  grid: List<GridRow>,        // 1 for a visible cell, and 0 for cloud or no data
-  pub readonly files: Files,  // each file's path in the folder, and its size in bytes
+  grid: List<GridRow>,           // 1 for a visible cell, and 0 for cloud or no data
+  pub readonly files: Files,     // each file's path in the folder, and its size in bytes
+  sha256: Map<Text, Checksum>?,  // for some or all of those files
 }
   where grid.size > 0 and grid.all(line => line.size == grid[0].size and line.size > 0),
     "the grid must be a rectangle",
     grid.all(line => Int(column) + line.size <= 1 << 32) and Int(row) + grid.size <= 1 << 32,
-    "the grid runs off the map"
+    "the grid runs off the map",
+    sha256?.all((name, _) => files.has(name)) else true,
+    "sha256 may name only files that are listed in files"
 
-Manifest is Json
+Manifest is Json { null_is_none = false }
 
 pub fn parse(bytes: [u8]) -> Manifest {
   claim if succeeds { json.means(json.unmarked(bytes), result) }
 
   json.decode<Manifest>(bytes)
 }
+
+pub fn Manifest.checksum_of(self, file: Str) -> Str? { try (try @sha256).get(file) }
 
 // Whether the grid has a 1 at a cell's place on the map.
 pub spec fn Manifest.shows(self, cell: Cell) -> Bool {

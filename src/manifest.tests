@@ -30,6 +30,37 @@ test "an empty file may be listed beside a picture" {
   expect complaint(`"red.tif"`, `"done":0,"red.tif"`) == "accepted"
 }
 
+const sum = "5a0314d772555683f4b1fdbb1a8989f950544c1391032c912c2424c77f2DF968"
+
+// What's said of a manifest with this sha256 field, in which SUM stands for a checksum.
+fn checksums_complaint(field: Str) -> Text {
+  complaint(`"row"`, `"sha256":` + field.replace("SUM", sum) + `,"row"`)
+}
+
+test "checksums are 64 hexadecimal digits, for files that are listed" {
+  expect checksums_complaint(each(`{}`, `{"red.tif":"SUM"}`)) == "accepted"
+  expect checksums_complaint(each(`{"nir.tif":"SUM"}`, `{"red.tif":"SUM","./red.tif":"SUM"}`))
+    .contains("only files that are listed")
+  digits = each("", sum[1..], "{sum}0", "g{sum[1..]}", " {sum[1..]}", "é{sum[2..]}")
+  expect checksums_complaint(`{"red.tif":"` + digits + `"}`).contains("64 hexadecimal digits")
+}
+
+test "checksums in any other form are refused" {
+  field = each(
+    `null`,
+    `[]`,
+    `"SUM"`,
+    `[["red.tif","SUM"]]`,
+    `{"red.tif":null}`,
+    `{"red.tif":5}`,
+    `{"red.tif":["SUM"]}`,
+    `{"red.tif":"SUM","red.tif":"SUM"}`,
+    `{},"sha256":{"red.tif":"SUM"}`,
+  )
+
+  expect checksums_complaint(field).contains("sha256")
+}
+
 test "other metadata is allowed" {
   expect complaint(`"row"`, `"sensor":"MSI","row"`) == "accepted"
 }

@@ -76,7 +76,8 @@ fn is_as_surveyed(archive: io.Folder, found: Survey, index: Size) -> Bool {
   claim if succeeds and result { was_seen_unchanged(archive, found, index) }
 
   name = found.scenes[index].name
-  now = survey.read_again(archive, name, found.calendar) catch e {
+  digests = found.inventories[index].digests
+  now = survey.read_again(archive, name, found.calendar, digests) catch e {
     match e {
       Skip(:being_written(file)) => fail Obstacle.being_written("{name}/{file}")
       Skip(_) | json.Error(_) => return false

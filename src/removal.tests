@@ -4,7 +4,7 @@ import system { FakeDisk }
 import unix { FileInfo }
 import ./brackets { Clearing }
 import ./report
-import ./samples { cell, day, manifest_text }
+import ./samples { cell, day, manifest_text, manifest_with_checksum }
 import ./seasons
 
 with Fs, Disk, FileInfo, FileControl = FakeDisk.new()
@@ -75,6 +75,37 @@ test "a scene stays if its manifest or a stand-in's is corrected, whatever the f
   (from, to) = each((`"11"`, `"10"`), ("2024", "2023"), (`"row":0`, `"row":1`), ("red", "nir"))
   expect prune_after(() => correct_quietly("archive/{name}/scene.json", from, to))
     == [Setback { name: "spare", why }]
+}
+
+// Gives b and c a stand-in, a, whose checksum begins with 6b86. The picture of c is damaged.
+fn survey_with_checksums() -> Survey {
+  for (name, listed, picture) in [("a", "1", "1"), ("b", "123", "123"), ("c", "123", "000")] {
+    Fs.write_file("archive/{name}/scene.json", manifest_with_checksum("2024-06-01", "1", listed))
+    Fs.write_file("archive/{name}/bands/red.tif", picture)
+  }
+
+  survey.survey(io.Folder.open_to_read("archive"), seasons.amazon)
+}
+
+// Those pictures have 1 or 3 bytes, and the manifests have far more.
+fn picture_reads() -> Int {
+  Disk.read_at_yielding.calls.count(call => call.result is :ok(1 | 3))
+}
+
+test "the check before a removal doesn't read a picture again" {
+  found = survey_with_checksums()
+  expect picture_reads() == 3
+  archive = io.Folder.open_to_edit("archive")
+  expect carry_out(archive, found, planner.plan(found.scenes, [])) == Outcome { removed: [1, 2] }
+  expect picture_reads() == 3
+}
+
+test "a scene stays if its stand-in's checksum is corrected, whatever the file's time says" {
+  found = survey_with_checksums()
+  correct_quietly("archive/a/scene.json", "6b86", "7b86")
+  archive = io.Folder.open_to_edit("archive")
+  expect carry_out(archive, found, planner.plan(found.scenes, []))
+    == Outcome { setbacks: ["b", "c"].map(name => Setback { name, why: :stand_in_changed("a") }) }
 }
 
 test "a scene stays if a program has begun to write to a survivor that replaces it" {

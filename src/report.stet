@@ -65,6 +65,7 @@ fn flaw_text(flaw: Flaw) -> Text {
     :not_a_file(file) => "{file} isn't a regular file"
     :wrong_size(file, found, listed) => "{file} has {found} bytes, and should have {listed}"
     :empty(file) => "{file} is empty"
+    :wrong_checksum(file) => "{file} doesn't match its checksum"
   }
 }
 

@@ -5,6 +5,7 @@ test flaw_text {
   :not_a_file("a.tif")       => "a.tif isn't a regular file"
   :wrong_size("a.tif", 3, 5) => "a.tif has 3 bytes, and should have 5"
   :empty("a.tif")            => "a.tif is empty"
+  :wrong_checksum("a.tif")   => "a.tif doesn't match its checksum"
 }
 
 test skip_text {

@@ -1,4 +1,6 @@
 // Short ways to write scenes in tests.
+import codec
+import sha256
 import time
 import ./scenes { Cell, Scene }
 import ./seasons
@@ -22,4 +24,10 @@ pub fn scene(date: Str, grid: Str, bytes: Size = 100, is_complete: Bool = true) 
 pub fn manifest_text(date: Str, grid: Str, bytes: Int) -> Text {
   place = `"row":0,"column":0`
   "\{\"date\":\"{date}\",{place},\"grid\":[\"{grid}\"],\"files\":\{\"bands/red.tif\":{bytes}}}"
+}
+
+// The same, with the size and the checksum of a picture.
+pub fn manifest_with_checksum(date: Str, grid: Str, picture: [u8]) -> Text {
+  field = `,"sha256":{"bands/red.tif":"` + codec.hex(sha256.sha256(picture)) + `"}}`
+  manifest_text(date, grid, picture.size).trim_suffix("}") + field
 }

@@ -1,7 +1,9 @@
 // Reads an archive: a folder with a folder for each scene. It changes nothing, and follows no link.
+import codec
 import file_details
 import io
 import json
+import sha256 { Sha256 }
 import system
 import unix { FileInfo }
 import ./manifest { Manifest }
@@ -14,6 +16,7 @@ pub type Flaw =
   | not_a_file(file: Text)
   | wrong_size(file: Text, Int, Size)
   | empty(file: Text)
+  | wrong_checksum(file: Text)
 
 // Why a folder is neither counted nor removed.
 pub type Skip =
@@ -27,8 +30,11 @@ pub type Skip =
 
 pub data Skipped { name: Text, why: Skip }
 
+// The SHA-256 of each picture that was read, by its path in the scene's folder.
+pub type Digests = Map<Text, [u8; 32]>
+
 // What a scene's folder held when it was surveyed.
-pub data Inventory { inode: Int, entries: List<io.Entry>, flaws: List<Flaw> }
+pub data Inventory { inode: Int, entries: List<io.Entry>, digests: Digests, flaws: List<Flaw> }
 
 // There's an inventory for each scene, in the same order, which is by name.
 pub type Survey {
@@ -131,11 +137,23 @@ fn stats_by_name(entries: [io.Entry]) -> Map<Text, io.Stat> {
   stats
 }
 
-fn flaws_of(listed: Manifest, entries: [io.Entry]) -> List<Flaw> {
-  claim result.is_empty() == every file, size in listed.files { has_in_full(entries, file, size) }
+// Whether each listed file is there at its full size, isn't empty, and matches any checksum it has.
+spec fn has_every_file(listed: Manifest, entries: [io.Entry], digests: Digests) -> Bool {
+  every file, size in listed.files {
+    has_in_full(entries, file, size)
+      and if listed.checksum_of(file) is some(checksum) {
+        digests.get(file) is some(digest) and codec.hex_decoded(checksum) == some(digest[..])
+      }
+  }
+}
+
+fn flaws_of(listed: Manifest, entries: [io.Entry], digests: Digests) -> List<Flaw> {
+  claim result.is_empty() == has_every_file(listed, entries, digests)
 
   stats = stats_by_name(entries)
-  listed.files.filter_map((file, size) => flaw_in(stats.get(file), file, size))
+  listed.files.filter_map((file, size) => {
+    flaw_in(stats.get(file), file, size) else checksum_flaw(listed, digests, file)
+  })
 }
 
 fn flaw_in(found: io.Stat?, file: Str, size: Size) -> Flaw? {
@@ -146,18 +164,51 @@ fn flaw_in(found: io.Stat?, file: Str, size: Size) -> Flaw? {
   none
 }
 
-// Whether a scene says what its manifest and its folder's listing do. It's complete just when each
-// file that it lists is there, at its full size, and isn't empty.
+fn checksum_flaw(listed: Manifest, digests: Digests, file: Str) -> Flaw? {
+  checksum = try listed.checksum_of(file)
+  if digests.get(file) is some(digest) and codec.from_hex(checksum) == some(digest[..]) {
+    return none
+  }
+
+  :wrong_checksum(file)
+}
+
+// Reads a picture in pieces, since it may run to gigabytes.
+fn digest_of(folder: io.Folder, file: Str) -> [u8; 32] {
+  picture = folder.open(file)
+  var hash = Sha256.new(), piece = List.filled(1 << 16, u8(0)), at = 0
+  loop {
+    size = picture.read_at(at, edit piece)
+    hash.add(piece[..size])
+    if size < piece.size { return hash.digest() }
+    at += size
+  }
+}
+
+// Reads the pictures that have a checksum, and nothing else wrong with them.
+fn digests_of(folder: io.Folder, listed: Manifest, entries: [io.Entry]) -> Digests {
+  stats = stats_by_name(entries)
+  var digests = Digests()
+  for file, size in listed.files {
+    if listed.checksum_of(file) is not none and flaw_in(stats.get(file), file, size) is none {
+      digests[file] = digest_of(folder, file)
+    }
+  }
+
+  digests
+}
+
+// Whether a scene says what its manifest, its folder's listing and its pictures' digests do.
 spec fn is_faithful(
   scene: Scene,
   listed: Manifest,
-  entries: [io.Entry],
+  inventory: Inventory,
   calendar: Calendar,
 ) -> Bool {
   scene.date == listed.date
     and scene.season == calendar.season_of(listed.date)
     and (every cell: Cell { scene.clear.has(cell) == listed.shows(cell) })
-    and scene.is_complete == every file, size in listed.files { has_in_full(entries, file, size) }
+    and scene.is_complete == has_every_file(listed, inventory.entries, inventory.digests)
 }
 
 // Whether a scene and its inventory were read from the archive's folder of that name, and no file
@@ -181,7 +232,7 @@ pub spec fn was_read(
         from == folder
           and file == manifest.file_name
           and manifest.parse(bytes) returns listed
-          and is_faithful(scene, listed, inventory.entries, calendar)
+          and is_faithful(scene, listed, inventory, calendar)
       }
   }
 }
@@ -190,17 +241,19 @@ fn describe(
   top: io.Entry,
   listed: Manifest,
   take entries: List<io.Entry>,
+  take digests: Digests,
   calendar: Calendar,
 ) -> (Scene, Inventory) {
   claim if succeeds {
     result.0.name == top.name
       and result.1.entries == old entries
-      and is_faithful(result.0, listed, old entries, calendar)
+      and identical(result.1.digests, old digests)
+      and is_faithful(result.0, listed, result.1, calendar)
   }
 
   claim if succeeds and result.0.is_complete { has_contents(result.1.entries) }
 
-  flaws = flaws_of(listed, entries)
+  flaws = flaws_of(listed, entries, digests)
   total = entries.sum(entry => if entry.stat.kind is :file { i128(entry.stat.size) } else { 0 })
   scene = Scene {
     name: top.name,
@@ -211,7 +264,7 @@ fn describe(
     is_complete: flaws.is_empty(),
   }
 
-  (scene, Inventory { inode: top.stat.inode, entries, flaws })
+  (scene, Inventory { inode: top.stat.inode, entries, digests, flaws })
 }
 
 // A bind mount has the same device as its source, and only the mount's id tells it apart. Linux
@@ -236,11 +289,13 @@ fn open_own_folder(archive: io.Folder, mount: Mount, entry: io.Entry) -> io.Fold
   folder
 }
 
+// The pictures aren't read if their digests are already known.
 fn read_scene(
   archive: io.Folder,
   mount: Mount,
   entry: io.Entry,
   calendar: Calendar,
+  take known: Digests?,
 ) -> (Scene, Inventory) {
   claim if succeeds { result.0.name == entry.name }
   claim if succeeds { was_read(archive, calendar, result.0, result.1) }
@@ -266,17 +321,25 @@ fn read_scene(
   }
 
   if file_being_written(folder, entries) is some(file) { fail Skip.being_written(file) }
-  describe(entry, manifest.parse(folder.read(manifest.file_name)), entries, calendar)
+  listed = manifest.parse(folder.read(manifest.file_name))
+  digests = known else digests_of(folder, listed, entries)
+  describe(entry, listed, entries, digests, calendar)
 }
 
-// Reads a scene as the survey did. Returns none if it's gone.
-pub fn read_again(archive: io.Folder, name: Str, calendar: Calendar) -> (Scene, Inventory)? {
+// Reads a scene as the survey did, except that it takes the pictures' digests as given. Returns
+// none if it's gone.
+pub fn read_again(
+  archive: io.Folder,
+  name: Str,
+  calendar: Calendar,
+  digests: Digests,
+) -> (Scene, Inventory)? {
   claim if succeeds and result is some((scene, inventory)) {
     was_read(archive, calendar, scene, inventory)
   }
 
   entry = io.Entry { name, stat: try archive.stat(name) }
-  read_scene(archive, mount_of(archive), entry, calendar)
+  read_scene(archive, mount_of(archive), entry, calendar, digests)
 }
 
 // Plain files and hidden names aren't scenes, and are passed over in silence.
@@ -318,7 +381,7 @@ pub fn survey(archive: io.Folder, calendar: Calendar) -> Survey {
         _ = open_own_folder(archive, mount, entry)
         found.leftovers.push(entry.name)
       } else if may_be_scene(entry) {
-        (scene, inventory) = read_scene(archive, mount, entry, calendar)
+        (scene, inventory) = read_scene(archive, mount, entry, calendar, known: none)
         found.scenes.push(scene)
         found.inventories.push(inventory)
       }

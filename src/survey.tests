@@ -1,9 +1,7 @@
-import codec
 import file_details
-import sha256
 import system { FakeDisk }
 import unix { FileIdentity }
-import ./samples { cell, manifest_text }
+import ./samples { cell, manifest_text, manifest_with_checksum }
 
 with Fs, Disk, FileInfo, FileControl = FakeDisk.new()
 
@@ -43,13 +41,33 @@ test "a file that's absent, cut short, too long or a link makes a scene incomple
 test "with a checksum, a scene counts just when every byte of its picture is right" {
   size = (1 << each(1..=19)) + each(-1, 0, 1)
   var picture = List.filled_by(size, at => u8(at % 251))
-  sum = codec.hex(sha256.sha256(picture))
-  listed = manifest_text("2024-06-01", "1", size).trim_suffix("}")
-  Fs.write_file("archive/a/scene.json", listed + `,"sha256":{"bands/red.tif":"` + sum + `"}}`)
+  Fs.write_file("archive/a/scene.json", manifest_with_checksum("2024-06-01", "1", picture))
   damaged: Int? = each(none, 0, size / 2, size - 1)
   if damaged is some(at) { picture[at] ^= 1 }
   Fs.write_file("archive/a/bands/red.tif", picture)
   expect look().scenes.map(each_scene => each_scene.is_complete) == [damaged is none]
+}
+
+test "whichever call fails, a sound picture isn't taken for a damaged one" {
+  picture = "x".repeat(200_000)
+  Fs.write_file("archive/a/scene.json", manifest_with_checksum("2024-06-01", "1", picture))
+  Fs.write_file("archive/a/bands/red.tif", picture)
+  calls = each(0..60)
+  Fs.failing_calls = [calls]
+  found = look() catch _ { return }
+  if calls == 59 { expect not Fs.failing_calls.is_empty() }  // So no call was left out.
+
+  expect (found.scenes, found.skipped) is ([Scene { is_complete: true, .. }], [])
+    | ([], [Skipped { why: :unreadable(_), .. }])
+}
+
+test "a picture isn't read if it has no checksum, or has the wrong size" {
+  add_scene("a")
+  add_scene("b", "123456")
+  Fs.write_file("archive/b/scene.json", manifest_with_checksum("2024-06-01", "1", "12345"))
+  for name in ["a", "b"] { file_details.chmod("archive/{name}/bands/red.tif", 0o200) }
+  expect look().inventories.map(inventory => inventory.flaws)
+    == [[], [:wrong_size("bands/red.tif", 6, 5)]]
 }
 
 test "whatever isn't plainly one scene is skipped, and the rest are still read" {
@@ -127,6 +145,6 @@ test "a scene may be cut into a great many tiles" {
   entries = List.filled_by(200_000, number => io.Entry { name: "tiles/{number}.png", stat })
   files = entries.map(entry => "\"{entry.name}\":5").join(",")
   listed = manifest.parse(manifest_text("2024-06-01", "1", 5).replace(`"bands/red.tif":5`, files))
-  (scene, _) = describe(archive.list()[0], listed, entries, seasons.amazon)
+  (scene, _) = describe(archive.list()[0], listed, entries, Map(), seasons.amazon)
   expect scene.is_complete and scene.bytes == 1_000_000
 }
