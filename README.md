@@ -89,7 +89,10 @@ Reading the inputs:
 - A scene's name, date and visible cells are those of its folder and the `scene.json` in it, and
   its season is the latest that has begun by that date.
 - A scene is complete just when its folder's listing has each of its files, as a regular file of
-  the right size that isn't empty. A complete scene has such a file besides its `scene.json`.
+  the right size that isn't empty, and each file with a checksum was read and gave that SHA-256. A
+  complete scene has a file besides its `scene.json`.
+- The survey reads no picture that has no checksum or has something else wrong with it, and the
+  removals read none at all.
 - Each folder in the archive's listing that isn't hidden is a scene or is recorded as skipped. No
   name counts as two scenes. A leftover always has a hidden name, and a scene never does.
 - Each line that the CSV reader returns reaches the planner, and no other clearing does.

@@ -69,7 +69,13 @@ fn sync_survivors(archive: io.Folder, found: Survey, plan: Plan) {
 // Whether a scene has been read again, and is still all that the survey took it for.
 spec fn was_seen_unchanged(archive: io.Folder, found: Survey, index: Size) -> Bool {
   index < found.scenes.size
-    and survey.was_read(archive, found.calendar, found.scenes[index], found.inventories[index])
+    and survey.was_read(
+      archive,
+      found.calendar,
+      found.scenes[index],
+      found.inventories[index],
+      with_pictures: false,
+    )
 }
 
 fn is_as_surveyed(archive: io.Folder, found: Survey, index: Size) -> Bool {
@@ -236,6 +242,9 @@ pub fn carry_out(archive: io.Folder, found: Survey, plan: Plan) -> Outcome {
       and plan.verdicts.get(index) is some(:remove(planned))
       and planned == stand_ins
   }
+
+  // Those checks read no picture.
+  claim survey.digest_of never called
 
   // It fails only if it has removed nothing.
   claim if fails {

@@ -175,18 +175,71 @@ fn checksum_flaw(listed: Manifest, digests: Digests, file: Str) -> Flaw? {
 
 // Reads a picture in pieces, since it may run to gigabytes.
 fn digest_of(folder: io.Folder, file: Str) -> [u8; 32] {
+  claim never uses files except [files.read]
+  claim every contents: List<u8> {
+    if succeeds and io.holds(folder.name_of(file), contents) {
+      result[..] == sha256.sha256_of(contents)
+    }
+  }
+
   picture = folder.open(file)
   var hash = Sha256.new(), piece = List.filled(1 << 16, u8(0)), at = 0
   loop {
+    invariant at >= 0 and piece.size > 0
+    invariant every contents: List<u8> {
+      if io.holds(folder.name_of(file), contents) {
+        at <= contents.size and hash.has_input(contents[..at])
+      }
+    }
+
     size = picture.read_at(at, edit piece)
+    spec before = hash
     hash.add(piece[..size])
+    prove every contents: List<u8> {
+      if io.holds(folder.name_of(file), contents) {
+        at + size <= contents.size
+          and hash.has_input(contents[..at + size])
+          and hash.digest_spec() == sha256.sha256_of(contents[..at + size])
+      }
+    } by {
+      if io.holds(folder.name_of(file), contents) {
+        prove contents[..at + size] == contents[..at] + piece[..size]
+        hash.add_appends_input(before, contents[..at], piece[..size])
+        hash.digest_matches_spec(contents[..at + size])
+      }
+    }
+
     if size < piece.size { return hash.digest() }
     at += size
   }
 }
 
+spec fn is_to_be_read(listed: Manifest, entries: [io.Entry], file: Str) -> Bool {
+  listed.checksum_of(file) is not none
+    and listed.files.get(file) is some(size)
+    and has_in_full(entries, file, size)
+}
+
+// Whether each picture that's to be read has a digest, and each digest is what reading it gave.
+spec fn are_digests_of(
+  digests: Digests,
+  folder: io.Folder,
+  listed: Manifest,
+  entries: [io.Entry],
+) -> Bool {
+  (every file, _ in listed.files {
+    if is_to_be_read(listed, entries, file) { digests.has(file) }
+  }) and every file, digest in digests { digest_of(folder, file) returned digest }
+}
+
 // Reads the pictures that have a checksum, and nothing else wrong with them.
 fn digests_of(folder: io.Folder, listed: Manifest, entries: [io.Entry]) -> Digests {
+  claim before digest_of(_, file) {
+    is_to_be_read(listed, entries, file) and digest_of(file: file) never called
+  }
+
+  claim if succeeds { are_digests_of(result, folder, listed, entries) }
+
   stats = stats_by_name(entries)
   var digests = Digests()
   for file, size in listed.files {
@@ -212,12 +265,13 @@ spec fn is_faithful(
 }
 
 // Whether a scene and its inventory were read from the archive's folder of that name, and no file
-// in it was found to be open for writing.
+// in it was found to be open for writing. `with_pictures` asks the same of the digests.
 pub spec fn was_read(
   archive: io.Folder,
   calendar: Calendar,
   scene: Scene,
   inventory: Inventory,
+  with_pictures: Bool,
 ) -> Bool {
   any io.Folder.subfolder(parent, name) returned folder {
     parent == archive
@@ -233,6 +287,9 @@ pub spec fn was_read(
           and file == manifest.file_name
           and manifest.parse(bytes) returns listed
           and is_faithful(scene, listed, inventory, calendar)
+          and if with_pictures {
+            are_digests_of(inventory.digests, folder, listed, inventory.entries)
+          }
       }
   }
 }
@@ -298,7 +355,12 @@ fn read_scene(
   take known: Digests?,
 ) -> (Scene, Inventory) {
   claim if succeeds { result.0.name == entry.name }
-  claim if succeeds { was_read(archive, calendar, result.0, result.1) }
+  claim if succeeds {
+    was_read(archive, calendar, result.0, result.1, (old known) is none)
+  }
+
+  claim if (old known) is not none { digest_of never called }
+  claim digests_of.calls.size <= 1
   claim if succeeds and result.0.is_complete { has_contents(result.1.entries) }
 
   // A removal takes all that's below the folder, so that mustn't include another scene.
@@ -335,7 +397,7 @@ pub fn read_again(
   digests: Digests,
 ) -> (Scene, Inventory)? {
   claim if succeeds and result is some((scene, inventory)) {
-    was_read(archive, calendar, scene, inventory)
+    was_read(archive, calendar, scene, inventory, with_pictures: false)
   }
 
   entry = io.Entry { name, stat: try archive.stat(name) }
@@ -348,10 +410,10 @@ fn may_be_scene(entry: io.Entry) -> Bool {
 }
 
 pub fn survey(archive: io.Folder, calendar: Calendar) -> Survey {
-  // Each scene's name, date, season and cells are those of its folder and its scene.json.
+  // Each scene's name, date, season, cells and completeness come from its folder and its files.
   claim if succeeds {
     every index, scene in result.scenes {
-      was_read(archive, calendar, scene, result.inventories[index])
+      was_read(archive, calendar, scene, result.inventories[index], with_pictures: true)
     }
   }
 
