@@ -4,6 +4,7 @@ import server/scenarios {
   CommandResult, check_concurrent, main_host, power_loss, read_file, run_command, start_command,
   write_file,
 }
+import sim
 import unix { FileControl }
 import ./model { World }
 import ./samples { manifest_text }
@@ -360,6 +361,54 @@ test "the next prune finishes an interrupted removal, and leaves other hidden fo
       == "remove .clearview-removing-999: left by an interrupted run\n{expected_plan}"
     expect run_command(prune_command).exit_code == 0
     expect folders_left() == ".clearview-removing-notes a c d e f papers"
+  })
+}
+
+// Prunes three views of one cell, of which the plan removes jul and then jun, and calls `interfere`
+// just before the prune's nth file operation. Also returns the scenes that there were at that
+// point.
+fn prune_with_pause(operation: Int, interfere: concurrent fn()) -> (CommandResult, Text?) {
+  add_scene("may", "2024-05-20", "1", 10)
+  add_scene("jun", "2024-06-20", "1", 20)
+  add_scene("jul", "2024-07-20", "1", 30)
+  sim.pause_at_file_operation(
+    operation,
+    1m,
+    () => run_command(prune_command),
+    _ => {
+      interfere()
+      folders_left().words().filter(name => not name.starts_with(".")).join(" ")
+    },
+  )
+}
+
+const plan_of_three = """
+  remove jul (2024-07-20, 112 B)
+  remove jun (2024-06-20, 102 B)
+  keep   may (2024-05-20, 92 B)
+           only view in 2024-05..2024-10: r0c0
+  Plan: keep 1 scene (92 B), hold 0 scenes (0 B), remove 2 scenes (214 B), skip 0.
+
+  """
+
+const list_complaint = "clearview: the list of clearings has changed\n"
+const first_after_reading = 12  // By this file operation, a prune has read the list.
+
+test "a clearing that's added during a prune doesn't lose its views" with scenarios {
+  with_clearings("", () => {
+    (outcome, _) = prune_with_pause(first_after_reading, () => {
+      write_file("clearings.csv", "{header}km 40,2024-07-01,0,0\n")
+    })
+
+    expect folders_left() == "jul jun may"
+    expect outcome == CommandResult {
+      exit_code: 1,
+      stdout: "{plan_of_three}Removed 0 scenes (0 B).\n",
+      stderr: list_complaint,
+    }
+
+    expect run_command(prune_command).exit_code == 0
+    expect folders_left() == "jul jun"
   })
 }
 
