@@ -1,8 +1,8 @@
 // These tests run the real main on a simulated machine.
 import file_details
 import server/scenarios {
-  CommandResult, check_concurrent, main_host, power_loss, read_file, run_command, start_command,
-  write_file,
+  CommandResult, check_concurrent, main_host, power_loss, read_file, remove_file, run_command,
+  start_command, write_file,
 }
 import sim
 import unix { FileControl }
@@ -409,6 +409,61 @@ test "a clearing that's added during a prune doesn't lose its views" with scenar
 
     expect run_command(prune_command).exit_code == 0
     expect folders_left() == "jul jun"
+  })
+}
+
+type ListChange = added | emptied | corrected | corrected_quietly | replaced | relinked | deleted
+
+fn change_list(change: ListChange) {
+  path: Path = "clearings.csv"
+  before = main_host().edit_disk(disk => {
+    with Fs, Disk, FileInfo, FileControl = edit disk { io.stat(path) else panic("it's there") }
+  })
+
+  if change is :replaced | :relinked | :deleted { remove_file("clearings.csv") }
+  match change {
+    :added => write_file("clearings.csv", "{header}km 40,2024-07-01,0,0\n")
+    :emptied => write_file("clearings.csv", "")
+    :corrected | :corrected_quietly => write_file("clearings.csv", "date,name,row,column\n")
+    :replaced => write_file("clearings.csv", header)
+    :relinked => write_file("copy.csv", header)
+    :deleted => return
+  }
+
+  main_host().edit_disk(disk => {
+    with Fs, Disk, FileInfo, FileControl = edit disk {
+      if change is :relinked { file_details.make_symlink("copy.csv", path) }
+      if change is :corrected_quietly | :replaced | :relinked {
+        file_details.set_times(path, before.modified, before.modified)
+      }
+
+      expect (io.stat(path) == before) == (change is :corrected_quietly)
+    }
+  })
+}
+
+// A check can't be at the same instant as the rename, so it's given this many file operations.
+const last_instant = 2
+
+test "however and whenever the list changes, no more scenes are removed" with scenarios {
+  set_time_limit(120s)
+  with_clearings("", () => {
+    operation = each(first_after_reading..=100)
+    (_, soon_after) = prune_with_pause(operation + last_instant, () => {})
+    if operation == 100 { expect soon_after is none }  // So no operation was left out.
+
+    change = each(ListChange.all)
+    (outcome, _) = prune_with_pause(operation, () => change_list(change))
+    left = folders_left()
+    expect left.ends_with(soon_after else "may")
+    (removed, exit_code, stderr): (Str, u8, Str) = match left {
+      "jul jun may" => ("0 scenes (0 B)", 1, list_complaint)
+      "jun may" => ("1 scene (112 B)", 1, list_complaint)
+      else => ("2 scenes (214 B)", 0, "")
+    }
+
+    expect outcome
+      == CommandResult { exit_code, stdout: "{plan_of_three}Removed {removed}.\n", stderr }
   })
 }
 
