@@ -16,9 +16,6 @@ SPEC.md leaves these open. Removal can't be undone, so each answer errs toward k
 
 These can still lose a view or a file, and need the owner's decision.
 
-- **Can the list of clearings be trusted to be whole?** It's read once, before the survey. A list
-  that's cut short, or a line that's added during the run, isn't noticed, and those clearings lose
-  their views. Keeping the last list in the archive would let a prune refuse a shorter one.
 - **Does a link protect what it leads to?** No. If a held scene's picture is a link into a spare
   scene, as after `rdfind -makesymlinks`, that picture goes with the spare one. So does a list of
   clearings that's kept in one. The alternative is to hold any scene that a link leads into.
@@ -36,6 +33,8 @@ These can still lose a view or a file, and need the owner's decision.
 6. Every survivor is necessary, and the cells given as its reason really depend on it.
 7. A scene with a listed file that's empty, or that doesn't match its checksum, never counts as
    coverage or as a clearing's view.
+8. No scene is removed unless the list of clearings, if it's a regular file, has just been found
+   unchanged.
 
 ## Other rules
 - A clearing is bracketed cell by cell, however many seasons away the nearest view is.
@@ -55,6 +54,11 @@ These can still lose a view or a file, and need the owner's decision.
   root, and that's reported as a failure. A file that's only read-only doesn't protect it.
 - One bad line in the list of clearings, or a missing header, refuses the whole run. A header alone
   means that there are no clearings.
+- The list also counts as changed if it's saved again with the same text, is touched, gets new
+  permissions or a hard link, or can no longer be reached by its name. If it looks the same but can't
+  be read again, that scene stays, and the failure is reported like any other.
+- The list is checked only when a scene is about to go. So a prune with none to remove doesn't notice
+  a change, and leftovers, which are no longer scenes, are deleted regardless.
 - An option that's given twice refuses the run, so several lists of clearings have to be joined.
 - A prune that can't print its plan removes nothing.
 - Both commands wait for as long as the archive is locked against them.

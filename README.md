@@ -8,8 +8,8 @@ scenes, removes the others whole, and says which cells make each survivor necess
     clearview prune ARCHIVE --clearings FILE [--seasons 5,11]    # removes scenes for good
 
 Build it with `stet release -o out/clearview`. `--seasons` lists the months in which a season
-begins. The exit code is 0 if all went well, 1 if a folder couldn't be read or removed, and 2 if the
-run stopped before removing anything.
+begins. The exit code is 0 if all went well, 1 if a folder couldn't be read or removed or the list
+of clearings changed during a prune, and 2 if the run was refused before it came to any removal.
 
 ## Scenes and clearings
 Each folder directly in the archive is a scene, if it has a `scene.json`:
@@ -75,13 +75,19 @@ neither counted nor touched, and its line says why.
 
 ## How scenes are removed
 A prune locks the archive and syncs the survivors to the disk. Just before each removal, it reads
-the scene and the survivors that replace it again, and checks that none has changed or is being
-written. It doesn't read their pictures again. It then renames the scene to a hidden name and deletes that. If it's interrupted, run it
-again. If the deletion fails, the scene is already out of the archive, and the message says where
-its remains are.
+the scene and the survivors that replace it again, apart from their pictures, and checks that none
+has changed or is being written. It then renames the scene to a hidden name and deletes that. If it's
+interrupted, run it again. If the deletion fails, the scene is already out of the archive, and the
+message says where its remains are.
 
-A change in the instant between that check and the rename isn't noticed, so run downloads under the
-same lock: `flock --shared ARCHIVE COMMAND`. On NFS, that lock may cover only one machine.
+Last before each rename, it checks that the list of clearings hasn't been changed, replaced or
+deleted since it was read. If it has, the prune says `the list of clearings has changed`, removes no
+more scenes and exits with 1. Run it again to plan for the new list. A list that isn't a regular
+file, such as a pipe that joins two lists, is read once and isn't checked.
+
+A change in the moment between those checks and the rename, which includes a sync of the scene's
+folder, isn't noticed. So run downloads and edits of the list under the same lock:
+`flock --shared ARCHIVE COMMAND`. On NFS, that lock may cover only one machine.
 
 ## What's proved, and what's tested
 ### Proved

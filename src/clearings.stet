@@ -1,6 +1,9 @@
 // Reads the list of clearings, which is CSV with a line for each cleared cell.
 import csv
+import file_details
+import io
 import time
+import unix { Metadata }
 import ./brackets { Clearing }
 import ./scenes { Cell }
 
@@ -42,4 +45,36 @@ pub fn parse(text: Str) -> List<Clearing> {
   }
 
   clearings.keys()
+}
+
+// The list's file, as it was when it was read.
+pub type Source { pub readonly path: Path, pub readonly text: Text, metadata: Metadata? }
+
+pub fn Source.read(path: Path) -> Source {
+  // The metadata comes first, so any change after the text is read shows in it.
+  metadata = file_details.metadata(path, follow: true)
+  Source { path, text: io.read_text(path), metadata }
+}
+
+// Any write moves a file's change time, which no program can put back. So the text, which may be
+// long, is compared only on request. A list that wasn't a regular file isn't looked at again.
+pub fn Source.is_unchanged(self, compare_text: Bool) -> Bool {
+  was = @metadata else return false
+  if was.kind is not :file { return true }
+
+  {
+    file = file_details.open_regular_file(@path)  // On NFS, only an open gets fresh metadata.
+    if compare_text and file.read_all() != @text.bytes { return false }
+    is_same(file_details.metadata_of(file), was)
+  } catch cause {
+    // It's gone, or something else has its name, unless it's just the disk that has failed.
+    now = file_details.metadata(@path, follow: true) catch _ { none }
+    if now is some(file) and is_same(file, was) { fail cause }
+    false
+  }
+}
+
+fn is_same(now: Metadata, was: Metadata) -> Bool {
+  (now.device, now.inode, now.size, now.modified, now.changed)
+    == (was.device, was.inode, was.size, was.modified, was.changed)
 }

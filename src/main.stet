@@ -2,8 +2,7 @@
 import cli
 import io
 import system
-import ./brackets { Clearing }
-import ./clearings
+import ./clearings { Source }
 import ./planner { Plan }
 import ./removal
 import ./report
@@ -28,12 +27,20 @@ Options is cli.Cli {
 }
 
 // Whether the plan was made for this archive and these options, and has been printed.
-spec fn was_announced(archive: io.Folder, options: Options, found: Survey, plan: Plan) -> Bool {
+spec fn was_announced(
+  archive: io.Folder,
+  options: Options,
+  found: Survey,
+  plan: Plan,
+  list: Source,
+) -> Bool {
   (any survey.survey(folder, calendar) returned surveyed {
     folder == archive and calendar == options.seasons and surveyed == found
   })
     and (any io.read_text(file) returned text {
       file == options.clearings.path()
+        and list.path == file
+        and list.text == text
         and clearings.parse(text) returns cleared
         and plan == planner.plan(found.scenes, cleared)
     })
@@ -51,13 +58,13 @@ claim never uses files except [
   removal.carry_out,
 ]
 
-claim before removal.carry_out(archive, found, plan) {
+claim before removal.carry_out(archive, found, plan, list) {
   any cli.read<Command> returned command {
     command is :prune(named, options)
       and (any io.Folder.open_to_edit(path) returned opened {
         path == named.path() and opened == archive
       })
-      and was_announced(archive, options, found, plan)
+      and was_announced(archive, options, found, plan, list)
   }
 }
 
@@ -71,20 +78,18 @@ fn complain(exit_code: u8, message: Str) -> u8 {
   io.report(exit_code, "clearview: {system.unquoted_line(message)}")
 }
 
-fn read_clearings(file: cli.File) -> List<Clearing> {
-  text = io.read_text(file.path())
-  clearings.parse(text) catch e { fail Refusal { message: "{file.path()}: {e}" } }
-}
-
 // Surveys the archive, and prints the plan for it.
-fn announce(archive: io.Folder, options: Options) -> (Survey, Plan) {
-  claim if succeeds { was_announced(archive, options, result.0, result.1) }
+fn announce(archive: io.Folder, options: Options) -> (Survey, Plan, Source) {
+  claim if succeeds {
+    was_announced(archive, options, result.0, result.1, result.2)
+  }
 
-  cleared = read_clearings(options.clearings)
+  list = Source.read(options.clearings.path())
+  cleared = clearings.parse(list.text) catch e { fail Refusal { message: "{list.path}: {e}" } }
   found = survey.survey(archive, options.seasons)
   plan = planner.plan(found.scenes, cleared)
   io.write_stdout(report.render(found, plan, options.seasons))
-  (found, plan)
+  (found, plan, list)
 }
 
 // Damage doesn't stop a run, but it does show in the exit code.
@@ -100,7 +105,7 @@ fn show_plan(path: Path, options: Options) -> u8 {
 
   archive = io.Folder.open_to_read(path)
   _lock = archive.lock(shared: true)
-  (found, _) = announce(archive, options)
+  (found, _, _) = announce(archive, options)
   survey_exit_code(found)
 }
 
@@ -119,8 +124,8 @@ fn prune(path: Path, options: Options) -> u8 {
 
   archive = io.Folder.open_to_edit(path)
   _lock = archive.lock()
-  (found, plan) = announce(archive, options)
-  outcome = removal.carry_out(archive, found, plan)
+  (found, plan, list) = announce(archive, options)
+  outcome = removal.carry_out(archive, found, plan, list)
 
   var exit_code = survey_exit_code(found)
   for setback in outcome.setbacks {

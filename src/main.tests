@@ -437,20 +437,20 @@ fn change_list(change: ListChange) {
         file_details.set_times(path, before.modified, before.modified)
       }
 
-      expect (io.stat(path) == before) == (change is :corrected_quietly)
+      if change is :corrected_quietly { expect io.stat(path) == before }
     }
   })
 }
 
-// A check can't be at the same instant as the rename, so it's given this many file operations.
-const last_instant = 2
+// How many file operations a rename takes before it moves anything. It syncs the folder first.
+const last_instant = 6
 
 test "however and whenever the list changes, no more scenes are removed" with scenarios {
   set_time_limit(120s)
   with_clearings("", () => {
-    operation = each(first_after_reading..=100)
+    operation = each(first_after_reading..=300)
     (_, soon_after) = prune_with_pause(operation + last_instant, () => {})
-    if operation == 100 { expect soon_after is none }  // So no operation was left out.
+    if operation == 300 { expect soon_after is none }  // So no operation was left out.
 
     change = each(ListChange.all)
     (outcome, _) = prune_with_pause(operation, () => change_list(change))

@@ -5,6 +5,7 @@ import io
 import json
 import system
 import unix { FileControl, FileInfo }
+import ./clearings { Source }
 import ./planner { Plan }
 import ./scenes { Scene }
 import ./survey { Skip, Survey }
@@ -14,6 +15,7 @@ pub type Obstacle =
   | changed
   | stand_in_changed(name: Text)
   | being_written(file: Text)
+  | list_changed  // No removal is tried after this one.
   | failed(io.Error)
   | unfinished(leftover: Text, io.Error)  // Only after this one may the scene have been taken out.
 
@@ -154,12 +156,24 @@ spec fn was_removed(found: Survey, index: Size) -> Bool {
   }
 }
 
-fn remove_scene(archive: io.Folder, found: Survey, index: Size, stand_ins: [Size]) {
+fn remove_scene(
+  archive: io.Folder,
+  found: Survey,
+  index: Size,
+  stand_ins: [Size],
+  list: Source,
+  is_first: Bool,
+) {
   // A scene leaves the archive by a rename to a name that the next run knows for a leftover.
   claim before io.Folder.rename_new(_, _, hidden) { survey.has_leftover_form(hidden) }
   claim if succeeds { was_removed(found, index) }
 
   check_removable(archive, found, index, stand_ins)
+
+  // A list that was saved just before it was read may have been edited in the same tick of the
+  // disk's clock, which its times wouldn't show.
+  if not list.is_unchanged(compare_text: is_first) { fail Obstacle.list_changed }
+
   hidden = survey.leftover_name(found.inventories[index])
   name = found.scenes[index].name
   archive.rename_new(name, hidden) catch cause {
@@ -194,8 +208,8 @@ spec fn is_spare(archive: io.Folder, found: Survey, scene: Scene) -> Bool {
   }
 }
 
-// One scene's trouble doesn't stop the others.
-pub fn carry_out(archive: io.Folder, found: Survey, plan: Plan) -> Outcome {
+// One scene's trouble doesn't stop the others, but a change to the list of clearings does.
+pub fn carry_out(archive: io.Folder, found: Survey, plan: Plan, list: Source) -> Outcome {
   proved require plan.is_safe_for(found.scenes)
 
   // The folder that's taken out never has the last view of a cell in its season.
@@ -251,8 +265,9 @@ pub fn carry_out(archive: io.Folder, found: Survey, plan: Plan) -> Outcome {
     io.Folder.rename_new never called and io.Folder.remove_tree never called
   }
 
-  // Each scene that the plan removes is either gone, files and all, or reported as a setback.
-  claim if succeeds {
+  // Each scene that the plan removes is either gone, files and all, or reported as a setback,
+  // unless it's reported that the list has changed.
+  claim if succeeds and not result.setbacks.any(setback => setback.why is :list_changed) {
     every index, scene in found.scenes {
       if plan.verdicts.get(index) is some(:remove(_)) {
         result.removed.has(index) or result.reports(scene.name)
@@ -313,13 +328,21 @@ pub fn carry_out(archive: io.Folder, found: Survey, plan: Plan) -> Outcome {
       }
     }
 
-    remove_scene(archive, found, index, stand_ins) catch e {
+    remove_scene(
+      archive,
+      found,
+      index,
+      stand_ins,
+      list,
+      is_first: outcome.removed.is_empty(),
+    ) catch e {
       why: Obstacle = match e {
         Obstacle(obstacle) => obstacle
         io.Error(cause) => :failed(cause)
       }
 
       outcome.setbacks.push(Setback { name: scene.name, why })
+      if why is :list_changed { break }
       continue
     }
 

@@ -7,12 +7,21 @@ import ./report
 import ./samples { cell, day, manifest_text, manifest_with_checksum }
 import ./seasons
 
-with Fs, Disk, FileInfo, FileControl = FakeDisk.new()
+fn disk_with_list() -> FakeDisk {
+  var disk = FakeDisk.new()
+  disk.write_file("clearings.csv", "name,date,row,column\n")
+  disk
+}
+
+with Fs, Disk, FileInfo, FileControl = disk_with_list()
 
 fn add_scene(name: Str, date: Str, grid: Str, picture: Str) {
   Fs.write_file("archive/{name}/scene.json", manifest_text(date, grid, picture.size))
   Fs.write_file("archive/{name}/bands/red.tif", picture)
 }
+
+// A list of clearings that stays as it is.
+fn list() -> Source { Source.read("clearings.csv") }
 
 // Plans to remove `spare`, for which `cheap` covers the season and `last` brackets the clearing,
 // and `cloudy`, which needs nothing in its place. Returns what stood in the way.
@@ -27,7 +36,7 @@ fn prune_after<E>(interfere: fn() fails E) -> List<Setback> {
     planner.plan(found.scenes, [Clearing { name: "x", date: day("2025-01-01"), cell: cell(0) }])
 
   interfere()
-  setbacks = carry_out(archive, found, plan).setbacks
+  setbacks = carry_out(archive, found, plan, list()).setbacks
   expect not io.exists("archive/cloudy")
   expect io.exists("archive/spare/bands/red.tif") == not setbacks.is_empty()
   setbacks
@@ -96,7 +105,8 @@ test "the check before a removal doesn't read a picture again" {
   found = survey_with_checksums()
   expect picture_reads() == 3
   archive = io.Folder.open_to_edit("archive")
-  expect carry_out(archive, found, planner.plan(found.scenes, [])) == Outcome { removed: [1, 2] }
+  expect carry_out(archive, found, planner.plan(found.scenes, []), list())
+    == Outcome { removed: [1, 2] }
   expect picture_reads() == 3
 }
 
@@ -104,7 +114,7 @@ test "a scene stays if its stand-in's checksum is corrected, whatever the file's
   found = survey_with_checksums()
   correct_quietly("archive/a/scene.json", "6b86", "7b86")
   archive = io.Folder.open_to_edit("archive")
-  expect carry_out(archive, found, planner.plan(found.scenes, []))
+  expect carry_out(archive, found, planner.plan(found.scenes, []), list())
     == Outcome { setbacks: ["b", "c"].map(name => Setback { name, why: :stand_in_changed("a") }) }
 }
 
@@ -113,6 +123,21 @@ test "a scene stays if a program has begun to write to a survivor that replaces 
   var files = List<io.File>()
   expect prune_after(() => files.push(io.Folder.open_to_edit("archive").open_to_write(path)))
     == [Setback { name: "spare", why: :being_written(path) }]
+}
+
+test "nothing is removed if the list is edited too soon for its times to show it" {
+  add_scene("a", "2024-05-01", "1", "1")
+  add_scene("b", "2024-06-01", "1", "12345")
+  add_scene("c", "2024-07-01", "1", "12345")
+  archive = io.Folder.open_to_edit("archive")
+  found = survey.survey(archive, seasons.amazon)
+  io.open_to_write("clearings.csv").write_at(0, "NAME")
+  source = list()
+  io.open_to_write("clearings.csv").write_at(0, "name")
+  expect source.is_unchanged(compare_text: false)
+  expect carry_out(archive, found, planner.plan(found.scenes, []), source)
+    == Outcome { setbacks: [Setback { name: "b", why: :list_changed }] }
+  expect io.list_names("archive") == ["a", "b", "c"]
 }
 
 test "a write-protected scene stays whole, even for root" {
@@ -129,7 +154,7 @@ test "a write-protected scene stays whole, even for root" {
 fn prune() -> List<Size> {
   archive = io.Folder.open_to_edit("archive")
   found = survey.survey(archive, seasons.amazon)
-  carry_out(archive, found, planner.plan(found.scenes, [])).removed
+  carry_out(archive, found, planner.plan(found.scenes, []), list()).removed
 }
 
 // Who may write to a file or a folder.
@@ -253,7 +278,7 @@ test "a leftover that can't be deleted is reported, and the removals go on" {
   add_scene("b", "2024-06-01", "1", "12345")
   archive = io.Folder.open_to_edit("archive")
   found = survey.survey(archive, seasons.amazon)
-  outcome = carry_out(archive, found, planner.plan(found.scenes, []))
+  outcome = carry_out(archive, found, planner.plan(found.scenes, []), list())
   expect outcome.removed == [1]
   expect outcome.setbacks
     is [Setback { name: ".clearview-removing-7", why: :failed(io.Error { reason: :denied, .. }) }]
@@ -266,7 +291,7 @@ test "a scene that's partly deleted isn't reported as if it were still there" {
   found = survey.survey(archive, seasons.amazon)
   leftover = survey.leftover_name(found.inventories[1])
   Fs.denied = ["archive/{leftover}/bands/red.tif"]
-  outcome = carry_out(archive, found, planner.plan(found.scenes, []))
+  outcome = carry_out(archive, found, planner.plan(found.scenes, []), list())
   expect io.list_names("archive") == [leftover, "a"] and outcome.removed == []
   expect outcome.setbacks.map(report.setback_text) == [
     "couldn't finish removing b, and what's left of it may be in {leftover}: "
@@ -280,9 +305,13 @@ test "whichever call fails, what's said of a scene is true" {
   archive = io.Folder.open_to_edit("archive")
   found = survey.survey(archive, seasons.amazon)
   files = Fs.files
+  source = list()
   calls = each(0..120)
   Fs.failing_calls = [calls]
-  outcome: Outcome? = carry_out(archive, found, planner.plan(found.scenes, [])) catch _ { none }
+  outcome: Outcome? = carry_out(archive, found, planner.plan(found.scenes, []), source) catch _ {
+    none
+  }
+
   if calls == 119 { expect not Fs.failing_calls.is_empty() }  // So no call was left out.
 
   Fs.failing_calls = []

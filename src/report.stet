@@ -131,6 +131,7 @@ pub fn setback_text(setback: Setback) -> Text {
     :changed => "it has changed since the plan was made"
     :stand_in_changed(name) => "{name}, which replaces it, has changed since the plan was made"
     :being_written(file) => "{file} is being written"
+    :list_changed => return "the list of clearings has changed"
     :failed(cause) => cause.unquoted()
     :unfinished(leftover, cause) => {
       remains = "what's left of it may be in {leftover}"

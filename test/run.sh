@@ -79,3 +79,17 @@ expect_exit 1 prune
 chmod u+w archive/protected
 expect_text err "couldn't remove protected: archive/protected: access is denied"
 rm -r archive/protected
+
+# A list may come through a pipe, which is read just once, or be a file on standard input.
+scene large 2024-07-01 11 2000
+cat clearings.csv | expect_exit 0 "$PROGRAM" prune archive --clearings /dev/stdin
+expect_text out 'Removed 1 scene'
+scene large 2024-07-01 11 2000
+mkfifo joined
+{ cat clearings.csv > joined && rm joined; } &
+expect_exit 0 "$PROGRAM" prune archive --clearings joined
+wait
+expect_text out 'Removed 1 scene'
+scene large 2024-07-01 11 2000
+expect_exit 0 "$PROGRAM" prune archive --clearings /dev/stdin < clearings.csv
+expect_text out 'Removed 1 scene'
