@@ -120,15 +120,21 @@ Removing:
 - The kept scenes are synced before anything is renamed or deleted.
 - Only a scene that the plan removes is taken out, and only after it and its stand-ins were read
   again and found unchanged. So it never has the last view of a cell in its season.
+- After that, and before the scene is taken out, the list of clearings that the plan was made from is
+  opened again by its name and found unchanged, if it was a regular file. Once it's found changed, no
+  more scenes are taken out, and that's recorded once.
 - Files are deleted only from a leftover, or from a folder that has been durably renamed to a
   leftover's name.
-- Each scene that the plan removes is either deleted or recorded as a failure.
+- Each scene that the plan removes is either deleted or recorded as a failure, unless the list was
+  found changed.
 
 ### Where the proofs stop
 - They're about what the system's calls returned, and take a sync or a rename at its word. They
   don't cover a change after the last check.
 - "Unchanged" means the same names, sizes, times and inodes, and a `scene.json` that gives the same
-  date, cells and completeness.
+  date, cells and completeness. A picture that's rewritten after the survey, with its size and time
+  put back, isn't noticed.
+- For the list it means the same inode, size, modification time and change time.
 - A picture without a checksum is never read, so one of the listed size counts even if it's blank or
   damaged.
 - They begin at the rows that the library's CSV reader returns, and at the options as parsed.
@@ -145,6 +151,9 @@ Removing:
   leftovers are found.
 - The checks for links, mount points, write protection, immutable files and files that are being
   written. Mount points are tested only on a simulated disk, and immutable files only as root.
+- That each picture is read at most once, in memory that doesn't grow with its size.
+- That the list's text is compared too until the first scene has gone, in case it was edited within
+  a tick of the disk's clock of being saved. After that, only its metadata can show a change.
 - That small scenes are favored. The choice isn't always the smallest possible. In 300 random
   seasons of 11 scenes it was 1.5% larger on average, and 80% larger at worst.
 - That a scene is whole or gone after a kill, a power cut or a failing disk.
@@ -154,4 +163,5 @@ Removing:
 The form of a `scene.json` and of `--seasons` is checked as it's read. An index or a sum that isn't
 proved to be in range is checked as the program runs, and stops it with exit code 101.
 
-Planning 60,000 scenes of 32 by 32 cells takes about 13 s and 750 MB of memory.
+Planning 60,000 scenes of 32 by 32 cells takes about 13 s and 750 MB of memory. Checksums are
+checked at about 1 GB a second, if the disk keeps up.

@@ -51,7 +51,17 @@ pub fn parse(text: Str) -> List<Clearing> {
 pub type Source { pub readonly path: Path, pub readonly text: Text, metadata: Metadata? }
 
 pub fn Source.read(path: Path) -> Source {
+  claim if succeeds {
+    result.path == path
+      and (any io.read_text(file) returned text { file == path and text == result.text })
+      and any file_details.metadata(file, follow) returned metadata {
+        file == path and follow and metadata == result.metadata
+      }
+  }
+
   // The metadata comes first, so any change after the text is read shows in it.
+  claim before file_details.metadata { io.read_text never called }
+
   metadata = file_details.metadata(path, follow: true)
   Source { path, text: io.read_text(path), metadata }
 }
@@ -59,6 +69,29 @@ pub fn Source.read(path: Path) -> Source {
 // Any write moves a file's change time, which no program can put back. So the text, which may be
 // long, is compared only on request. A list that wasn't a regular file isn't looked at again.
 pub fn Source.is_unchanged(self, compare_text: Bool) -> Bool {
+  // A regular file passes only if the one that has its name now is the same, and hasn't been
+  // written.
+  claim if succeeds and result {
+    @metadata is some(was)
+      and if was.kind is :file {
+        any file_details.open_regular_file(path) returned file {
+          path == @path
+            and (any file_details.metadata_of<io.File>(asked) returned now {
+              asked == file
+                and now.device == was.device
+                and now.inode == was.inode
+                and now.size == was.size
+                and now.modified == was.modified
+                and now.changed == was.changed
+            })
+        }
+      }
+  }
+
+  claim if @metadata is some(was) and was.kind is not :file {
+    succeeds and result and file_details.open_regular_file never called
+  }
+
   was = @metadata else return false
   if was.kind is not :file { return true }
 

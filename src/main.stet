@@ -64,6 +64,7 @@ claim before removal.carry_out(archive, found, plan, list) {
       and (any io.Folder.open_to_edit(path) returned opened {
         path == named.path() and opened == archive
       })
+      and Source.read(options.clearings.path()) returned list
       and was_announced(archive, options, found, plan, list)
   }
 }

@@ -167,6 +167,7 @@ fn remove_scene(
   // A scene leaves the archive by a rename to a name that the next run knows for a leftover.
   claim before io.Folder.rename_new(_, _, hidden) { survey.has_leftover_form(hidden) }
   claim if succeeds { was_removed(found, index) }
+  claim (fails Obstacle.list_changed) == Source.is_unchanged returned false
 
   check_removable(archive, found, index, stand_ins)
 
@@ -257,6 +258,19 @@ pub fn carry_out(archive: io.Folder, found: Survey, plan: Plan, list: Source) ->
       and planned == stand_ins
   }
 
+  // Since that check, the list of clearings has been found unchanged. It was never found otherwise.
+  claim before io.Folder.rename_new {
+    after check_removable returned _ { Source.is_unchanged(list) returned true }
+  }
+
+  claim before io.Folder.rename_new { Source.is_unchanged never returned false }
+
+  // A changed list is reported once, and only if it was found to have changed.
+  claim if succeeds {
+    result.setbacks.count(setback => setback.why is :list_changed)
+      == if Source.is_unchanged returned false { 1 } else { 0 }
+  }
+
   // Those checks read no picture.
   claim survey.digest_of never called
 
@@ -304,6 +318,9 @@ pub fn carry_out(archive: io.Folder, found: Survey, plan: Plan, list: Source) ->
     invariant every at, other in found.scenes {
       if plan.verdicts[at] is :keep(_) { io.Folder.rename_new(from: other.name) never called }
     }
+
+    invariant Source.is_unchanged never returned false
+    invariant outcome.setbacks.count(setback => setback.why is :list_changed) == 0
 
     // Each removal so far has been accounted for.
     invariant every done in 0..index {
