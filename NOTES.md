@@ -1,28 +1,7 @@
 # Notes
 
 ## Open questions
-SPEC.md leaves these open. Removal can't be undone, so each answer errs toward keeping a scene.
-
-- **What is a season?** Each year has its own, so a view from 2023 doesn't stand in for 2024. They
-  begin in May (dry) and November (wet), unless `--seasons` gives other months.
-- **Is a scene with missing files removed?** Only if the survivors show all that it would. If
-  repairing it would fill a gap in a season, or make it one of a clearing's views, it's held.
-  It still doesn't count as coverage.
-- **Which view is "last" when two have the same date?** Dates have no time of day, so all of them
-  stay. A view from the day of the clearing may be from before or after it, so it stays too, in
-  addition to the views from the days on either side.
-- **What about clearings that nobody has listed yet?** Only the listed ones are bracketed. One that's
-  added after a prune gets the nearest views that are left, so the list should be current.
-
-These can still lose a view or a file, and need the owner's decision.
-
-- **Does a link protect what it leads to?** No. If a held scene's picture is a link into a spare
-  scene, as after `rdfind -makesymlinks`, that picture goes with the spare one. So does a list of
-  clearings that's kept in one. The alternative is to hold any scene that a link leads into.
-- **What if a file can't be deleted, and that wasn't foreseen?** That's so of an append-only file,
-  another user's file in a sticky folder, or a file that's a mount point. The scene is taken out
-  of the archive whole, but its remains stay as a leftover, which each prune reports. The
-  alternative is to move scenes to a trash folder, which frees nothing until it's emptied.
+None.
 
 ## Rules that must always hold
 1. A cell that had a clear view in a season still has one afterward.
@@ -37,6 +16,12 @@ These can still lose a view or a file, and need the owner's decision.
    unchanged.
 
 ## Other rules
+- Each year has its own seasons, so a view from 2023 doesn't stand in for 2024. They begin in May
+  (dry) and November (wet), unless `--seasons` gives other months.
+- A scene with missing files is removed only if the survivors show all that it would. If repairing it
+  would fill a gap in a season, or make it one of a clearing's views, it's held.
+- If a clearing's nearest views have the same date, all of them stay. A view from the day of the
+  clearing stays too, in addition to the views from the days on either side.
 - A clearing is bracketed cell by cell, however many seasons away the nearest view is.
 - A listed file that's a link, or has another size than the listed one, counts as missing. So does
   one whose path isn't spelled plainly, such as `./red.tif`.

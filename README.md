@@ -89,6 +89,20 @@ A change in the moment between those checks and the rename, which includes a syn
 folder, isn't noticed. So run downloads and edits of the list under the same lock:
 `flock --shared ARCHIVE COMMAND`. On NFS, that lock may cover only one machine.
 
+## Limits
+- A picture without a checksum is never read, and is trusted by its size. So an abandoned download
+  that reserved its space counts, and can replace a real scene.
+- Only listed clearings are bracketed. One that's added after a prune gets the nearest views that are
+  left, so keep the list current.
+- A list that was already cut short, at the end of a line or inside its last value, can't be told from
+  a whole one. The clearings that it lacks can lose their views.
+- A link doesn't protect what it leads to. If a held scene's picture is a link into a spare scene, as
+  after `rdfind -makesymlinks`, that picture goes with the spare one. So does a list of clearings
+  that's kept in one.
+- A file that can't be deleted leaves remains. That's so of an append-only file, another user's file
+  in a sticky folder, or a file that's a mount point. The scene is taken out of the archive whole,
+  and each prune reports what's left of it.
+
 ## What's proved, and what's tested
 ### Proved
 Reading the inputs:
@@ -135,8 +149,6 @@ Removing:
   date, cells and completeness. A picture that's rewritten after the survey, with its size and time
   put back, isn't noticed.
 - For the list it means the same inode, size, modification time and change time.
-- A picture without a checksum is never read, so one of the listed size counts even if it's blank or
-  damaged.
 - They begin at the rows that the library's CSV reader returns, and at the options as parsed.
 - They end at the plan's verdicts and reasons. The text is proved to be made from that same plan,
   but not to say the right thing.
