@@ -319,6 +319,7 @@ pub fn carry_out(archive: io.Folder, found: Survey, plan: Plan, list: Source) ->
       if plan.verdicts[at] is :keep(_) { io.Folder.rename_new(from: other.name) never called }
     }
 
+    // The loop ends as soon as the list is found to have changed.
     invariant Source.is_unchanged never returned false
     invariant outcome.setbacks.count(setback => setback.why is :list_changed) == 0
 

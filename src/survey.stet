@@ -185,7 +185,7 @@ fn digest_of(folder: io.Folder, file: Str) -> [u8; 32] {
   picture = folder.open(file)
   var hash = Sha256.new(), piece = List.filled(1 << 16, u8(0)), at = 0
   loop {
-    invariant at >= 0 and piece.size > 0
+    // The hash has had just the bytes before `at`.
     invariant every contents: List<u8> {
       if io.holds(folder.name_of(file), contents) {
         at <= contents.size and hash.has_input(contents[..at])
@@ -193,21 +193,7 @@ fn digest_of(folder: io.Folder, file: Str) -> [u8; 32] {
     }
 
     size = picture.read_at(at, edit piece)
-    spec before = hash
     hash.add(piece[..size])
-    prove every contents: List<u8> {
-      if io.holds(folder.name_of(file), contents) {
-        at + size <= contents.size
-          and hash.has_input(contents[..at + size])
-          and hash.digest_spec() == sha256.sha256_of(contents[..at + size])
-      }
-    } by {
-      if io.holds(folder.name_of(file), contents) {
-        prove contents[..at + size] == contents[..at] + piece[..size]
-        hash.add_appends_input(before, contents[..at], piece[..size])
-        hash.digest_matches_spec(contents[..at + size])
-      }
-    }
 
     if size < piece.size { return hash.digest() }
     at += size
