@@ -111,8 +111,8 @@ Reading the inputs:
 - A scene is complete just when its folder's listing has each of its files, as a regular file of
   the right size that isn't empty, and each file with a checksum was read and gave that SHA-256. A
   complete scene has a file besides its `scene.json`.
-- The survey reads no picture that has no checksum or has something else wrong with it, and the
-  removals read none at all.
+- A picture's SHA-256 is worked out only if it has a checksum and nothing else wrong with it, and
+  never during the removals.
 - Each folder in the archive's listing that isn't hidden is a scene or is recorded as skipped. No
   name counts as two scenes. A leftover always has a hidden name, and a scene never does.
 - Each line that the CSV reader returns reaches the planner, and no other clearing does.
@@ -148,7 +148,7 @@ Removing:
 - "Unchanged" means the same names, sizes, times and inodes, and a `scene.json` that gives the same
   date, cells and completeness. A picture that's rewritten after the survey, with its size and time
   put back, isn't noticed.
-- For the list it means the same inode, size, modification time and change time.
+- For the list, "unchanged" means the same inode, size, modification time and change time.
 - They begin at the rows that the library's CSV reader returns, and at the options as parsed.
 - They end at the plan's verdicts and reasons. The text is proved to be made from that same plan,
   but not to say the right thing.
@@ -163,7 +163,8 @@ Removing:
   leftovers are found.
 - The checks for links, mount points, write protection, immutable files and files that are being
   written. Mount points are tested only on a simulated disk, and immutable files only as root.
-- That each picture is read at most once, in memory that doesn't grow with its size.
+- That a picture is read only for its checksum, at most once, and in memory that doesn't grow with
+  its size.
 - That the list's text is compared too until the first scene has gone, in case it was edited within
   a tick of the disk's clock of being saved. After that, only its metadata can show a change.
 - That small scenes are favored. The choice isn't always the smallest possible. In 300 random

@@ -40,7 +40,12 @@ pub fn parse(bytes: [u8]) -> Manifest {
   json.decode<Manifest>(bytes)
 }
 
-pub fn Manifest.checksum_of(self, file: Str) -> Str? { try (try @sha256).get(file) }
+pub fn Manifest.checksum_of(self, file: Str) -> Str? {
+  // No checksum in the manifest is overlooked, and none is made up.
+  claim if @sha256 is some(checksums) { result == checksums.get(file) } else { result is none }
+
+  try (try @sha256).get(file)
+}
 
 // Whether the grid has a 1 at a cell's place on the map.
 pub spec fn Manifest.shows(self, cell: Cell) -> Bool {

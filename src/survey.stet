@@ -194,7 +194,6 @@ fn digest_of(folder: io.Folder, file: Str) -> [u8; 32] {
 
     size = picture.read_at(at, edit piece)
     hash.add(piece[..size])
-
     if size < piece.size { return hash.digest() }
     at += size
   }
