@@ -1,7 +1,10 @@
 # Notes
 
 ## Open questions
-None.
+- Which of the nearer scenes replace a scene that's spare only because others are nearer to the
+  possible days? For now, for each of its cells, it's the nearest ones on its side of those days, with
+  all that tie. A kept scene that merely lies in between isn't one, since no such clearing could have
+  it as a view, and each removal would have to read years of scenes again.
 
 ## Rules that must always hold
 1. A cell that had a clear view in a season still has one afterward.
@@ -9,20 +12,29 @@ None.
 3. A scene with missing files never counts as coverage.
 4. A scene is removed whole or not at all, even if the program is killed or the power fails.
 5. Nothing is removed but the scenes that the plan names, and asking for the plan changes nothing.
-6. Every survivor is necessary, and the cells given as its reason really depend on it.
+6. Every survivor is necessary, and the cells given as its reason really depend on it. A waiting
+   scene is necessary for just the cells that it gives.
 7. A scene with a listed file that's empty, or that doesn't match its checksum, never counts as
    coverage or as a clearing's view.
 8. No scene is removed unless the list of clearings, if it's a regular file, has just been found
    unchanged.
+9. A clearing that's later given a day after `--listed-through`, or within its range, has just the
+   views that it would have had without the prune.
+10. With no range and no `--listed-through`, no scene waits. Neither changes which scenes are kept.
 
 ## Other rules
 - Each year has its own seasons, so a view from 2023 doesn't stand in for 2024. They begin in May
   (dry) and November (wet), unless `--seasons` gives other months.
 - A scene with missing files is removed only if the survivors show all that it would. If repairing it
-  would fill a gap in a season, or make it one of a clearing's views, it's held.
+  would fill a gap in a season, or make it one of a clearing's views, it's held. So is one that may be
+  needed if it alone is repaired.
 - If a clearing's nearest views have the same date, all of them stay. A view from the day of the
   clearing stays too, in addition to the views from the days on either side.
 - A clearing is bracketed cell by cell, however many seasons away the nearest view is.
+- A range's lines are sorted by the bytes of its name, then by its first day, and then by its last.
+  Ranges that overlap are separate clearings, even with the same name and cell.
+- `--listed-through` doesn't shorten a range, and a cell that has a listed clearing may get another.
+  Even after `--listed-through 9999-12-31`, each cell's last views stay.
 - A listed file that's a link, or has another size than the listed one, counts as missing. So does
   one whose path isn't spelled plainly, such as `./red.tif`.
 - `"sha256": {}` is valid, and `"sha256": null` isn't. A picture that has several names, by hard
