@@ -33,7 +33,7 @@ pub spec fn is_closer(scene: Scene, from: time.Date, clearing: Clearing) -> Bool
   scene.clear.has(clearing.cell) and is_between(from, scene.date, clearing.date)
 }
 
-// The scenes that show each cleared cell, oldest first.
+// The scenes that show each of some cells, oldest first.
 pub type Histories { by_cell: Map<Cell, List<Size>> }
 
 spec fn lists(by_cell: Map<Cell, List<Size>>, cell: Cell, index: Int) -> Bool {
@@ -54,17 +54,22 @@ pub spec fn Histories.describes(self, scenes: [Scene], chosen: [Bool], cell: Cel
   }
 }
 
-pub fn Histories.among(scenes: [Scene], chosen: [Bool], clearings: [Clearing]) -> Histories {
-  require chosen.size == scenes.size
-  claim every clearing in clearings { result.describes(scenes, chosen, clearing.cell) }
+pub fn cells_of(clearings: [Clearing]) -> Set<Cell> {
+  Set.of(clearings.map(clearing => clearing.cell))
+}
 
-  cleared = Set.of(clearings.map(clearing => clearing.cell))
+pub fn Histories.among(scenes: [Scene], chosen: [Bool], cells: Set<Cell>) -> Histories {
+  require chosen.size == scenes.size
+  claim every cell in cells { result.describes(scenes, chosen, cell) }
+
   var by_cell = Map<Cell, List<Size>>()
+  if cells.is_empty() { return Histories { by_cell } }
+
   by_date = positions(scenes).sorted_by(index => scenes[index].date)
   for done, index in by_date {
     invariant every cell: Cell, other: Int {
       lists(by_cell, cell, other)
-        == (cleared.has(cell)
+        == (cells.has(cell)
           and 0 <= other < scenes.size
           and by_date[..done].has(other)
           and chosen[other]
@@ -85,10 +90,10 @@ pub fn Histories.among(scenes: [Scene], chosen: [Bool], clearings: [Clearing]) -
       invariant every place: Cell, other: Int {
         lists(by_cell, place, other)
           == (lists(earlier, place, other)
-            or (other == index and cleared.has(place) and scenes[index].clear[..at].has(place)))
+            or (other == index and cells.has(place) and scenes[index].clear[..at].has(place)))
       }
 
-      if cleared.has(cell) { by_cell.get_or_insert(cell, []).push(index) }
+      if cells.has(cell) { by_cell.get_or_insert(cell, []).push(index) }
     }
   }
 
@@ -196,6 +201,6 @@ pub fn find(scenes: [Scene], clearings: [Clearing]) -> List<List<Size>> {
 
   claim every at, clearing in clearings { hide_other_views(scenes, result[at], clearing) }
 
-  histories = Histories.among(scenes, scenes.map(scene => scene.is_complete), clearings)
+  histories = Histories.among(scenes, scenes.map(scene => scene.is_complete), cells_of(clearings))
   clearings.map(clearing => histories.bracket(scenes, clearing))
 }

@@ -110,7 +110,7 @@ fn Survivors.new(scenes: [Scene], take kept: List<Bool>, clearings: [Clearing]) 
 
   Survivors {
     viewers: Viewers.among(scenes, kept),
-    histories: Histories.among(scenes, kept, clearings),
+    histories: Histories.among(scenes, kept, brackets.cells_of(clearings)),
     clearings_at: clearings.group_by(clearing => clearing.cell),
     kept,
     listed: proof_only(clearings),
