@@ -2,12 +2,14 @@
 import cli
 import io
 import system
+import time
 import ./clearings { Source }
 import ./planner { Plan }
 import ./removal
 import ./report
 import ./seasons { Calendar }
 import ./survey { Survey }
+import ./waiting { Unknowns }
 
 // Prunes satellite scenes, and keeps a clear view of every cell in every season and of both sides
 // of every clearing.
@@ -18,12 +20,15 @@ type Command =
 data Options {
   clearings: cli.File,                 // the CSV list of clearings
   seasons: Calendar = seasons.amazon,  // the months in which a season begins
+  listed_through: time.Date?,          // the list has every clearing up to and including this day
 }
 
 Command is cli.Cli
 
 Options is cli.Cli {
-  clearings as "--clearings FILE", seasons as "--seasons MONTHS"
+  clearings as "--clearings FILE",
+  seasons as "--seasons MONTHS",
+  listed_through as "--listed-through DATE"
 }
 
 // Whether the plan was made for this archive and these options, and has been printed.
@@ -42,7 +47,9 @@ spec fn was_announced(
         and list.path == file
         and list.text == text
         and clearings.parse(text) returns cleared
-        and plan == planner.plan(found.scenes, cleared)
+        and plan == planner.plan(found.scenes, cleared, Unknowns {
+          listed_through: options.listed_through,
+        })
     })
     and any io.write_stdout(printed) returned _ {
       printed == report.render(found, plan, options.seasons).bytes
@@ -88,7 +95,7 @@ fn announce(archive: io.Folder, options: Options) -> (Survey, Plan, Source) {
   list = Source.read(options.clearings.path())
   cleared = clearings.parse(list.text) catch e { fail Refusal { message: "{list.path}: {e}" } }
   found = survey.survey(archive, options.seasons)
-  plan = planner.plan(found.scenes, cleared)
+  plan = planner.plan(found.scenes, cleared, Unknowns { listed_through: options.listed_through })
   io.write_stdout(report.render(found, plan, options.seasons))
   (found, plan, list)
 }

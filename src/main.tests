@@ -364,6 +364,146 @@ test "the next prune finishes an interrupted removal, and leaves other hidden fo
   })
 }
 
+// A scene whose only listed file is red.tif.
+fn add_view(name: Str, date: Str, grid: Str, bytes: Size, is_complete: Bool = true) {
+  add_download(name, date, grid, "\"files\":\{\"red.tif\":{bytes}}", [])
+  if is_complete { write_file("archive/{name}/red.tif", "x".repeat(bytes)) }
+}
+
+test "scenes wait until the list has passed them, and a late clearing finds its views"
+    with scenarios {
+  with_clearings("", () => {
+    add_view("a-may", "2024-05-10", "11", 10)
+    add_view("b-may", "2024-05-25", "11", 20)
+    add_view("c-jun", "2024-06-20", "11", 30)
+    add_view("d-jul", "2024-07-20", "10", 30)
+    add_view("e-aug", "2024-08-20", "11", 30)
+    add_view("f-sep", "2024-09-20", "00", 30)
+    first = """
+      keep   a-may (2024-05-10, 87 B)
+               only view in 2024-05..2024-10: r0c0-1
+      remove b-may (2024-05-25, 97 B)
+      wait   c-jun (2024-06-20, 107 B)
+               may be needed for a clearing after 2024-07-31: r0c1
+      wait   d-jul (2024-07-20, 107 B)
+               may be needed for a clearing after 2024-07-31: r0c0
+      wait   e-aug (2024-08-20, 107 B)
+               may be needed for a clearing after 2024-07-31: r0c0-1
+      remove f-sep (2024-09-20, 107 B)
+      Plan: keep 1 scene (87 B), wait 3 scenes (321 B), hold 0 scenes (0 B), remove 2 scenes (204 B), skip 0.
+      Removed 2 scenes (204 B).
+
+      """
+
+    expect run_command("{prune_command} --listed-through 2024-07-31")
+      == CommandResult { stdout: first }
+    expect folders_left() == "a-may c-jun d-jul e-aug"
+
+    write_file("clearings.csv", "{header}km 40,2024-08-05,0,1\n")
+    second = """
+      remove a-may (2024-05-10, 87 B)
+      keep   c-jun (2024-06-20, 107 B)
+               last view before km 40 (2024-08-05): r0c1
+      remove d-jul (2024-07-20, 107 B)
+      keep   e-aug (2024-08-20, 107 B)
+               first view after km 40 (2024-08-05): r0c1
+               may be needed for a clearing after 2024-10-31: r0c0-1
+      Plan: keep 2 scenes (214 B), hold 0 scenes (0 B), remove 2 scenes (194 B), skip 0.
+      Removed 2 scenes (194 B).
+
+      """
+
+    expect run_command("{prune_command} --listed-through 2024-10-31")
+      == CommandResult { stdout: second }
+    expect folders_left() == "c-jun e-aug"
+  })
+}
+
+test "a cell's last views wait, with their ties and from any season" with scenarios {
+  with_clearings("creek,2024-08-15,0,1\n", () => {
+    add_view("dec", "2023-12-01", "001", 10)
+    add_view("feb", "2024-02-01", "001", 20)
+    add_view("jul30", "2024-07-30", "100", 20)
+    add_view("jul31a", "2024-07-31", "100", 20)
+    add_view("jul31b", "2024-07-31", "100", 30)
+    add_view("may", "2024-05-10", "100", 10)
+    add_view("sep", "2024-09-01", "010", 20)
+    stdout = """
+      keep   dec (2023-12-01, 88 B)
+               only view in 2023-11..2024-04: r0c2
+      wait   feb (2024-02-01, 98 B)
+               may be needed for a clearing after 2024-07-31: r0c2
+      remove jul30 (2024-07-30, 98 B)
+      wait   jul31a (2024-07-31, 98 B)
+               may be needed for a clearing after 2024-07-31: r0c0
+      wait   jul31b (2024-07-31, 108 B)
+               may be needed for a clearing after 2024-07-31: r0c0
+      keep   may (2024-05-10, 88 B)
+               only view in 2024-05..2024-10: r0c0
+      keep   sep (2024-09-01, 98 B)
+               only view in 2024-05..2024-10: r0c1
+               first view after creek (2024-08-15): r0c1
+               may be needed for a clearing after 2024-07-31: r0c1
+      gap    no view before creek (2024-08-15): r0c1
+      Plan: keep 3 scenes (274 B), wait 3 scenes (304 B), hold 0 scenes (0 B), remove 1 scene (98 B), skip 0.
+
+      """
+
+    expect run_command("{plan_command} --listed-through 2024-07-31") == CommandResult { stdout }
+  })
+}
+
+test "a scene with missing files is held if it may be needed, with it alone repaired"
+    with scenarios {
+  with_clearings("", () => {
+    add_view("a-may", "2024-05-10", "110", 10)
+    add_view("b-may", "2024-05-25", "100", 20, is_complete: false)
+    add_view("c-jun", "2024-06-20", "100", 20)
+    add_view("d-jul", "2024-07-10", "100", 20, is_complete: false)
+    add_view("e-jul", "2024-07-20", "100", 20, is_complete: false)
+    add_view("f-aug", "2024-08-20", "011", 20, is_complete: false)
+    stdout = """
+      keep   a-may (2024-05-10, 88 B)
+               only view in 2024-05..2024-10: r0c0-1
+               may be needed for a clearing after 2024-07-31: r0c1
+      remove b-may (2024-05-25, 78 B)
+               red.tif is missing
+      wait   c-jun (2024-06-20, 98 B)
+               may be needed for a clearing after 2024-07-31: r0c0
+      hold   d-jul (2024-07-10, 78 B)
+               red.tif is missing
+               if repaired, may be needed for a clearing after 2024-07-31: r0c0
+      hold   e-jul (2024-07-20, 78 B)
+               red.tif is missing
+               if repaired, may be needed for a clearing after 2024-07-31: r0c0
+      hold   f-aug (2024-08-20, 78 B)
+               red.tif is missing
+               if repaired, only view in 2024-05..2024-10: r0c2
+               if repaired, may be needed for a clearing after 2024-07-31: r0c1-2
+      Plan: keep 1 scene (88 B), wait 1 scene (98 B), hold 3 scenes (234 B), remove 1 scene (78 B), skip 0.
+
+      """
+
+    expect run_command("{plan_command} --listed-through 2024-07-31") == CommandResult { stdout }
+  })
+}
+
+test "a bad day for --listed-through, or a second one, refuses the run" with scenarios {
+  with_archive(() => {
+    day = each(
+      "2024-02-30",
+      "2024-07",
+      "2024-06-01..2024-07-31",
+      "",
+      "2024-07-31 --listed-through 2024-08-31",
+    )
+    outcome = run_command("{prune_command} --listed-through {day}")
+    expect (outcome.exit_code, outcome.stdout) == (2, "")
+      and outcome.stderr.contains("--listed-through")
+    expect folders_left() == "a b c d e f g papers"
+  })
+}
+
 // Prunes three views of one cell, of which the plan removes jul and then jun, and calls `interfere`
 // just before the prune's nth file operation. Also returns the scenes that there were at that
 // point.

@@ -3,15 +3,18 @@ import ./brackets { Clearing, Histories, Side }
 import ./coverage { Look, Viewers }
 import ./scenes { Cell, Scene }
 import ./thrift
+import ./waiting { Needs, Outlook, Prospects, Unknowns }
 
 // What a scene shows that no other survivor does.
 pub data Reasons {
   sole_cells: List<Cell>,     // the cells that it alone shows in its season
   clearings: List<Clearing>,  // the clearings that it brackets
+  needs: Needs = Map(),       // the cells for which it may be needed, once more days are known
 }
 
 pub type Verdict =
   | keep(Reasons)
+  | wait(Reasons)                  // it isn't kept, but may be needed
   | hold(Reasons)                  // it has missing files, but would be needed if it were repaired
   | remove(stand_ins: List<Size>)  // these survivors make it unnecessary
 
@@ -117,7 +120,7 @@ fn Survivors.new(scenes: [Scene], take kept: List<Bool>, clearings: [Clearing]) 
   }
 }
 
-fn Survivors.verdict(self, scenes: [Scene], index: Size) -> Verdict {
+fn Survivors.verdict(self, scenes: [Scene], index: Size, prospects: Prospects) -> Verdict {
   proved require @describes(scenes)
   claim (result is :keep(_)) == @kept[index]
   claim if result is :keep(reasons) | :hold(reasons) {
@@ -189,7 +192,11 @@ fn Survivors.verdict(self, scenes: [Scene], index: Size) -> Verdict {
     }
   }
 
-  reasons = Reasons { sole_cells: @viewers.sole_cells(scene, index, @kept), clearings }
+  reasons = Reasons {
+    sole_cells: @viewers.sole_cells(scene, index, @kept),
+    clearings,
+    needs: prospects.needs,
+  }
 
   // If there are any reasons, the first of them shows that the scene is needed.
   prove if reasons.sole_cells.first() is some(cell) {
@@ -201,11 +208,12 @@ fn Survivors.verdict(self, scenes: [Scene], index: Size) -> Verdict {
   }
 
   if @kept[index] { return :keep(reasons) }
-  if reasons.sole_cells.is_empty() and reasons.clearings.is_empty() {
+  if reasons.sole_cells.is_empty() and reasons.clearings.is_empty() and reasons.needs.is_empty() {
+    stand_ins.add_all(prospects.nearer)
     return :remove(stand_ins.keys().sorted())
   }
 
-  :hold(reasons)
+  if scene.is_complete { :wait(reasons) } else { :hold(reasons) }
 }
 
 fn pin(scenes: [Scene], bracketing: [List<Size>]) -> List<Bool> {
@@ -234,7 +242,7 @@ fn find_gaps(scenes: [Scene], clearings: [Clearing], bracketing: [List<Size>]) -
   gaps
 }
 
-pub fn plan(scenes: [Scene], clearings: [Clearing]) -> Plan {
+pub fn plan(scenes: [Scene], clearings: [Clearing], unknowns: Unknowns = Unknowns {}) -> Plan {
   claim result.verdicts.size == scenes.size
 
   // A cell that had a clear view in a season still has one afterward.
@@ -300,7 +308,11 @@ pub fn plan(scenes: [Scene], clearings: [Clearing]) -> Plan {
   pinned = pin(scenes, bracketing)
   kept = coverage.thin(scenes, pinned, thrift.drop_order(scenes, pinned))
   survivors = Survivors.new(scenes, kept, clearings)
-  verdicts = List.filled_by(scenes.size, index => survivors.verdict(scenes, index))
+  outlook = Outlook.new(scenes, unknowns)
+  verdicts = List.filled_by(scenes.size, index => {
+    survivors.verdict(scenes, index, outlook.prospects(scenes, scenes[index]))
+  })
+
   prove every scene in scenes {
     every cell in scene.clear {
       if scene.is_complete {

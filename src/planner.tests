@@ -67,6 +67,7 @@ test "a plan follows the rules" (
     needed = model_reasons(subject, others, clearings)
     match made.verdicts[index] {
       :keep(reasons) => expect subject.is_complete and reasons == needed and needed != nothing
+      :wait(_) => panic("every day is known")
       :hold(reasons) => expect not subject.is_complete and reasons == needed and needed != nothing
       :remove(stand_ins) => {
         expect kept.size >= stand_ins.size and stand_ins.all(other => kept.has(other))

@@ -30,12 +30,13 @@ spec fn names_all_of(paths: [Text], name: Str, entries: [io.Entry]) -> Bool {
   }
 }
 
-// Whether the survivors are safely on the disk, along with the archive's own list of names.
+// Whether the kept and waiting scenes are safely on the disk, along with the archive's own list of
+// names.
 spec fn are_survivors_synced(archive: io.Folder, found: Survey, plan: Plan) -> Bool {
   (any io.Folder.sync(folder, path) returned _ { folder == archive and path == "" })
     and any io.Folder.sync_all(folder, paths) returned _ {
       folder == archive and every index, scene in found.scenes {
-        if plan.verdicts.get(index) is some(:keep(_)) {
+        if plan.verdicts.get(index) is some(:keep(_) | :wait(_)) {
           names_all_of(paths, scene.name, found.inventories[index].entries)
         }
       }
@@ -50,12 +51,12 @@ fn sync_survivors(archive: io.Folder, found: Survey, plan: Plan) {
   var paths = List<Text>()
   for index, scene in found.scenes {
     invariant every done in 0..index {
-      if plan.verdicts.get(done) is some(:keep(_)) {
+      if plan.verdicts.get(done) is some(:keep(_) | :wait(_)) {
         names_all_of(paths, found.scenes[done].name, found.inventories[done].entries)
       }
     }
 
-    if plan.verdicts[index] is not :keep(_) { continue }
+    if plan.verdicts[index] is not :keep(_) | :wait(_) { continue }
     paths.push(scene.name)
     for at, entry in found.inventories[index].entries {
       invariant names_all_of(paths, scene.name, found.inventories[index].entries[..at])
@@ -316,7 +317,9 @@ pub fn carry_out(archive: io.Folder, found: Survey, plan: Plan, list: Source) ->
 
   for index, scene in found.scenes {
     invariant every at, other in found.scenes {
-      if plan.verdicts[at] is :keep(_) { io.Folder.rename_new(from: other.name) never called }
+      if plan.verdicts[at] is :keep(_) | :wait(_) {
+        io.Folder.rename_new(from: other.name) never called
+      }
     }
 
     // The loop ends as soon as the list is found to have changed.

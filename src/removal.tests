@@ -6,6 +6,7 @@ import ./brackets { Clearing }
 import ./report
 import ./samples { cell, day, manifest_text, manifest_with_checksum }
 import ./seasons
+import ./waiting { Alert, Range, Unknowns }
 
 fn disk_with_list() -> FakeDisk {
   var disk = FakeDisk.new()
@@ -150,11 +151,11 @@ test "a write-protected scene stays whole, even for root" {
   expect setbacks is [Setback { name: "spare", why: :failed(io.Error { reason: :denied, .. }) }]
 }
 
-// Prunes with no clearings, and returns the scenes that were removed.
-fn prune() -> List<Size> {
+// Prunes with no dated clearings, and returns the scenes that were removed.
+fn prune(unknowns: Unknowns = Unknowns {}) -> List<Size> {
   archive = io.Folder.open_to_edit("archive")
   found = survey.survey(archive, seasons.amazon)
-  carry_out(archive, found, planner.plan(found.scenes, []), list()).removed
+  carry_out(archive, found, planner.plan(found.scenes, [], unknowns), list()).removed
 }
 
 // Who may write to a file or a folder.
@@ -211,6 +212,62 @@ test "a power cut can't lose both a fresh download and the scene that it replace
   left = survey.survey(io.Folder.open_to_read("archive"), seasons.amazon).scenes
   expect left.any(each_scene => each_scene.is_complete)
   expect left.all(each_scene => each_scene.is_complete or each_scene.name == "new")
+}
+
+// Three ways in which July's views of a cell are nearer to the possible days than those of `date`.
+fn each_date_and_unknowns() -> (Str, Unknowns) {
+  (date, first, last) =
+    each(("2024-06-01", "2024-08-01", "2024-08-31"), ("2024-08-01", "2024-06-01", "2024-06-30"))
+  if date < first and each(false, true) {
+    return (date, Unknowns { listed_through: day("2024-07-31") })
+  }
+
+  range = Range { first: day(first), last: day(last) }
+  (date, Unknowns { alerts: [Alert { name: "x", range, cell: cell(0) }] })
+}
+
+test "a scene stays if one that's nearer to the possible days is lost, whether kept or waiting" {
+  (date, unknowns) = each_date_and_unknowns()
+  add_scene("cheap", "2024-07-01", "11", "1")  // This one stands in for the season.
+  add_scene("kept", "2024-07-01", "101", "1")
+  add_scene("spare", date, "1", "12345")
+  add_scene("waiting", "2024-07-01", "1", "123")
+  archive = io.Folder.open_to_edit("archive")
+  found = survey.survey(archive, seasons.amazon)
+  plan = planner.plan(found.scenes, [], unknowns)
+  expect plan.verdicts is [:keep(_), :keep(_), :remove(_), :wait(_)]
+
+  name = each("kept", "waiting")
+  match each(0..3) {
+    0 => io.remove_tree("archive/{name}")
+    1 => io.save("archive/{name}/bands/red.tif", "")
+    else => {
+      expect carry_out(archive, found, plan, list()) == Outcome { removed: [2] }
+      return
+    }
+  }
+
+  expect carry_out(archive, found, plan, list())
+    == Outcome { setbacks: [Setback { name: "spare", why: :stand_in_changed(name) }] }
+  expect io.exists("archive/spare/bands/red.tif")
+}
+
+test "a power cut can't lose both a fresh download that waits and the scene that it replaces" {
+  for (name, date, picture) in [
+    ("cheap", "2024-05-01", "1"),
+    ("old", "2024-06-01", "123"),
+    ("new", "2024-07-01", "123"),
+  ] {
+    io.make_folders("archive/{name}/bands", durable: name != "new")
+    listed = manifest_text(date, "1", picture.size)
+    io.save("archive/{name}/scene.json", listed, durable: name != "new")
+    io.save("archive/{name}/bands/red.tif", picture, durable: name != "new")
+  }
+
+  expect prune(Unknowns { listed_through: day("2024-07-31") }) == [2]
+  Disk.restart(each(0..10))
+  left = survey.survey(io.Folder.open_to_read("archive"), seasons.amazon).scenes
+  expect left.map(one => "{one.name} {one.is_complete}") == ["cheap true", "new true"]
 }
 
 // Linux may list a name twice if the folder changes meanwhile.

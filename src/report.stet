@@ -1,11 +1,13 @@
 // Puts a plan into words.
 import printf
+import time
 import ./brackets { Side }
 import ./planner { Gap, Plan, Reasons, Verdict }
 import ./removal { Setback }
 import ./scenes { Cell, Scene }
 import ./seasons { Calendar }
 import ./survey { Flaw, Skip, Survey }
+import ./waiting { Event }
 
 // Writes neighbors in a row as one run, as in "r7c20-23 r8c20".
 fn cells_text(cells: [Cell]) -> Text {
@@ -45,6 +47,21 @@ table view_text(side: Side) -> Str {
   :after    => "first view after"
 }
 
+fn event_text(event: Event) -> Text {
+  match event {
+    :ranged(name, range) => "{name} ({range.first}..{range.last})"
+    :unlisted(day) => "a clearing after {day}"
+  }
+}
+
+// Ranges come first, by name and then by their days.
+fn event_order(event: Event) -> (Bool, Str, time.Date, time.Date) {
+  match event {
+    :ranged(name, range) => (false, name, range.first, range.last)
+    :unlisted(day) => (true, "", day, day)
+  }
+}
+
 fn reason_lines(scene: Scene, reasons: Reasons, calendar: Calendar) -> List<Text> {
   var lines = List<Text>()
   if not reasons.sole_cells.is_empty() {
@@ -54,6 +71,10 @@ fn reason_lines(scene: Scene, reasons: Reasons, calendar: Calendar) -> List<Text
   for (name, date), parts in reasons.clearings.group_by(part => (copy part.name, part.date)) {
     view = view_text(brackets.side_of(scene.date, date))
     lines.push("{view} {name} ({date}): {cells_text(parts.map(part => part.cell))}")
+  }
+
+  for event in reasons.needs.keys().sorted_by(event_order) {
+    lines.push("may be needed for {event_text(event)}: {cells_text(reasons.needs[event])}")
   }
 
   lines
@@ -84,6 +105,7 @@ fn skip_text(why: Skip) -> Text {
 fn scene_lines(scene: Scene, flaws: [Flaw], verdict: Verdict, calendar: Calendar) -> List<Text> {
   (action, reasons): (Str, List<Text>) = match verdict {
     :keep(why) => ("keep", reason_lines(scene, why, calendar))
+    :wait(why) => ("wait", reason_lines(scene, why, calendar))
     :hold(why) => ("hold", reason_lines(scene, why, calendar).map(line => "if repaired, {line}"))
     :remove(_) => ("remove", [])
   }
@@ -105,9 +127,11 @@ fn gap_lines(gaps: [Gap]) -> List<Text> {
 fn summary(found: Survey, plan: Plan) -> Text {
   all = scenes.positions(found.scenes)
   kept = amount(found.scenes, all.filter(index => plan.verdicts[index] is :keep(_)))
+  waiters = all.filter(index => plan.verdicts[index] is :wait(_))
+  wait_part = if waiters.is_empty() { "" } else { "wait {amount(found.scenes, waiters)}, " }
   held = amount(found.scenes, all.filter(index => plan.verdicts[index] is :hold(_)))
   removed = amount(found.scenes, all.filter(index => plan.verdicts[index] is :remove(_)))
-  "Plan: keep {kept}, hold {held}, remove {removed}, skip {found.skipped.size}."
+  "Plan: keep {kept}, {wait_part}hold {held}, remove {removed}, skip {found.skipped.size}."
 }
 
 // Names come from the disk and from other people's lists, so none may start a line of its own.
