@@ -2,20 +2,32 @@
 import csv
 import file_details
 import io
-import time
 import unix { Metadata }
 import ./brackets { Clearing }
 import ./scenes { Cell }
+import ./waiting { Alert, Range }
 
-data Line { name: Text, date: time.Date, row: u32, column: u32 }
+data Line { name: Text, date: Range, row: u32, column: u32 }
 Line is csv.Csv
 
 spec fn Line.lists(self, clearing: Clearing) -> Bool {
   clearing.name == @name
-    and clearing.date == @date
+    and clearing.date == @date.first
+    and clearing.date == @date.last
     and clearing.cell.row == @row
     and clearing.cell.column == @column
 }
+
+spec fn Line.raises(self, alert: Alert) -> Bool {
+  alert.name == @name
+    and alert.range == @date
+    and @date.first != @date.last
+    and alert.cell.row == @row
+    and alert.cell.column == @column
+}
+
+// The clearings whose day is known, and those that have only a range.
+pub data Listed { dated: List<Clearing> = [], alerts: List<Alert> = [] }
 
 // An empty file is more likely a failed export than a forest with no clearings.
 pub data NoHeader {}
@@ -27,24 +39,34 @@ pub NoHeader is Shown {
 }
 
 // Returns the clearings in order, without repeats.
-pub fn parse(text: Str) -> List<Clearing> {
+pub fn parse(text: Str) -> Listed {
   // Each line is a clearing, and there are no others. A line that can't be read refuses the list.
   claim if succeeds {
     csv.decode<Line>(text, ',') returns lines and every clearing: Clearing {
-      result.has(clearing) == any line in lines { line.lists(clearing) }
+      result.dated.has(clearing) == any line in lines { line.lists(clearing) }
+    }
+  }
+
+  claim if succeeds {
+    csv.decode<Line>(text, ',') returns lines and every alert: Alert {
+      result.alerts.has(alert) == any line in lines { line.raises(alert) }
     }
   }
 
   header = csv.named_reader(text, ',').names
   if not ["name", "date", "row", "column"].all(name => header.has(name)) { fail NoHeader {} }
 
-  var clearings = Set<Clearing>()
+  var dated = Set<Clearing>(), alerts = Set<Alert>()
   for line in csv.decode<Line>(text, ',') {
     cell = Cell { row: line.row, column: line.column }
-    clearings.add(Clearing { name: line.name, date: line.date, cell })
+    if line.date.first == line.date.last {
+      dated.add(Clearing { name: line.name, date: line.date.first, cell })
+    } else {
+      alerts.add(Alert { name: line.name, range: line.date, cell })
+    }
   }
 
-  clearings.keys()
+  Listed { dated: dated.keys(), alerts: alerts.keys() }
 }
 
 // The list's file, as it was when it was read.

@@ -46,8 +46,9 @@ spec fn was_announced(
       file == options.clearings.path()
         and list.path == file
         and list.text == text
-        and clearings.parse(text) returns cleared
-        and plan == planner.plan(found.scenes, cleared, Unknowns {
+        and clearings.parse(text) returns listed
+        and plan == planner.plan(found.scenes, listed.dated, Unknowns {
+          alerts: listed.alerts,
           listed_through: options.listed_through,
         })
     })
@@ -93,9 +94,10 @@ fn announce(archive: io.Folder, options: Options) -> (Survey, Plan, Source) {
   }
 
   list = Source.read(options.clearings.path())
-  cleared = clearings.parse(list.text) catch e { fail Refusal { message: "{list.path}: {e}" } }
+  listed = clearings.parse(list.text) catch e { fail Refusal { message: "{list.path}: {e}" } }
   found = survey.survey(archive, options.seasons)
-  plan = planner.plan(found.scenes, cleared, Unknowns { listed_through: options.listed_through })
+  unknowns = Unknowns { alerts: listed.alerts, listed_through: options.listed_through }
+  plan = planner.plan(found.scenes, listed.dated, unknowns)
   io.write_stdout(report.render(found, plan, options.seasons))
   (found, plan, list)
 }

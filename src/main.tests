@@ -488,6 +488,26 @@ test "a scene with missing files is held if it may be needed, with it alone repa
   })
 }
 
+test "a range that runs backward refuses the run" with scenarios {
+  with_clearings("km 40,2024-08-31..2024-06-01,0,0\n", () => {
+    add_view("jun", "2024-06-20", "1110", 20)
+    add_view("may", "2024-05-10", "1111", 10)
+    outcome = run_command(prune_command)
+    expect (outcome.exit_code, outcome.stdout) == (2, "") and outcome.stderr.contains("line 2")
+    expect folders_left() == "jun may"
+  })
+}
+
+test "a clearing that's known only by a range keeps the views that could date it" with scenarios {
+  with_clearings("km 40,2024-06-25..2024-07-05,0,0\n", () => {
+    for month in 5..=8 { add_view("m{month}", "2024-0{month}-20", "1", 10 + month) }
+    expect run_command(prune_command).stdout.contains(
+      "wait   m6 (2024-06-20, 92 B)\n         may be needed for km 40 (2024-06-25..2024-07-05): r0c0\n"
+    )
+    expect folders_left() == "m5 m6 m7"
+  })
+}
+
 test "a bad day for --listed-through, or a second one, refuses the run" with scenarios {
   with_archive(() => {
     day = each(

@@ -49,7 +49,7 @@ table view_text(side: Side) -> Str {
 
 fn event_text(event: Event) -> Text {
   match event {
-    :ranged(name, range) => "{name} ({range.first}..{range.last})"
+    :ranged(name, range) => "{name} ({range})"
     :unlisted(day) => "a clearing after {day}"
   }
 }

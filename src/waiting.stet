@@ -7,6 +7,24 @@ import ./scenes { Cell, Scene }
 // Some days in a row, ends included.
 pub data Range { first: time.Date, last: time.Date } where first <= last
 
+pub Range is Shown {
+  fn text(self) -> Text {
+    if @first == @last { "{@first}" } else { "{@first}..{@last}" }
+  }
+}
+
+// A plain date is a range with equal ends.
+pub Range is FromText {
+  misfit = "must be a date, such as 2026-01-02, or a range, such as 2026-01-02..2026-03-31"
+
+  fn read(text: Str) -> Range? {
+    (start, end) = text.cut_text("..")
+    first = try time.Date.parse(start)
+    last = try time.Date.parse(end else start)
+    if first <= last { Range { first, last } } else { none }
+  }
+}
+
 // One cell that was cleared on one of a range's days.
 pub data Alert { name: Text, range: Range, cell: Cell }
 
