@@ -488,6 +488,79 @@ test "a scene with missing files is held if it may be needed, with it alone repa
   })
 }
 
+test "a range's views wait, and one from its last day leaves a gap after it" with scenarios {
+  with_clearings("km 40,2024-06-01..2024-08-31,0,0\nkm 40,2024-06-01..2024-08-31,0,1\n", () => {
+    add_view("a", "2024-05-05", "11", 10)
+    add_view("b", "2024-05-10", "10", 20)
+    add_view("c", "2024-05-20", "10", 20)
+    add_view("d", "2024-06-01", "10", 20)
+    add_view("e", "2024-07-15", "11", 20)
+    add_view("f", "2024-08-31", "11", 20)
+    add_view("g", "2024-09-10", "10", 20)
+    add_view("h", "2024-10-10", "10", 20)
+    stdout = """
+      keep   a (2024-05-05, 87 B)
+               only view in 2024-05..2024-10: r0c0-1
+               may be needed for km 40 (2024-06-01..2024-08-31): r0c1
+      remove b (2024-05-10, 97 B)
+      wait   c (2024-05-20, 97 B)
+               may be needed for km 40 (2024-06-01..2024-08-31): r0c0
+      wait   d (2024-06-01, 97 B)
+               may be needed for km 40 (2024-06-01..2024-08-31): r0c0
+      wait   e (2024-07-15, 97 B)
+               may be needed for km 40 (2024-06-01..2024-08-31): r0c0-1
+      wait   f (2024-08-31, 97 B)
+               may be needed for km 40 (2024-06-01..2024-08-31): r0c0-1
+      wait   g (2024-09-10, 97 B)
+               may be needed for km 40 (2024-06-01..2024-08-31): r0c0
+      remove h (2024-10-10, 97 B)
+      gap    no view after km 40 (2024-06-01..2024-08-31): r0c1
+      Plan: keep 1 scene (87 B), wait 5 scenes (485 B), hold 0 scenes (0 B), remove 2 scenes (194 B), skip 0.
+      Removed 2 scenes (194 B).
+
+      """
+
+    expect run_command(prune_command) == CommandResult { stdout }
+    expect folders_left() == "a c d e f g"
+  })
+}
+
+test "the lines for ranges are sorted, and follow those for plain dates" with scenarios {
+  lines = """
+    road,2024-07-01..2024-07-05,0,0
+    well,2024-09-01..2024-09-01,0,3
+    road,2024-06-01..2024-06-30,0,1
+    creek,0001-01-01..9999-12-31,0,2
+    """
+
+  with_clearings(lines, () => {
+    add_view("jun", "2024-06-20", "1110", 20)
+    add_view("may", "2024-05-10", "1111", 10)
+    stdout = """
+      wait   jun (2024-06-20, 99 B)
+               may be needed for creek (0001-01-01..9999-12-31): r0c2
+               may be needed for road (2024-06-01..2024-06-30): r0c1
+               may be needed for road (2024-07-01..2024-07-05): r0c0
+               may be needed for a clearing after 2024-07-31: r0c0-2
+      keep   may (2024-05-10, 89 B)
+               only view in 2024-05..2024-10: r0c0-3
+               last view before well (2024-09-01): r0c3
+               may be needed for creek (0001-01-01..9999-12-31): r0c2
+               may be needed for road (2024-06-01..2024-06-30): r0c1
+               may be needed for a clearing after 2024-07-31: r0c3
+      gap    no view after well (2024-09-01): r0c3
+      gap    no view before creek (0001-01-01..9999-12-31): r0c2
+      gap    no view after creek (0001-01-01..9999-12-31): r0c2
+      gap    no view after road (2024-06-01..2024-06-30): r0c1
+      gap    no view after road (2024-07-01..2024-07-05): r0c0
+      Plan: keep 1 scene (89 B), wait 1 scene (99 B), hold 0 scenes (0 B), remove 0 scenes (0 B), skip 0.
+
+      """
+
+    expect run_command("{plan_command} --listed-through 2024-07-31") == CommandResult { stdout }
+  })
+}
+
 test "a range that runs backward refuses the run" with scenarios {
   with_clearings("km 40,2024-08-31..2024-06-01,0,0\n", () => {
     add_view("jun", "2024-06-20", "1110", 20)

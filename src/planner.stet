@@ -3,7 +3,7 @@ import ./brackets { Clearing, Histories, Side }
 import ./coverage { Look, Viewers }
 import ./scenes { Cell, Scene }
 import ./thrift
-import ./waiting { Needs, Outlook, Prospects, Unknowns }
+import ./waiting { Needs, Outlook, Prospects, RangeGap, Unknowns }
 
 // What a scene shows that no other survivor does.
 pub data Reasons {
@@ -22,7 +22,7 @@ pub type Verdict =
 pub data Gap { clearing: Clearing, side: Side }
 
 // There's a verdict for each scene, in the same order.
-pub data Plan { verdicts: List<Verdict>, gaps: List<Gap> }
+pub data Plan { verdicts: List<Verdict>, gaps: List<Gap>, range_gaps: List<RangeGap> = [] }
 
 spec fn Plan.kept(self) -> [Bool] { @verdicts.map(verdict => verdict is :keep(_)) }
 
@@ -339,5 +339,9 @@ pub fn plan(scenes: [Scene], clearings: [Clearing], unknowns: Unknowns = Unknown
   }
 
   prove verdicts.map(verdict => verdict is :keep(_)) == survivors.kept
-  Plan { verdicts, gaps: find_gaps(scenes, clearings, bracketing) }
+  Plan {
+    verdicts,
+    gaps: find_gaps(scenes, clearings, bracketing),
+    range_gaps: outlook.gaps(scenes, unknowns.alerts),
+  }
 }

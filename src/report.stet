@@ -7,7 +7,7 @@ import ./removal { Setback }
 import ./scenes { Cell, Scene }
 import ./seasons { Calendar }
 import ./survey { Flaw, Skip, Survey }
-import ./waiting { Event }
+import ./waiting { Event, RangeGap }
 
 // Writes neighbors in a row as one run, as in "r7c20-23 r8c20".
 fn cells_text(cells: [Cell]) -> Text {
@@ -124,6 +124,18 @@ fn gap_lines(gaps: [Gap]) -> List<Text> {
   })
 }
 
+fn range_gap_lines(gaps: [RangeGap]) -> List<Text> {
+  in_order = gaps.sorted_by(gap => {
+    (gap.alert.name[..], gap.alert.range.first, gap.alert.range.last, gap.side is :after)
+  })
+
+  in_order.group_by(gap => (copy gap.alert.name, gap.alert.range, gap.side)).map((key, parts) => {
+    (name, range, side) = key
+    cells = cells_text(parts.map(part => part.alert.cell))
+    "gap    no view {side.name} {name} ({range}): {cells}"
+  })
+}
+
 fn summary(found: Survey, plan: Plan) -> Text {
   all = scenes.positions(found.scenes)
   kept = amount(found.scenes, all.filter(index => plan.verdicts[index] is :keep(_)))
@@ -146,6 +158,7 @@ pub fn render(found: Survey, plan: Plan, calendar: Calendar) -> Text {
   }
 
   lines.append(gap_lines(plan.gaps))
+  lines.append(range_gap_lines(plan.range_gaps))
   lines.push(summary(found, plan))
   lines.map(line => "{printf.replace_control_chars(line)}\n").join("")
 }

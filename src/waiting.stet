@@ -123,3 +123,22 @@ pub fn Outlook.prospects(self, scenes: [Scene], scene: Scene) -> Prospects {
 
   prospects
 }
+
+// A side of a range from which the archive has no clear view.
+pub data RangeGap { alert: Alert, side: Side }
+
+pub fn Outlook.gaps(self, scenes: [Scene], alerts: [Alert]) -> List<RangeGap> {
+  var gaps = List<RangeGap>()
+  for alert in alerts {
+    views = @histories.of(alert.cell)
+    if not (views.first() is some(oldest) and scenes[oldest].date < alert.range.first) {
+      gaps.push(RangeGap { alert, side: :before })
+    }
+
+    if not (views.last() is some(newest) and scenes[newest].date > alert.range.last) {
+      gaps.push(RangeGap { alert, side: :after })
+    }
+  }
+
+  gaps
+}
