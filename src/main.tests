@@ -9,7 +9,7 @@ import unix { FileControl }
 import ./model { World }
 import ./samples { manifest_text }
 import ./scenes { positions }
-import ./sketches { CalendarChoice, ClearingSketch, SceneSketch }
+import ./sketches { CalendarChoice, ClearingSketch, HorizonSketch, RangeSketch, SceneSketch }
 
 const plan_command = "plan archive --clearings clearings.csv"
 const prune_command = "prune archive --clearings clearings.csv"
@@ -743,14 +743,10 @@ test "whatever fails, each scene is whole or gone, and the next prune finishes" 
 
 type SceneSketches = List<SceneSketch> where it.size <= 12
 
-test "any archive's printed plan is the model's, and a prune does just that" (
-  drawn: SceneSketches,
-  cleared: List<ClearingSketch>,
-  choice: CalendarChoice,
-) with scenarios {
-  set_time_limit(120s)
-  world = World { scenes: drawn, clearings: cleared, months: sketches.months(choice) }
-  options = if choice == 0 { "" } else { " --seasons {world.months}" }
+fn check_against_model(world: World) {
+  drawn = world.scenes
+  var options = if world.months == "5,11" { "" } else { " --seasons {world.months}" }
+  if world.listed_through is some(day) { options.add(" --listed-through {day}") }
   scenarios.run(main, autostart: false, files: [("clearings.csv", world.clearings_file())], () => {
     write_file("archive/list.txt", "")
     for index, scene in drawn {
@@ -764,6 +760,7 @@ test "any archive's printed plan is the model's, and a prune does just that" (
     expected =
       world.expected(positions(drawn).filter(index => planned.stdout.contains("keep   s{index} ")))
     expect model.outline(planned.stdout) == expected.lines
+    expect planned.stdout.contains(world.range_gaps().map(gap => "{gap}\n").join("") + "Plan: ")
 
     freed = model.amount(expected.removed.map(index => drawn[index]))
     expect run_command(prune_command + options)
@@ -777,5 +774,33 @@ test "any archive's printed plan is the model's, and a prune does just that" (
         expect read_file("archive/s{index}/{file}") == files.get(file)
       }
     }
+  })
+}
+
+test "any archive's printed plan is the model's, and a prune does just that" (
+  drawn: SceneSketches,
+  cleared: List<ClearingSketch>,
+  choice: CalendarChoice,
+) with scenarios {
+  set_time_limit(120s)
+  check_against_model(World { scenes: drawn, clearings: cleared, months: sketches.months(choice) })
+}
+
+type FewClearings = List<ClearingSketch> where it.size <= 3
+
+test "the plan and the prune are the model's when some days aren't known, too" (
+  drawn: SceneSketches,
+  cleared: FewClearings,
+  ranges: List<RangeSketch>,
+  horizon: HorizonSketch?,
+  choice: CalendarChoice,
+) with scenarios {
+  set_time_limit(120s)
+  check_against_model(World {
+    scenes: drawn,
+    clearings: cleared,
+    ranges,
+    listed_through: horizon?.date(),
+    months: sketches.months(choice),
   })
 }

@@ -4,9 +4,15 @@ import codec
 import printf
 import sha256
 import time
-import ./sketches { ClearingSketch, SceneSketch }
+import ./sketches { ClearingSketch, RangeSketch, SceneSketch }
 
-pub data World { scenes: List<SceneSketch>, clearings: List<ClearingSketch>, months: Text }
+pub data World {
+  scenes: List<SceneSketch>,
+  clearings: List<ClearingSketch>,
+  ranges: List<RangeSketch> = [],
+  listed_through: time.Date? = none,
+  months: Text,
+}
 
 // Whether its manifest lists only pictures of no bytes, which makes it no scene at all.
 pub fn is_blank(scene: SceneSketch) -> Bool { scene.luck == 8 and scene.extra is not :band }
@@ -62,7 +68,36 @@ pub fn files(scene: SceneSketch) -> Map<Text, Text> {
 
 pub fn World.clearings_file(self) -> Text {
   lines = @clearings.map(one => "\"{one.name()}\",{one.date()},{one.row},{one.column}\n")
-  "name,date,row,column\n" + lines.join("")
+  ranged = @ranges.map(one => {
+    "\"{one.start.name()}\",{one.first()}..{one.last()},{one.start.row},{one.start.column}\n"
+  })
+
+  "name,date,row,column\n" + (lines + ranged).join("")
+}
+
+// A range with equal ends is just that plain date.
+fn World.dated(self) -> List<ClearingSketch> {
+  @clearings + @ranges.filter(one => one.first() == one.last()).map(one => one.start)
+}
+
+// The other ranges, by name and then by range, each with its label and its cell.
+fn World.undated(self) -> List<(RangeSketch, Text, (Int, Int))> {
+  @ranges
+    .filter(one => one.first() != one.last())
+    .sorted_by(one => (Text(one.start.name()), one.first(), one.last()))
+    .map(
+      one => (
+        one,
+        "{one.start.name()} ({one.first()}..{one.last()})",
+        (Int(one.start.row), Int(one.start.column)),
+      )
+    )
+}
+
+fn World.view_dates(self, place: (Int, Int)) -> List<time.Date> {
+  @scenes
+    .filter(scene => scene.is_complete() and scene.places().has(place))
+    .map(view => view.date())
 }
 
 fn bytes_of(scene: SceneSketch) -> Int { files(scene).values().sum(contents => contents.size) }
@@ -111,7 +146,7 @@ fn World.reasons(self, scene: SceneSketch, others: [SceneSketch]) -> List<Text> 
   for place in scene.places() {
     seen = others.filter(other => other.places().has(place)).map(other => other.date())
     if seen.all(date => @season(date) != season) { lost.push(("only view in {season}", place)) }
-    for clearing in @clearings.filter(one => (Int(one.row), Int(one.column)) == place) {
+    for clearing in @dated().filter(one => (Int(one.row), Int(one.column)) == place) {
       taken = scene.date()
       cleared = clearing.date()
       event = "{clearing.name()} ({cleared})"
@@ -129,9 +164,61 @@ fn World.reasons(self, scene: SceneSketch, others: [SceneSketch]) -> List<Text> 
   list_places(lost)
 }
 
+// Whether a clearing on one of the days would have this scene, if it were complete, as a view.
+fn World.may_need(self, scene: SceneSketch, place: (Int, Int), days: [time.Date]) -> Bool {
+  if not scene.places().has(place) { return false }
+  taken = scene.date()
+  seen = @view_dates(place) + [taken]
+  days.any(cleared => {
+    taken == cleared
+      or taken == seen.filter(date => date < cleared).max()
+      or taken == seen.filter(date => date > cleared).min()
+  })
+}
+
+fn World.needs(self, scene: SceneSketch) -> List<Text> {
+  var needs = List<(Text, (Int, Int))>()
+  days = sketches.telling_days()
+  for (range, event, place) in @undated() {
+    if @may_need(scene, place, days.filter(day => range.first() <= day <= range.last())) {
+      needs.push(("may be needed for {event}", place))
+    }
+  }
+
+  if @listed_through is some(through) {
+    for place in scene.places() {
+      if @may_need(scene, place, days.filter(day => day > through)) {
+        needs.push(("may be needed for a clearing after {through}", place))
+      }
+    }
+  }
+
+  list_places(needs)
+}
+
+// These are the plan's last gaps, in order.
+pub fn World.range_gaps(self) -> List<Text> {
+  var gaps = List<(Text, (Int, Int))>()
+  for event, parts in @undated().group_by(part => copy part.1) {
+    for (range, _, place) in parts {
+      if @view_dates(place).all(date => date >= range.first()) {
+        gaps.push(("gap    no view before {event}", place))
+      }
+    }
+
+    for (range, _, place) in parts {
+      if @view_dates(place).all(date => date <= range.last()) {
+        gaps.push(("gap    no view after {event}", place))
+      }
+    }
+  }
+
+  list_places(gaps)
+}
+
 fn World.gaps(self) -> List<Text> {
   var gaps = List<(Text, (Int, Int))>()
-  for clearing in @clearings {
+  for clearing in @dated() {
     place = (Int(clearing.row), Int(clearing.column))
     views = @scenes.filter(scene => scene.is_complete() and scene.places().has(place))
     event = "{clearing.name()} ({clearing.date()})"
@@ -151,12 +238,16 @@ pub fn amount(scenes: [SceneSketch]) -> Text {
   "{scenes.size.with_noun("scene", "scenes")} ({printf.format_size(scenes.sum(bytes_of), :decimal)})"
 }
 
-// Each of the lines has the details that are indented below it, which may come in any order.
+// Each of the lines has the details that are indented below it, which may come in any order, except
+// that those which say what may be needed come last, and in theirs.
 pub data Expected { lines: Map<Text, List<Text>>, removed: List<Size> }
 
 // Scene n is called sn. It fails the test if the kept scenes break a rule.
 pub fn World.expected(self, kept: [Size]) -> Expected {
-  var lines = Map<Text, List<Text>>(), held = List<Size>(), removed = List<Size>()
+  var lines = Map<Text, List<Text>>()
+  var waiting = List<Size>()
+  var held = List<Size>()
+  var removed = List<Size>()
   for index, scene in @scenes {
     if is_blank(scene) {
       why = `"files": must list at least one file that isn't empty, besides scene.json`
@@ -184,24 +275,33 @@ pub fn World.expected(self, kept: [Size]) -> Expected {
       details.push("nir.tif doesn't match its checksum")
     }
 
+    var needs = @needs(scene)
     if kept.has(index) {
       details.append(reasons)
-    } else if reasons.is_empty() {
+    } else if reasons.is_empty() and needs.is_empty() {
       action = "remove"
       removed.push(index)
+    } else if scene.is_complete() {
+      action = "wait  "
+      waiting.push(index)
     } else {
       action = "hold  "
       held.push(index)
       details.append(reasons.map(reason => "if repaired, {reason}"))
+      needs = needs.map(need => "if repaired, {need}")
     }
 
-    lines["{action} s{index} ({scene.date()}, {bytes_of(scene)} B)"] = details.sorted()
+    lines["{action} s{index} ({scene.date()}, {bytes_of(scene)} B)"] = details.sorted() + needs
   }
 
-  for gap in @gaps() { lines[gap] = [] }
-  amounts = [copy kept, held, removed].map(which => amount(which.map(index => @scenes[index])))
+  for gap in @gaps() + @range_gaps() { lines[gap] = [] }
+  amounts =
+    [copy kept, waiting, held, removed].map(which => amount(which.map(index => @scenes[index])))
   skipped = @scenes.count(is_blank)
-  lines["Plan: keep {amounts[0]}, hold {amounts[1]}, remove {amounts[2]}, skip {skipped}."] = []
+  wait = if waiting.is_empty() { "" } else { "wait {amounts[1]}, " }
+  lines[
+    "Plan: keep {amounts[0]}, {wait}hold {amounts[2]}, remove {amounts[3]}, skip {skipped}."
+  ] = []
   Expected { lines, removed }
 }
 
@@ -210,7 +310,12 @@ pub fn outline(printed: Str) -> Map<Text, List<Text>> {
   var lines = Map<Text, List<Text>>(), heading = ""
   for line in printed.lines() {
     if line.strip_prefix("         ") is some(detail) {
-      lines[heading] = (lines[heading] + [Text(detail)]).sorted()
+      if detail.contains("may be needed") {
+        lines[heading].push(detail)
+      } else {
+        expect not lines[heading].any(earlier => earlier.contains("may be needed"))
+        lines[heading] = (lines[heading] + [Text(detail)]).sorted()
+      }
     } else {
       expect not lines.has(line)
       heading = line

@@ -2,7 +2,10 @@
 import time
 import ./samples { cell, day, scene }
 import ./seasons { Calendar }
-import ./sketches { CalendarChoice, ClearingSketch, SceneSketch, months }
+import ./sketches {
+  CalendarChoice, ClearingSketch, HorizonSketch, RangeSketch, SceneSketch, months,
+}
+import ./waiting { Alert, Range }
 
 fn scene_of(sketch: SceneSketch, calendar: Calendar) -> Scene {
   Scene {
@@ -87,6 +90,48 @@ test "a plan follows the rules" (
   expect made.gaps == gaps
 }
 
+// The positions of the views that a clearing has among some of the scenes.
+fn views_for(clearing: Clearing, scenes: [Scene], among: [Size]) -> List<Size> {
+  (last, first) = bracket_dates(among.map(index => scenes[index]), clearing)
+  among.filter(index => {
+    view = scenes[index]
+    view.is_complete
+      and view.clear.has(clearing.cell)
+      and (view.date == last or view.date == first or view.date == clearing.date)
+  })
+}
+
+test "a clearing that's dated later has just the views that it would have had without the prune" (
+  drawn: List<SceneSketch>,
+  ranges: List<RangeSketch>,
+  horizon: HorizonSketch?,
+) {
+  set_time_limit(120s)
+  scenes = drawn.map(sketch => scene_of(sketch, seasons.amazon))
+  alerts = ranges.map(one => {
+    range = Range { first: one.first(), last: one.last() }
+    Alert { name: one.start.name(), range, cell: clearing_of(one.start).cell }
+  })
+
+  verdicts = plan(scenes, [], Unknowns { alerts, listed_through: horizon?.date() }).verdicts
+  all = List.filled_by(scenes.size, index => Size(index))
+  left = all.filter(index => verdicts[index] is not :remove(_))
+  expect verdicts.map(verdict => verdict is :keep(_))
+    == plan(scenes, []).verdicts.map(verdict => verdict is :keep(_))
+
+  for place in Set.of(scenes.flat_map(one => one.clear)) {
+    for date in sketches.telling_days() {
+      is_possible = (horizon is some(through) and date > through.date())
+        or alerts.any(
+          alert => alert.cell == place and alert.range.first <= date <= alert.range.last
+        )
+      if not is_possible { continue }
+      clearing = Clearing { name: "late", date, cell: place }
+      expect views_for(clearing, scenes, left) == views_for(clearing, scenes, all)
+    }
+  }
+}
+
 test "a scene with missing files goes only if the survivors show all that it would" {
   scenes = [
     scene("2024-06-01", "10"),
@@ -113,4 +158,13 @@ test "a season may have a great many views of one place" {
   scenes = List.filled_by(50_000, number => scene("2024-06-01", "1".repeat(32), 100_000 - number))
   verdicts = plan(scenes, []).verdicts
   expect verdicts[..49_999].all(verdict => verdict == :remove([49_999]))
+}
+
+// It's the time limit that this tests too. There are over three million possible days.
+test "a range of centuries is planned without going through its days" {
+  scenes = List.filled_by(20_000, number => scene("2024-06-01", "1".repeat(32), 100_000 - number))
+  range = Range { first: day("0000-01-01"), last: day("9999-12-31") }
+  alerts = List.filled_by(32, column => Alert { name: "x", range, cell: cell(column) })
+  verdicts = plan(scenes, [], Unknowns { alerts, listed_through: range.first }).verdicts
+  expect verdicts[..19_999].all(verdict => verdict is :wait(_))
 }

@@ -48,6 +48,12 @@ pub data SceneSketch {
 
 pub data ClearingSketch { which: NameChoice, when: When, row: Row, column: Column }
 
+// A cell that was cleared between two dates, which may be equal, and are drawn in either order.
+pub data RangeSketch { start: ClearingSketch, end: When }
+
+// What's given as `--listed-through`.
+pub data HorizonSketch { when: When }
+
 pub fn months(choice: CalendarChoice) -> Str { calendars[choice] }
 
 pub fn SceneSketch.date(self) -> time.Date { day(dates[@when]) }
@@ -74,3 +80,14 @@ pub fn SceneSketch.places(self) -> List<(Int, Int)> {
 pub fn ClearingSketch.date(self) -> time.Date { day(dates[@when]) }
 
 pub fn ClearingSketch.name(self) -> Str { clearing_names[@which] }
+
+pub fn RangeSketch.first(self) -> time.Date { day(dates[min(@start.when, @end)]) }
+
+pub fn RangeSketch.last(self) -> time.Date { day(dates[max(@start.when, @end)]) }
+
+pub fn HorizonSketch.date(self) -> time.Date { day(dates[@when]) }
+
+// Each date that can be drawn, and the days beside it. Any other day has the views of one of these.
+pub fn telling_days() -> List<time.Date> {
+  dates.flat_map(date => [-1, 0, 1].filter_map(shift => day(date).plus_days(shift)))
+}
