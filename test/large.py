@@ -1,5 +1,6 @@
 #!/usr/bin/env python3
 """Prunes a large, cloudy archive with the built program, kills it partway, and checks what's left.
+Then it prunes another, with clearings whose days aren't known, and dates them afterward.
 
 The number of scenes is the optional argument. The pictures are sparse files, so they take no space.
 """
@@ -8,6 +9,7 @@ import datetime
 import json
 import os
 import random
+import shutil
 import signal
 import subprocess
 import sys
@@ -65,7 +67,7 @@ def coverage(names):
     return {key: columns for key, columns in seen.items() if columns}
 
 
-def bracketing_scenes():
+def bracketing_scenes(clearings):
     by_row = collections.defaultdict(list)
     for name, scene in scenes.items():
         for row in scene.rows if scene.is_complete else []:
@@ -102,7 +104,7 @@ for number in range(COUNT):
 with open("clearings.csv", "w") as out:
     out.write("name,date,row,column\n")
     out.writelines(f"c{at // 6},{d},{r},{c}\n" for at, (d, r, c) in enumerate(clearings))
-full_coverage, brackets = coverage(scenes), bracketing_scenes()
+full_coverage, brackets = coverage(scenes), bracketing_scenes(clearings)
 
 with subprocess.Popen(COMMAND, stdout=subprocess.DEVNULL) as process:
     while process.poll() is None and len(os.listdir("archive")) > COUNT - 20:
@@ -117,3 +119,27 @@ print(*lines[-2:], f"That took {time.monotonic() - began:.1f} s.", sep="\n")
 staying = {line.split()[1] for line in lines if line.startswith(("keep", "hold"))}
 assert check_archive() == staying == set(os.listdir("archive"))
 assert len(staying) < COUNT / 2
+
+# The same clearings, each known only to within 90 days, in a list that has reached day 1200.
+shutil.rmtree("archive")
+for number, (name, scene) in enumerate(scenes.items()):
+    scenes[name] = make_scene(name, number // PER_FOOTPRINT, scene.date)
+with open("clearings.csv", "w") as out:
+    out.write("name,date,row,column\n")
+    for at, (first, row, column) in enumerate(clearings):
+        out.write(f"c{at // 6},{first}..{first + datetime.timedelta(90)},{row},{column}\n")
+
+late = [(d + datetime.timedelta(rng.randrange(91)), r, c) for d, r, c in clearings]
+for _ in clearings:
+    top, left = corner(rng.randrange(max(COUNT // PER_FOOTPRINT, 1)))
+    date = day(rng.choice([1201, rng.randrange(1201, 1600)]))
+    late.append((date, top + rng.randrange(SIDE), left + rng.randrange(SIDE)))
+full_coverage, brackets = coverage(scenes), bracketing_scenes(late)
+
+began = time.monotonic()
+command = COMMAND + ["--listed-through", str(day(1200))]
+lines = subprocess.run(command, check=True, capture_output=True, text=True).stdout.splitlines()
+print(*lines[-2:], f"That took {time.monotonic() - began:.1f} s.", sep="\n")
+staying = {line.split()[1] for line in lines if line.startswith(("keep", "wait", "hold"))}
+assert check_archive() == staying == set(os.listdir("archive"))
+assert len(staying) < COUNT * 3 / 4
