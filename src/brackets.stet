@@ -40,7 +40,7 @@ spec fn lists(by_cell: Map<Cell, List<Size>>, cell: Cell, index: Int) -> Bool {
   by_cell.get(cell) is some(views) and any view in views { view == index }
 }
 
-spec fn is_oldest_first(scenes: [Scene], views: [Size]) -> Bool {
+pub spec fn is_oldest_first(scenes: [Scene], views: [Size]) -> Bool {
   (every view in views { view < scenes.size }) and every later, view in views {
     every earlier in 0..later { scenes[views[earlier]].date <= scenes[view].date }
   }
@@ -52,6 +52,10 @@ pub spec fn Histories.describes(self, scenes: [Scene], chosen: [Bool], cell: Cel
     lists(@by_cell, cell, index)
       == (0 <= index < scenes.size and chosen[index] and scenes[index].clear.has(cell))
   }
+}
+
+pub spec fn Histories.are_complete(self, scenes: [Scene], cell: Cell) -> Bool {
+  @describes(scenes, scenes.map(scene => scene.is_complete), cell)
 }
 
 pub fn cells_of(clearings: [Clearing]) -> Set<Cell> {
@@ -173,7 +177,7 @@ pub spec fn hide_other_views(scenes: [Scene], nearest: [Size], clearing: Clearin
 }
 
 fn Histories.bracket(self, scenes: [Scene], clearing: Clearing) -> List<Size> {
-  proved require @describes(scenes, scenes.map(scene => scene.is_complete), clearing.cell)
+  proved require @are_complete(scenes, clearing.cell)
   claim every index, scene in scenes {
     result.has(index) == is_nearest_view(scenes, scene, clearing)
   }

@@ -57,7 +57,16 @@ pub fn parse(text: Str) -> Listed {
   if not ["name", "date", "row", "column"].all(name => header.has(name)) { fail NoHeader {} }
 
   var dated = Set<Clearing>(), alerts = Set<Alert>()
-  for line in csv.decode<Line>(text, ',') {
+  decoded = csv.decode<Line>(text, ',')
+  for done, line in decoded {
+    invariant every clearing: Clearing {
+      dated.has(clearing) == any one in decoded[..done] { one.lists(clearing) }
+    }
+
+    invariant every alert: Alert {
+      alerts.has(alert) == any one in decoded[..done] { one.raises(alert) }
+    }
+
     cell = Cell { row: line.row, column: line.column }
     if line.date.first == line.date.last {
       dated.add(Clearing { name: line.name, date: line.date.first, cell })

@@ -58,7 +58,7 @@ spec fn was_announced(
 }
 
 // Only `prune` changes anything, and what it carries out is the plan that it printed, for the
-// archive, the clearings and the seasons on its command line.
+// archive, the clearings and the options on its command line.
 claim never uses files except [
   files.read,
   io.Folder.open_to_edit,

@@ -3,7 +3,7 @@ import ./brackets { Clearing, Histories, Side }
 import ./coverage { Look, Viewers }
 import ./scenes { Cell, Scene }
 import ./thrift
-import ./waiting { Needs, Outlook, Prospects, RangeGap, Unknowns }
+import ./waiting { Event, Needs, Outlook, RangeGap, Unknowns }
 
 // What a scene shows that no other survivor does.
 pub data Reasons {
@@ -57,23 +57,28 @@ spec fn Reasons.are_exact(
     }
 }
 
-// Whether the stand-ins show each of a scene's cells in its season, and are closer than it is to
-// each clearing that it shows.
+// Whether the stand-ins that are kept show each of a scene's cells in its season, and are closer
+// than it is to each clearing that it shows.
 pub spec fn can_replace(
   stand_ins: [Size],
   scene: Scene,
   scenes: [Scene],
+  kept: [Bool],
   clearings: [Clearing],
 ) -> Bool {
   (every cell in scene.clear {
     any other in stand_ins {
-      other < scenes.size and coverage.shows(scenes[other], Look { season: scene.season, cell })
+      other < scenes.size
+        and kept.get(other) == true
+        and coverage.shows(scenes[other], Look { season: scene.season, cell })
     }
   })
     and every clearing in clearings {
       if scene.clear.has(clearing.cell) {
         any other in stand_ins {
-          other < scenes.size and brackets.is_closer(scenes[other], scene.date, clearing)
+          other < scenes.size
+            and kept.get(other) == true
+            and brackets.is_closer(scenes[other], scene.date, clearing)
         }
       }
     }
@@ -83,8 +88,8 @@ pub spec fn can_replace(
 pub spec fn Plan.is_safe_for(self, scenes: [Scene]) -> Bool {
   @verdicts.size == scenes.size and every index, verdict in @verdicts {
     if verdict is :remove(stand_ins) {
-      can_replace(stand_ins, scenes[index], scenes, []) and every other in stand_ins {
-        @verdicts.get(other) is some(:keep(_)) and scenes[other].is_complete
+      can_replace(stand_ins, scenes[index], scenes, @kept(), []) and every other in stand_ins {
+        @verdicts.get(other) is some(:keep(_) | :wait(_)) and scenes[other].is_complete
       }
     }
   }
@@ -120,17 +125,28 @@ fn Survivors.new(scenes: [Scene], take kept: List<Bool>, clearings: [Clearing]) 
   }
 }
 
-fn Survivors.verdict(self, scenes: [Scene], index: Size, prospects: Prospects) -> Verdict {
-  proved require @describes(scenes)
+fn Survivors.verdict(self, scenes: [Scene], outlook: Outlook, index: Size) -> Verdict {
+  proved require @describes(scenes), outlook.describes(scenes)
   claim (result is :keep(_)) == @kept[index]
-  claim if result is :keep(reasons) | :hold(reasons) {
+  claim if result is :keep(reasons) | :wait(reasons) | :hold(reasons) {
     reasons.are_exact(scenes, @listed, @kept, index)
+      and waiting.are_exact(reasons.needs, scenes, scenes[index], outlook.unknowns)
   }
 
-  claim (result is :hold(_)) == (not @kept[index] and is_needed(scenes, @listed, @kept, index))
+  claim (result is :wait(_) | :hold(_))
+    == (not @kept[index]
+      and (is_needed(scenes, @listed, @kept, index)
+        or outlook.unknowns.may_need(scenes, scenes[index])))
+  claim if result is :wait(_) | :hold(_) { (result is :wait(_)) == scenes[index].is_complete }
   claim if result is :remove(stand_ins) {
-    (every other in stand_ins { @kept.get(other) == true })
-      and can_replace(stand_ins, scenes[index], scenes, @listed)
+    (every other in stand_ins {
+      @kept.get(other) == true
+        or (other < scenes.size
+          and scenes[other].is_complete
+          and outlook.unknowns.may_need(scenes, scenes[other]))
+    })
+      and waiting.has_nearer_views(stand_ins, scenes, scenes[index], outlook.unknowns)
+      and can_replace(stand_ins, scenes[index], scenes, @kept, @listed)
   }
 
   scene = scenes[index]
@@ -192,6 +208,8 @@ fn Survivors.verdict(self, scenes: [Scene], index: Size, prospects: Prospects) -
     }
   }
 
+  prospects = outlook.prospects(scenes, index)
+  spec nearer = prospects.nearer.keys()
   reasons = Reasons {
     sole_cells: @viewers.sole_cells(scene, index, @kept),
     clearings,
@@ -210,7 +228,9 @@ fn Survivors.verdict(self, scenes: [Scene], index: Size, prospects: Prospects) -
   if @kept[index] { return :keep(reasons) }
   if reasons.sole_cells.is_empty() and reasons.clearings.is_empty() and reasons.needs.is_empty() {
     stand_ins.add_all(prospects.nearer)
-    return :remove(stand_ins.keys().sorted())
+    in_order = stand_ins.keys().sorted()
+    proof waiting.more_stand_ins(nearer, in_order, scenes, scene, outlook.unknowns)
+    return :remove(in_order)
   }
 
   if scene.is_complete { :wait(reasons) } else { :hold(reasons) }
@@ -242,6 +262,34 @@ fn find_gaps(scenes: [Scene], clearings: [Clearing], bracketing: [List<Size>]) -
   gaps
 }
 
+// Whether a clearing may yet be reported, or is what an alert may turn out to be.
+spec fn is_possible(clearing: Clearing, unknowns: Unknowns) -> Bool {
+  (unknowns.listed_through is some(day) and clearing.date > day) or any alert in unknowns.alerts {
+    alert.cell == clearing.cell and alert.range.first <= clearing.date <= alert.range.last
+  }
+}
+
+proof fn possible_views_may_be_needed(scenes: [Scene], unknowns: Unknowns, clearing: Clearing) {
+  require is_possible(clearing, unknowns)
+  claim every scene in scenes {
+    if brackets.is_nearest_view(scenes, scene, clearing) { unknowns.may_need(scenes, scene) }
+  }
+
+  event: Event = match unknowns.alerts.first_where(
+    alert => alert.cell == clearing.cell and alert.range.first <= clearing.date <= alert.range.last
+  ) {
+    some(alert) => :ranged(alert.name, alert.range)
+    none => :unlisted(unknowns.listed_through else clearing.date)
+  }
+
+  prove unknowns.has(event, clearing.cell) and event.can_be_on(clearing.date)
+  prove every scene in scenes {
+    if brackets.is_nearest_view(scenes, scene, clearing) {
+      event.may_need(scenes, scene, clearing.cell)
+    }
+  }
+}
+
 pub fn plan(scenes: [Scene], clearings: [Clearing], unknowns: Unknowns = Unknowns {}) -> Plan {
   claim result.verdicts.size == scenes.size
 
@@ -266,41 +314,69 @@ pub fn plan(scenes: [Scene], clearings: [Clearing], unknowns: Unknowns = Unknown
     }
   }
 
-  // A scene with missing files is never one of the survivors.
-  claim every index, scene in scenes {
-    if result.verdicts[index] is :keep(_) { scene.is_complete }
+  // A clearing that's given one of the possible days later on still has all of its views.
+  claim every clearing: Clearing {
+    if is_possible(clearing, unknowns) {
+      every index, scene in scenes {
+        if brackets.is_nearest_view(scenes, scene, clearing) {
+          result.verdicts[index] is :keep(_) | :wait(_)
+        }
+      }
+    }
   }
 
-  // Every survivor is necessary, and a complete scene that isn't one is removed.
+  // A scene with missing files is never one of the survivors.
+  claim every index, scene in scenes {
+    if result.verdicts[index] is :keep(_) | :wait(_) { scene.is_complete }
+  }
+
+  // Every kept scene is necessary. Any other complete one waits if it may be needed, or is removed.
   claim every index, verdict in result.verdicts {
     if verdict is :keep(_) { is_needed(scenes, clearings, result.kept(), index) }
+  }
+
+  claim every index, scene in scenes {
+    if scene.is_complete and result.verdicts[index] is not :keep(_) {
+      (result.verdicts[index] is :wait(_)) == unknowns.may_need(scenes, scene)
+    }
   }
 
   claim every index, scene in scenes {
     if result.verdicts[index] is :hold(_) { not scene.is_complete }
   }
 
-  // The reasons for keeping or holding a scene are exactly what depends on it.
+  // The reasons that a scene stays are exactly what depends on it, or may.
   claim every index, verdict in result.verdicts {
-    if verdict is :keep(reasons) | :hold(reasons) {
+    if verdict is :keep(reasons) | :wait(reasons) | :hold(reasons) {
       reasons.are_exact(scenes, clearings, result.kept(), index)
+        and waiting.are_exact(reasons.needs, scenes, scenes[index], unknowns)
     }
   }
 
   // A scene that's removed has stand-ins, which all survive, and which show all that it did.
   claim every index, verdict in result.verdicts {
     if verdict is :remove(stand_ins) {
-      (every other in stand_ins { result.verdicts.get(other) is some(:keep(_)) })
-        and can_replace(stand_ins, scenes[index], scenes, clearings)
+      (every other in stand_ins { result.verdicts.get(other) is some(:keep(_) | :wait(_)) })
+        and can_replace(stand_ins, scenes[index], scenes, result.kept(), clearings)
+    }
+  }
+
+  // They include the views that are nearest to the possible days in its place.
+  claim every index, verdict in result.verdicts {
+    if verdict is :remove(stand_ins) {
+      not unknowns.may_need(scenes, scenes[index])
+        and waiting.has_nearer_views(stand_ins, scenes, scenes[index], unknowns)
     }
   }
 
   claim result.is_safe_for(scenes)  // `removal.carry_out` accepts no other plan.
 
-  // A scene with missing files is held just when repairing it would add to the survivors' views.
+  // A scene with missing files is held just when repairing it would add to the kept scenes' views,
+  // or it may then be needed.
   claim every index, scene in scenes {
     if not scene.is_complete {
-      (result.verdicts[index] is :hold(_)) == is_needed(scenes, clearings, result.kept(), index)
+      (result.verdicts[index] is :hold(_))
+        == (is_needed(scenes, clearings, result.kept(), index) or unknowns.may_need(scenes, scene))
     }
   }
 
@@ -309,10 +385,7 @@ pub fn plan(scenes: [Scene], clearings: [Clearing], unknowns: Unknowns = Unknown
   kept = coverage.thin(scenes, pinned, thrift.drop_order(scenes, pinned))
   survivors = Survivors.new(scenes, kept, clearings)
   outlook = Outlook.new(scenes, unknowns)
-  verdicts = List.filled_by(scenes.size, index => {
-    survivors.verdict(scenes, index, outlook.prospects(scenes, scenes[index]))
-  })
-
+  verdicts = List.filled_by(scenes.size, index => survivors.verdict(scenes, outlook, index))
   prove every scene in scenes {
     every cell in scene.clear {
       if scene.is_complete {
@@ -336,6 +409,16 @@ pub fn plan(scenes: [Scene], clearings: [Clearing], unknowns: Unknowns = Unknown
     if scenes[index].is_complete and not survivors.kept[index] {
       every clearing in clearings { not is_bracket(scenes, survivors.kept, index, clearing) }
     }
+  }
+
+  prove every clearing: Clearing {
+    if is_possible(clearing, unknowns) {
+      every scene in scenes {
+        if brackets.is_nearest_view(scenes, scene, clearing) { unknowns.may_need(scenes, scene) }
+      }
+    }
+  } by {
+    possible_views_may_be_needed(scenes, unknowns, clearing)
   }
 
   prove verdicts.map(verdict => verdict is :keep(_)) == survivors.kept

@@ -36,6 +36,86 @@ pub type Event =
   | ranged(name: Text, Range)
   | unlisted(after: time.Date)  // It may yet be reported, on any cell.
 
+pub spec fn Event.can_be_on(self, day: time.Date) -> Bool {
+  match self {
+    :ranged(_, range) => range.first <= day <= range.last
+    :unlisted(through) => day > through
+  }
+}
+
+// Whether the list leaves open that an event is on a cell.
+pub spec fn Unknowns.has(self, event: Event, cell: Cell) -> Bool {
+  match event {
+    :ranged(name, range) => any alert in @alerts {
+      alert.name == name and alert.range == range and alert.cell == cell
+    }
+    :unlisted(through) => @listed_through == through
+  }
+}
+
+// Whether a view lies strictly between a date and each of the possible days.
+pub spec fn Event.is_nearer(self, view: time.Date, than: time.Date) -> Bool {
+  match self {
+    :ranged(_, range) => than < view < range.first or range.last < view < than
+    :unlisted(through) => than < view <= through
+  }
+}
+
+// Whether a scene shows a cell, and no complete one is nearer to an event's possible days.
+pub spec fn Event.may_need(self, scenes: [Scene], scene: Scene, cell: Cell) -> Bool {
+  scene.clear.has(cell) and not any other in scenes {
+    brackets.is_view_of(other, cell) and @is_nearer(other.date, scene.date)
+  }
+}
+
+// That's just when a clearing on one of those days would have the scene, if it's complete, as a
+// view.
+pub proof fn ends_decide(event: Event, scenes: [Scene], scene: Scene, cell: Cell) {
+  require event != :unlisted(time.Date { year: 9999, month: 12, day: 31 })
+  claim event.may_need(scenes, scene, cell)
+    == (scene.clear.has(cell) and any day: time.Date {
+      event.can_be_on(day) and not any other in scenes {
+        brackets.is_view_of(other, cell) and brackets.is_between(scene.date, other.date, day)
+      }
+    })
+
+  // This is the possible day that's nearest to the scene.
+  nearest = match event {
+    :ranged(_, range) => if scene.date < range.first {
+      range.first
+    } else if scene.date > range.last {
+      range.last
+    } else {
+      scene.date
+    }
+    :unlisted(through) => if scene.date > through { scene.date } else { day_after(through) }
+  }
+
+  prove event.can_be_on(nearest)
+  prove every other in scenes {
+    brackets.is_between(scene.date, other.date, nearest) == event.is_nearer(other.date, scene.date)
+  }
+}
+
+spec fn day_after(date: time.Date) -> time.Date {
+  time.Date.of(date.year, date.month, date.day + 1)
+    else time.Date.of(date.year, date.month + 1, 1)
+    else time.Date.of(date.year + 1, 1, 1)
+    else date
+}
+
+pub spec fn Unknowns.may_need(self, scenes: [Scene], scene: Scene) -> Bool {
+  any event: Event, cell: Cell { @has(event, cell) and event.may_need(scenes, scene, cell) }
+}
+
+// Whether an event may need a view of a cell in place of one from a date.
+pub spec fn Event.prefers(self, scenes: [Scene], view: Int, date: time.Date, cell: Cell) -> Bool {
+  0 <= view < scenes.size
+    and scenes[view].is_complete
+    and @is_nearer(scenes[view].date, date)
+    and @may_need(scenes, scenes[view], cell)
+}
+
 // Where a view stands in relation to all of the possible days.
 fn Event.side_of(self, view: time.Date) -> Side {
   match self {
@@ -49,6 +129,15 @@ fn Event.side_of(self, view: time.Date) -> Side {
 // Returns the views that are nearest to the possible days on a date's side of them, if they're
 // nearer than that date. `views` is oldest first.
 fn Event.nearer_views(self, scenes: [Scene], views: [Size], date: time.Date) -> [Size] {
+  proved require brackets.is_oldest_first(scenes, views)
+  claim result.is_empty() == not any view in views { @is_nearer(scenes[view].date, date) }
+  claim every view in result { views.has(view) }
+  claim every view in views {
+    result.has(view)
+      == (@is_nearer(scenes[view].date, date)
+        and not any other in views { @is_nearer(scenes[other].date, scenes[view].date) })
+  }
+
   match @side_of(date) {
     :same_day => []
     :before => {
@@ -69,59 +158,233 @@ fn Event.nearer_views(self, scenes: [Scene], views: [Size], date: time.Date) -> 
 // The cells for which each event may need a scene.
 pub type Needs = Map<Event, List<Cell>>
 
+spec fn lists(needs: Needs, event: Event, cell: Cell) -> Bool {
+  needs.get(event) is some(cells) and cells.has(cell)
+}
+
+// Whether the needs give just the events and cells for which a scene may be needed.
+pub spec fn are_exact(needs: Needs, scenes: [Scene], scene: Scene, unknowns: Unknowns) -> Bool {
+  every event: Event, cell: Cell {
+    lists(needs, event, cell) == (unknowns.has(event, cell) and event.may_need(scenes, scene, cell))
+  }
+}
+
 // What the events may need of a scene, and the views that they'd have instead for its other cells.
 pub data Prospects { needs: Needs = Map(), nearer: Set<Size> = Set() }
 
 // The events, and the complete scenes that show their cells.
-pub type Outlook { ranged_at: Map<Cell, List<Event>>, unlisted: Event?, histories: Histories }
+pub type Outlook {
+  ranged_at: Map<Cell, List<Event>>,
+  unlisted: Event?,
+  histories: Histories,
+  pub readonly unknowns: ProofOnly<Unknowns>,
+}
+
+pub spec fn Outlook.describes(self, scenes: [Scene]) -> Bool {
+  (every event: Event, cell: Cell {
+    @unknowns.has(event, cell)
+      == (@unlisted == event or (@ranged_at.get(cell) is some(here) and here.has(event)))
+  })
+    and every scene in scenes {
+      every event: Event, cell: Cell {
+        if scene.clear.has(cell) and @unknowns.has(event, cell) {
+          @histories.are_complete(scenes, cell)
+        }
+      }
+    }
+}
 
 pub fn Outlook.new(scenes: [Scene], unknowns: Unknowns) -> Outlook {
+  claim result.unknowns == unknowns and result.describes(scenes)
+
   var ranged_at = Map<Cell, List<Event>>()
-  for alert in unknowns.alerts {
+  for done, alert in unknowns.alerts {
+    invariant every event: Event, cell: Cell {
+      (ranged_at.get(cell) is some(here) and here.has(event))
+        == (event is :ranged(name, range) and any one in unknowns.alerts[..done] {
+          one.name == name and one.range == range and one.cell == cell
+        })
+    }
+
     ranged_at.get_or_insert(alert.cell, []).push(:ranged(alert.name, alert.range))
   }
 
   var cells = Set.of(unknowns.alerts.map(alert => alert.cell))
   if unknowns.listed_through is not none {
-    for scene in scenes { cells.extend(scene.clear) }
+    for done, scene in scenes {
+      invariant every alert in unknowns.alerts { cells.has(alert.cell) }
+      invariant every earlier in scenes[..done] {
+        every cell in earlier.clear { cells.has(cell) }
+      }
+
+      cells.extend(scene.clear)
+    }
   }
 
   Outlook {
     ranged_at,
     unlisted: unknowns.listed_through.map(day => Event.unlisted(day)),
     histories: Histories.among(scenes, scenes.map(scene => scene.is_complete), cells),
+    unknowns: proof_only(unknowns),
   }
 }
 
-fn Prospects.weigh(
-  edit self,
+// Whether they say all that there is to say of one event and one of a scene's cells.
+spec fn Prospects.settle(self, scenes: [Scene], scene: Scene, event: Event, cell: Cell) -> Bool {
+  (if event.may_need(scenes, scene, cell) {
+    lists(@needs, event, cell)
+  } else {
+    any view in @nearer { event.prefers(scenes, view, scene.date, cell) }
+  })
+    and every view: Int {
+      if event.prefers(scenes, view, scene.date, cell) {
+        any one in @nearer { one == view }
+      }
+    }
+}
+
+// Whether all that they say is true.
+spec fn Prospects.are_sound(self, scenes: [Scene], scene: Scene, unknowns: Unknowns) -> Bool {
+  (every event: Event, cell: Cell {
+    if lists(@needs, event, cell) {
+      unknowns.has(event, cell) and event.may_need(scenes, scene, cell)
+    }
+  })
+    and (@needs.is_empty() or unknowns.may_need(scenes, scene))
+    and every view in @nearer {
+      view < scenes.size and scenes[view].is_complete and unknowns.may_need(scenes, scenes[view])
+    }
+}
+
+fn Outlook.weigh(
+  self,
+  edit prospects: Prospects,
   scenes: [Scene],
-  views: [Size],
-  date: time.Date,
+  scene: Scene,
   event: Event,
   cell: Cell,
 ) {
-  nearer = event.nearer_views(scenes, views, date)
-  if nearer.is_empty() { @needs.get_or_insert(event, []).push(cell) }
-  @nearer.extend(nearer)
-}
-
-// A scene with missing files is judged as if it alone were repaired.
-pub fn Outlook.prospects(self, scenes: [Scene], scene: Scene) -> Prospects {
-  var prospects = Prospects {}
-  if @unlisted is some(event) {
-    for cell in scene.clear {
-      prospects.weigh(scenes, @histories.of(cell), scene.date, event, cell)
+  proved require @histories.are_complete(scenes, cell),
+    scene.clear.has(cell),
+    @unknowns.has(event, cell)
+  proved require prospects.are_sound(scenes, scene, @unknowns)
+  claim prospects.are_sound(scenes, scene, @unknowns)
+  claim prospects.settle(scenes, scene, event, cell)
+  claim every other: Event, place: Cell {
+    if (old prospects).settle(scenes, scene, other, place) {
+      prospects.settle(scenes, scene, other, place)
     }
   }
 
-  for cell in scene.clear {
-    for event in @ranged_at.get(cell) else continue {
-      prospects.weigh(scenes, @histories.of(cell), scene.date, event, cell)
+  nearer = @nearer_views(scenes, scene, event, cell)
+  if nearer.is_empty() { prospects.needs.get_or_insert(event, []).push(cell) }
+  prospects.nearer.extend(nearer)
+}
+
+fn Outlook.nearer_views(self, scenes: [Scene], scene: Scene, event: Event, cell: Cell) -> [Size] {
+  proved require @histories.are_complete(scenes, cell), scene.clear.has(cell)
+  claim result.is_empty() == event.may_need(scenes, scene, cell)
+  claim every view in result { event.prefers(scenes, view, scene.date, cell) }
+  claim every view in 0..scenes.size {
+    if event.prefers(scenes, view, scene.date, cell) { result.has(view) }
+  }
+
+  views = @histories.of(cell)
+  prove every index, other in scenes { views.has(index) == brackets.is_view_of(other, cell) }
+  prove every index in views {
+    index < scenes.size and brackets.is_view_of(scenes[index], cell)
+  }
+
+  event.nearer_views(scenes, views, scene.date)
+}
+
+// Whether, wherever an event can't need a scene, the stand-ins have all the views that it may need
+// in its place, and there's at least one.
+pub spec fn has_nearer_views(
+  stand_ins: [Size],
+  scenes: [Scene],
+  scene: Scene,
+  unknowns: Unknowns,
+) -> Bool {
+  every event: Event, cell: Cell {
+    if unknowns.has(event, cell)
+        and scene.clear.has(cell)
+        and not event.may_need(scenes, scene, cell) {
+      (any view in stand_ins { event.prefers(scenes, view, scene.date, cell) })
+        and every view in 0..scenes.size {
+          if event.prefers(scenes, view, scene.date, cell) { stand_ins.has(view) }
+        }
+    }
+  }
+}
+
+pub spec fn Prospects.are_right(self, scenes: [Scene], scene: Scene, unknowns: Unknowns) -> Bool {
+  are_exact(@needs, scenes, scene, unknowns)
+    and @needs.is_empty() == not unknowns.may_need(scenes, scene)
+    and has_nearer_views(@nearer.keys(), scenes, scene, unknowns)
+    and every view in @nearer {
+      view < scenes.size and scenes[view].is_complete and unknowns.may_need(scenes, scenes[view])
+    }
+}
+
+// A scene with missing files is judged as if it alone were repaired.
+pub fn Outlook.prospects(self, scenes: [Scene], index: Size) -> Prospects {
+  proved require @describes(scenes)
+  claim result.are_right(scenes, scenes[index], @unknowns)
+
+  scene = scenes[index]
+  var prospects = Prospects {}
+  if @unlisted is some(event) {
+    for at, cell in scene.clear {
+      invariant prospects.are_sound(scenes, scene, @unknowns)
+      invariant every done in scene.clear[..at] { prospects.settle(scenes, scene, event, done) }
+
+      @weigh(edit prospects, scenes, scene, event, cell)
+    }
+  }
+
+  for at, cell in scene.clear {
+    invariant prospects.are_sound(scenes, scene, @unknowns)
+    invariant every event: Event, done: Cell {
+      if @unknowns.has(event, done)
+          and (scene.clear[..at].has(done) or (@unlisted == event and scene.clear.has(done))) {
+        prospects.settle(scenes, scene, event, done)
+      }
+    }
+
+    here = @ranged_at.get(cell) else continue
+    spec earlier = prospects
+    for next, event in here {
+      invariant prospects.are_sound(scenes, scene, @unknowns)
+      invariant every done in here[..next] { prospects.settle(scenes, scene, done, cell) }
+      invariant every other: Event, place: Cell {
+        if earlier.settle(scenes, scene, other, place) {
+          prospects.settle(scenes, scene, other, place)
+        }
+      }
+
+      @weigh(edit prospects, scenes, scene, event, cell)
+    }
+  }
+
+  prove every event: Event, cell: Cell {
+    if @unknowns.has(event, cell) and scene.clear.has(cell) {
+      prospects.settle(scenes, scene, event, cell)
     }
   }
 
   prospects
+}
+
+pub proof fn more_stand_ins(
+  few: [Size],
+  many: [Size],
+  scenes: [Scene],
+  scene: Scene,
+  unknowns: Unknowns,
+) {
+  require has_nearer_views(few, scenes, scene, unknowns), every view in few { many.has(view) }
+  claim has_nearer_views(many, scenes, scene, unknowns)
 }
 
 // A side of a range from which the archive has no clear view.

@@ -10,8 +10,8 @@ fn through(date: Str) -> Unknowns { Unknowns { listed_through: day(date) } }
 // For each scene, "needed", or else the positions of the views that are nearer.
 fn judge(scenes: [Scene], unknowns: Unknowns) -> Text {
   outlook = Outlook.new(scenes, unknowns)
-  words = scenes.map(subject => {
-    prospects = outlook.prospects(scenes, subject)
+  words = List.filled_by(scenes.size, index => {
+    prospects = outlook.prospects(scenes, index)
     if prospects.needs.is_empty() { "{prospects.nearer.keys()}" } else { "needed" }
   })
 
