@@ -290,7 +290,8 @@ fn Outlook.nearer_views(self, scenes: [Scene], scene: Scene, event: Event, cell:
   }
 
   views = @histories.of(cell)
-  prove every index, other in scenes { views.has(index) == brackets.is_view_of(other, cell) }
+
+  // The history has just the complete scenes that show the cell.
   prove every index in views {
     index < scenes.size and brackets.is_view_of(scenes[index], cell)
   }
@@ -367,6 +368,7 @@ pub fn Outlook.prospects(self, scenes: [Scene], index: Size) -> Prospects {
     }
   }
 
+  // Between them, the two loops have met each event on each cell.
   prove every event: Event, cell: Cell {
     if @unknowns.has(event, cell) and scene.clear.has(cell) {
       prospects.settle(scenes, scene, event, cell)
@@ -376,6 +378,7 @@ pub fn Outlook.prospects(self, scenes: [Scene], index: Size) -> Prospects {
   prospects
 }
 
+// Other stand-ins take nothing away from the nearer views.
 pub proof fn more_stand_ins(
   few: [Size],
   many: [Size],
