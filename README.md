@@ -4,8 +4,10 @@
 cell in every season, and the views on both sides of each forest clearing. It prefers small, clear
 scenes, removes the others whole, and says which cells make each survivor necessary.
 
-    clearview plan  ARCHIVE --clearings FILE [--seasons 5,11]    # changes nothing
-    clearview prune ARCHIVE --clearings FILE [--seasons 5,11]    # removes scenes for good
+    clearview plan  ARCHIVE --clearings FILE [--seasons 5,11] [--listed-through DATE]
+    clearview prune ARCHIVE --clearings FILE [--seasons 5,11] [--listed-through DATE]
+
+`plan` changes nothing, and `prune` removes scenes for good.
 
 Build it with `stet release -o out/clearview`. `--seasons` lists the months in which a season
 begins. The exit code is 0 if all went well, 1 if a folder couldn't be read or removed or the list
@@ -36,7 +38,9 @@ hexadecimal digits in either case. Any other name or form makes the `scene.json`
 commands read each of those files once, unless something else is wrong with it. One that doesn't
 match counts as missing, and if one can't be read, its folder is skipped.
 
-The clearings are CSV with the columns `name,date,row,column`, and a line for each cleared cell.
+The clearings are CSV with the columns `name,date,row,column`, and a line for each cleared cell. If
+all that's known is that a cell was cleared between two days, ends included, its date is a range,
+such as `2024-06-01..2024-08-31`.
 
 ## An example
     scene() {  # NAME DATE GRID BYTES
@@ -73,12 +77,41 @@ prints
 it's worth repairing. A `gap` is a view that the archive doesn't have. A folder marked `skip` is
 neither counted nor touched, and its line says why.
 
+## Clearings that are reported late
+Prune with the day that the list has reached, and move that day on as reports arrive.
+`--listed-through` says that the list has every clearing up to and including that day, and that one
+may yet be reported on any cell for any later day. Had the example's list been complete only to the
+end of July,
+
+    clearview prune archive --clearings clearings.csv --listed-through 2024-07-31
+
+would have left `jun` in place:
+
+    wait   jun (2024-06-20, 500.0 MB)
+             may be needed for a clearing after 2024-07-31: r7c22-23
+
+A scene *may be needed* for a cell if a clearing there, on any day that's still possible, would have
+it as its last view before, view on the day or first view after. That goes for a range's days too. A
+complete scene that isn't kept, and may be needed, *waits*. Kept and held scenes get those lines as
+well, but the scenes to keep are chosen from the seasons and the plain dates alone.
+
+When reports come in, add them to the list, replace each range whose day is now known, and prune
+again with the later day:
+
+    echo 'creek,2024-08-05,7,22' >> clearings.csv
+    clearview prune archive --clearings clearings.csv --listed-through 2024-12-31
+
+Now `jun` is kept, as the last view before `creek`. A waiting scene that nothing can need any more is
+removed. **Give the option every time,** since it isn't remembered, and a prune without it takes the
+list to be complete.
+
 ## How scenes are removed
-A prune locks the archive and syncs the survivors to the disk. Just before each removal, it reads
-the scene and the survivors that replace it again, apart from their pictures, and checks that none
-has changed or is being written. It then renames the scene to a hidden name and deletes that. If it's
-interrupted, run it again. If the deletion fails, the scene is already out of the archive, and the
-message says where its remains are.
+A prune locks the archive and syncs the kept and waiting scenes to the disk. Just before each
+removal, it reads the scene and those that replace it again, apart from their pictures, and checks
+that none has changed or is being written. They include the views that are nearest to the possible
+days in its place. It then renames the scene to a hidden name and deletes that. If it's interrupted,
+run it again. If the deletion fails, the scene is already out of the archive, and the message says
+where its remains are.
 
 Last before each rename, it checks that the list of clearings hasn't been changed, replaced or
 deleted since it was read. If it has, the prune says `the list of clearings has changed`, removes no
@@ -92,8 +125,9 @@ folder, isn't noticed. So run downloads and edits of the list under the same loc
 ## Limits
 - A picture without a checksum is never read, and is trusted by its size. So an abandoned download
   that reserved its space counts, and can replace a real scene.
-- Only listed clearings are bracketed. One that's added after a prune gets the nearest views that are
-  left, so keep the list current.
+- A clearing that's added after a prune is sure of its views only if its day is after that prune's
+  `--listed-through`, or in a range that was listed for its cell. Any other gets the nearest views
+  that are left.
 - A list that was already cut short, at the end of a line or inside its last value, can't be told from
   a whole one. The clearings that it lacks can lose their views.
 - A link doesn't protect what it leads to. If a held scene's picture is a link into a spare scene, as
@@ -115,23 +149,29 @@ Reading the inputs:
   never during the removals.
 - Each folder in the archive's listing that isn't hidden is a scene or is recorded as skipped. No
   name counts as two scenes. A leftover always has a hidden name, and a scene never does.
-- Each line that the CSV reader returns reaches the planner, and no other clearing does.
+- Each line that the CSV reader returns reaches the planner, and no other clearing does. It's a plain
+  date just when its ends are equal.
 
-The plan, for any scenes and clearings:
+The plan, for any scenes, clearings, ranges and `--listed-through`:
 - Every cell that a complete scene shows in a season is shown in that season by one that's kept.
 - The last clear views before a clearing, the first ones after it and any from its own day are kept.
-- Only complete scenes count toward either of those.
-- Every scene that's kept is the only survivor to show some cell in its season, or is one of a
-  clearing's views. Every other complete scene is removed.
-- A scene with missing files is held just when it would be needed in that way if it were repaired.
-- The reasons for keeping or holding a scene are exactly the cells and clearings that need it.
-- A removed scene's stand-ins are kept. They show each of its cells in its season, and each cleared
-  cell of it from a date between its own and the clearing's.
+- For a clearing on any day after `--listed-through`, or in one of its cell's ranges, each of those
+  views is kept or waits.
+- Only complete scenes count toward any of those.
+- Every scene that's kept is the only kept one to show some cell in its season, or is one of a
+  dated clearing's views. Every other complete scene waits if it may be needed, and is removed if not.
+- A scene with missing files is held just when it would be needed in that way, or may be needed, if
+  it alone were repaired.
+- The reasons that a scene is kept, waits or is held are exactly the cells and clearings that need it,
+  or may. (With `--listed-through 9999-12-31`, that's as if there were a later day.)
+- A removed scene's stand-ins are kept or waiting. The kept ones show each of its cells in its season,
+  and each cleared cell of it from a date between its own and the clearing's. Where a cell of it has
+  possible days, the stand-ins include all the views that are nearest to them on its side.
 
 Removing:
 - Only `prune` changes the archive. It locks it before the survey, and carries out only the plan
-  that it has printed, for the archive, clearings and seasons on its command line.
-- The kept scenes are synced before anything is renamed or deleted.
+  that it has printed, for the archive, clearings and options on its command line.
+- The kept and waiting scenes are synced before anything is renamed or deleted.
 - Only a scene that the plan removes is taken out, and only after it and its stand-ins were read
   again and found unchanged. So it never has the last view of a cell in its season.
 - After that, and before the scene is taken out, the list of clearings that the plan was made from is
@@ -157,8 +197,11 @@ Removing:
 
 ### Only tested
 - That a sound archive is read and pruned, and that the printed verdicts, reasons, gaps and sizes
-  are right. Whole runs are compared with a plain model, on generated archives, clearings and
-  seasons.
+  are right. Whole runs are compared with a plain model, on generated archives, clearings,
+  ranges, seasons and days for `--listed-through`.
+- That ranges and `--listed-through` don't change which scenes are kept, and that a range's length
+  doesn't slow the plan.
+- That a range's text is read rightly, and that a bad range or date is refused.
 - That a folder's listing goes all the way down, which folders are skipped and why, and that
   leftovers are found.
 - The checks for links, mount points, write protection, immutable files and files that are being
@@ -176,5 +219,6 @@ Removing:
 The form of a `scene.json` and of `--seasons` is checked as it's read. An index or a sum that isn't
 proved to be in range is checked as the program runs, and stops it with exit code 101.
 
-Planning 60,000 scenes of 32 by 32 cells takes about 13 s and 750 MB of memory. Checksums are
+Planning 60,000 scenes of 32 by 32 cells takes about 13 s and 750 MB of memory. With
+`--listed-through`, or a range on every cell, it takes up to twice as long, and 1.2 GB. Checksums are
 checked at about 1 GB a second, if the disk keeps up.
