@@ -1,10 +1,9 @@
 # Notes
 
 ## Open questions
-- Which of the nearer scenes replace a scene that's spare only because others are nearer to the
-  possible days? For now, for each of its cells, it's the nearest ones on its side of those days, with
-  all that tie. A kept scene that merely lies in between isn't one, since no such clearing could have
-  it as a view, and each removal would have to read years of scenes again.
+- Should `--free` ever remove a waiting scene? Its ticket passes over only "the kept and held
+  scenes", but removing one that waits would break rule 9. So those are passed over too, even if the
+  run then can't free enough. To give up their views, leave out `--listed-through` or the range.
 
 ## Rules that must always hold
 1. A cell that had a clear view in a season still has one afterward.
@@ -12,8 +11,8 @@
 3. A scene with missing files never counts as coverage.
 4. A scene is removed whole or not at all, even if the program is killed or the power fails.
 5. Nothing is removed but the scenes that the plan names, and asking for the plan changes nothing.
-6. Every survivor is necessary, and the cells given as its reason really depend on it. A waiting
-   scene is necessary for just the cells that it gives.
+6. Every survivor that isn't spare is necessary, and the cells given as its reason would depend on it
+   if the spare scenes were gone. A waiting scene is necessary for just the cells that it gives.
 7. A scene with a listed file that's empty, or that doesn't match its checksum, never counts as
    coverage or as a clearing's view.
 8. No scene is removed unless the list of clearings, if it's a regular file, has just been found
@@ -21,6 +20,10 @@
 9. A clearing that's later given a day after `--listed-through`, or within its range, has just the
    views that it would have had without the prune.
 10. With no range and no `--listed-through`, no scene waits. Neither changes which scenes are kept.
+11. With `--free`, the kept, waiting and held scenes, their reasons and the gaps are just as they are
+    without it.
+12. No scene is removed after the one that reaches `--free`'s size.
+13. Without `--free`, no scene is spare, and every scene that can go does.
 
 ## Other rules
 - Each year has its own seasons, so a view from 2023 doesn't stand in for 2024. They begin in May
@@ -35,6 +38,14 @@
   Ranges that overlap are separate clearings, even with the same name and cell.
 - `--listed-through` doesn't shorten a range, and a cell that has a listed clearing may get another.
   Even after `--listed-through 9999-12-31`, each cell's last views stay.
+- Where a scene can go only because others are nearer to the possible days, its replacements are, for
+  each of its cells, the nearest views on its side of those days, with all that tie. A kept scene that
+  merely lies in between isn't one.
+- With `--free`, a prune takes the scenes out cloudiest first, so one that's cut short has removed the
+  cloudiest. Without it, they go by name.
+- `can free only` goes by the plan. A removal that fails is reported as a failure, and doesn't cause
+  that message or change its total.
+- `--free`'s number may begin with zeros. Its unit has to be in the case that README.md gives.
 - A listed file that's a link, or has another size than the listed one, counts as missing. So does
   one whose path isn't spelled plainly, such as `./red.tif`.
 - `"sha256": {}` is valid, and `"sha256": null` isn't. A picture that has several names, by hard
