@@ -1,7 +1,7 @@
 // Decides what happens to each scene, and why. It uses no ports.
 import ./brackets { Clearing, Histories, Side }
 import ./coverage { Look, Viewers }
-import ./scenes { Cell, Scene }
+import ./scenes { Cell, Scene, positions }
 import ./thrift
 import ./waiting { Event, Needs, Outlook, RangeGap, Unknowns }
 
@@ -21,8 +21,21 @@ pub type Verdict =
 // A side of a clearing from which the archive has no clear view.
 pub data Gap { clearing: Clearing, side: Side }
 
-// There's a verdict for each scene, in the same order.
-pub data Plan { verdicts: List<Verdict>, gaps: List<Gap>, range_gaps: List<RangeGap> = [] }
+pub data Plan {
+  verdicts: List<Verdict>,  // one for each scene, in the same order
+  removals: List<Size>,     // the scenes to remove, in the order in which they go
+  gaps: List<Gap>,
+  range_gaps: List<RangeGap> = [],
+}
+
+// Whether the removals are just the scenes with that verdict, once each.
+pub spec fn Plan.lists_its_removals(self) -> Bool {
+  @removals.all_distinct(index => index)
+    and (every index in @removals { @verdicts.get(index) is some(:remove(_)) })
+    and every index, verdict in @verdicts {
+      if verdict is :remove(_) { @removals.has(index) }
+    }
+}
 
 spec fn Plan.kept(self) -> [Bool] { @verdicts.map(verdict => verdict is :keep(_)) }
 
@@ -369,7 +382,8 @@ pub fn plan(scenes: [Scene], clearings: [Clearing], unknowns: Unknowns = Unknown
     }
   }
 
-  claim result.is_safe_for(scenes)  // `removal.carry_out` accepts no other plan.
+  // `removal.carry_out` accepts no other plan.
+  claim result.is_safe_for(scenes) and result.lists_its_removals()
 
   // A scene with missing files is held just when repairing it would add to the kept scenes' views,
   // or it may then be needed.
@@ -423,6 +437,7 @@ pub fn plan(scenes: [Scene], clearings: [Clearing], unknowns: Unknowns = Unknown
 
   prove verdicts.map(verdict => verdict is :keep(_)) == survivors.kept
   Plan {
+    removals: positions(scenes).filter(index => verdicts[index] is :remove(_)),
     verdicts,
     gaps: find_gaps(scenes, clearings, bracketing),
     range_gaps: outlook.gaps(scenes, unknowns.alerts),

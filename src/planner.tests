@@ -149,6 +149,7 @@ test "an empty archive has gaps on both sides of a clearing" {
   clearing = Clearing { name: "x", date: day("2023-06-01"), cell: cell(0) }
   expect plan([], [clearing]) == Plan {
     verdicts: [],
+    removals: [],
     gaps: [Gap { clearing, side: :before }, Gap { clearing, side: :after }],
   }
 }

@@ -212,7 +212,7 @@ spec fn is_spare(archive: io.Folder, found: Survey, scene: Scene) -> Bool {
 
 // One scene's trouble doesn't stop the others, but a change to the list of clearings does.
 pub fn carry_out(archive: io.Folder, found: Survey, plan: Plan, list: Source) -> Outcome {
-  proved require plan.is_safe_for(found.scenes)
+  proved require plan.is_safe_for(found.scenes), plan.lists_its_removals()
 
   // The folder that's taken out never has the last view of a cell in its season.
   claim before io.Folder.rename_new(_, name, _, _, _) {
@@ -315,7 +315,7 @@ pub fn carry_out(archive: io.Folder, found: Survey, plan: Plan, list: Source) ->
     }
   }
 
-  for index, scene in found.scenes {
+  for turn, index in plan.removals {
     invariant every at, other in found.scenes {
       if plan.verdicts[at] is :keep(_) | :wait(_) {
         io.Folder.rename_new(from: other.name) never called
@@ -327,13 +327,12 @@ pub fn carry_out(archive: io.Folder, found: Survey, plan: Plan, list: Source) ->
     invariant outcome.setbacks.count(setback => setback.why is :list_changed) == 0
 
     // Each removal so far has been accounted for.
-    invariant every done in 0..index {
-      if plan.verdicts.get(done) is some(:remove(_)) {
-        outcome.removed.has(done) or outcome.reports(found.scenes[done].name)
-      }
+    invariant every done in plan.removals[..turn] {
+      outcome.removed.has(done) or outcome.reports(found.scenes[done].name)
     }
 
-    :remove(stand_ins) = plan.verdicts[index] else continue
+    scene = found.scenes[index]
+    :remove(stand_ins) = plan.verdicts[index] else panic("a plan lists only its removals")
 
     // The stand-ins are the other scenes that `is_spare` asks for.
     prove every other in stand_ins {

@@ -141,6 +141,17 @@ test "nothing is removed if the list is edited too soon for its times to show it
   expect io.list_names("archive") == ["a", "b", "c"]
 }
 
+test "scenes go in the plan's order" {
+  add_scene("a", "2024-05-01", "1", "1")
+  for name in ["b", "c", "d"] { add_scene(name, "2024-06-01", "1", "12345") }
+  archive = io.Folder.open_to_edit("archive")
+  found = survey.survey(archive, seasons.amazon)
+  plan = planner.plan(found.scenes, [])
+  expect plan.removals == [1, 2, 3]
+  expect carry_out(archive, found, Plan { ..plan, removals: [3, 1, 2] }, list())
+    == Outcome { removed: [3, 1, 2] }
+}
+
 test "a write-protected scene stays whole, even for root" {
   is_top = each(true, false)
   Fs.ignores_modes = each(false, true)
