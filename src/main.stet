@@ -5,6 +5,7 @@ import system
 import time
 import ./clearings { Source }
 import ./planner { Plan }
+import ./quota { Quota }
 import ./removal
 import ./report
 import ./seasons { Calendar }
@@ -21,6 +22,7 @@ data Options {
   clearings: cli.File,                 // the CSV list of clearings
   seasons: Calendar = seasons.amazon,  // the months in which a season begins
   listed_through: time.Date?,          // the list has every clearing up to and including this day
+  free: Quota?,                        // stop once this much is removed, cloudiest first (200GB)
 }
 
 Command is cli.Cli
@@ -28,7 +30,14 @@ Command is cli.Cli
 Options is cli.Cli {
   clearings as "--clearings FILE",
   seasons as "--seasons MONTHS",
-  listed_through as "--listed-through DATE"
+  listed_through as "--listed-through DATE",
+  free as "--free SIZE"
+}
+
+spec fn is_plan_for(plan: Plan, found: Survey, listed: clearings.Listed, options: Options) -> Bool {
+  unknowns = Unknowns { alerts: listed.alerts, listed_through: options.listed_through }
+  full = planner.plan(found.scenes, listed.dated, unknowns)
+  plan == if options.free is some(wanted) { wanted.limit(full, found.scenes) } else { full }
 }
 
 // Whether the plan was made for this archive and these options, and has been printed.
@@ -47,10 +56,7 @@ spec fn was_announced(
         and list.path == file
         and list.text == text
         and clearings.parse(text) returns listed
-        and plan == planner.plan(found.scenes, listed.dated, Unknowns {
-          alerts: listed.alerts,
-          listed_through: options.listed_through,
-        })
+        and is_plan_for(plan, found, listed, options)
     })
     and any io.write_stdout(printed) returned _ {
       printed == report.render(found, plan, options.seasons).bytes
@@ -97,7 +103,8 @@ fn announce(archive: io.Folder, options: Options) -> (Survey, Plan, Source) {
   listed = clearings.parse(list.text) catch e { fail Refusal { message: "{list.path}: {e}" } }
   found = survey.survey(archive, options.seasons)
   unknowns = Unknowns { alerts: listed.alerts, listed_through: options.listed_through }
-  plan = planner.plan(found.scenes, listed.dated, unknowns)
+  var plan = planner.plan(found.scenes, listed.dated, unknowns)
+  if options.free is some(wanted) { plan = wanted.limit(plan, found.scenes) }
   io.write_stdout(report.render(found, plan, options.seasons))
   (found, plan, list)
 }

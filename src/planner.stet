@@ -17,6 +17,7 @@ pub type Verdict =
   | wait(Reasons)                  // it isn't kept, but may be needed
   | hold(Reasons)                  // it has missing files, but would be needed if it were repaired
   | remove(stand_ins: List<Size>)  // these survivors make it unnecessary
+  | spare                          // it could go, but its room isn't wanted
 
 // A side of a clearing from which the archive has no clear view.
 pub data Gap { clearing: Clearing, side: Side }

@@ -71,6 +71,7 @@ test "a plan follows the rules" (
     match made.verdicts[index] {
       :keep(reasons) => expect subject.is_complete and reasons == needed and needed != nothing
       :wait(_) => panic("every day is known")
+      :spare => panic("there's no quota")
       :hold(reasons) => expect not subject.is_complete and reasons == needed and needed != nothing
       :remove(stand_ins) => {
         expect kept.size >= stand_ins.size and stand_ins.all(other => kept.has(other))

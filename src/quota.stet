@@ -1,4 +1,8 @@
-// Frees only as much room as was asked for.
+// Frees only as much room as was asked for, by removing the cloudiest of the scenes that can go.
+import system
+import time
+import ./planner { Plan }
+import ./scenes { Scene }
 
 type QuotaBytes = Int where 1 <= it <= 1_000_000_000_000_000_000
 
@@ -27,4 +31,32 @@ pub Quota is FromText {
     bytes = try number.checked_mul(try unit_bytes(text[unit_start..]))
     Quota { bytes: try QuotaBytes.of(bytes) }
   }
+}
+
+// The cloudiest come first. A name that isn't UTF-8 is escaped in its text, which sorts
+// differently.
+fn rank(scene: Scene) -> (Size, time.Date, List<u8>) {
+  visible = if scene.is_complete { scene.clear.size } else { 0 }
+  (visible, scene.date, system.raw_name_bytes(scene.name))
+}
+
+// Returns how many of these scenes it takes to reach the quota, or all of them if they can't.
+fn Quota.scenes_needed(self, scenes: [Scene], in_order: [Size]) -> Size {
+  var freed = 0
+  for at, index in in_order {
+    if freed >= @bytes { return at }
+    freed += scenes[index].bytes
+  }
+
+  in_order.size
+}
+
+// Makes spare the removals that aren't needed. No stand-in is a removal, so the rest are as safe as
+// they were.
+pub fn Quota.limit(self, take plan: Plan, scenes: [Scene]) -> Plan {
+  in_order = plan.removals.sorted_by(index => rank(scenes[index]))
+  needed = @scenes_needed(scenes, in_order)
+  var verdicts = take plan.verdicts
+  for index in in_order[needed..] { verdicts[index] = :spare }
+  Plan { verdicts, removals: in_order[..needed], gaps: plan.gaps, range_gaps: plan.range_gaps }
 }

@@ -1,3 +1,5 @@
+import ./samples { scene }
+
 fn bytes_in(text: Str) -> Int? { Quota.read(text)?.bytes }
 
 test bytes_in {
@@ -25,3 +27,15 @@ test "a size that's out of range is refused, however far out it is" {
 }
 
 test "a size reads back as it's shown" (quota: Quota) { expect Quota.read("{quota}") == quota }
+
+test "names sort by their bytes, even where those aren't UTF-8" {
+  latin = system.decode_file_name([0xc1, 'g', 'u', 'a'])
+  scenes = ["água", latin[..], "zona"].map(name => Scene { ..scene("2024-06-01", "0"), name })
+  expect Quota { bytes: 300 }.limit(planner.plan(scenes, []), scenes).removals == [2, 1, 0]
+}
+
+test "the largest quota can be reached by the largest scenes" {
+  scenes = List.filled(200, scene("2024-06-01", "0", 1 << 56))
+  largest = Quota { bytes: 1_000_000_000_000_000_000 }
+  expect largest.limit(planner.plan(scenes, []), scenes).removals.size == 14
+}

@@ -197,7 +197,7 @@ spec fn Outcome.reports(self, name: Str) -> Bool {
 
 // Whether each cell that a scene shows is shown in that season by another, which is complete, has
 // been found unchanged, and hasn't been taken out.
-spec fn is_spare(archive: io.Folder, found: Survey, scene: Scene) -> Bool {
+spec fn is_redundant(archive: io.Folder, found: Survey, scene: Scene) -> Bool {
   every cell in scene.clear {
     any index, other in found.scenes {
       other.name != scene.name
@@ -217,7 +217,7 @@ pub fn carry_out(archive: io.Folder, found: Survey, plan: Plan, list: Source) ->
   // The folder that's taken out never has the last view of a cell in its season.
   claim before io.Folder.rename_new(_, name, _, _, _) {
     every scene in found.scenes {
-      if scene.name == name { is_spare(archive, found, scene) }
+      if scene.name == name { is_redundant(archive, found, scene) }
     }
   }
 
@@ -334,7 +334,7 @@ pub fn carry_out(archive: io.Folder, found: Survey, plan: Plan, list: Source) ->
     scene = found.scenes[index]
     :remove(stand_ins) = plan.verdicts[index] else panic("a plan lists only its removals")
 
-    // The stand-ins are the other scenes that `is_spare` asks for.
+    // The stand-ins are the other scenes that `is_redundant` asks for.
     prove every other in stand_ins {
       other < found.scenes.size
         and found.scenes[other].name != scene.name

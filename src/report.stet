@@ -108,6 +108,7 @@ fn scene_lines(scene: Scene, flaws: [Flaw], verdict: Verdict, calendar: Calendar
     :wait(why) => ("wait", reason_lines(scene, why, calendar))
     :hold(why) => ("hold", reason_lines(scene, why, calendar).map(line => "if repaired, {line}"))
     :remove(_) => ("remove", [])
+    :spare => ("spare", [])
   }
 
   size = printf.format_size(scene.bytes, :decimal)
@@ -142,8 +143,11 @@ fn summary(found: Survey, plan: Plan) -> Text {
   waiters = all.filter(index => plan.verdicts[index] is :wait(_))
   wait_part = if waiters.is_empty() { "" } else { "wait {amount(found.scenes, waiters)}, " }
   held = amount(found.scenes, all.filter(index => plan.verdicts[index] is :hold(_)))
+  spares = all.filter(index => plan.verdicts[index] is :spare)
+  spare_part = if spares.is_empty() { "" } else { "spare {amount(found.scenes, spares)}, " }
   removed = amount(found.scenes, all.filter(index => plan.verdicts[index] is :remove(_)))
-  "Plan: keep {kept}, {wait_part}hold {held}, remove {removed}, skip {found.skipped.size}."
+  skipped = found.skipped.size
+  "Plan: keep {kept}, {wait_part}hold {held}, {spare_part}remove {removed}, skip {skipped}."
 }
 
 // Names come from the disk and from other people's lists, so none may start a line of its own.
