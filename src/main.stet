@@ -1,6 +1,7 @@
 // The clearview command.
 import cli
 import io
+import printf
 import system
 import time
 import ./clearings { Source }
@@ -116,14 +117,20 @@ fn survey_exit_code(found: Survey) -> u8 {
   complain(partly_done, "{damaged.with_noun("folder", "folders")} couldn't be read")
 }
 
+// Nor does a quota that's out of reach.
+fn quota_exit_code(found: Survey, plan: Plan, free: Quota?) -> u8 {
+  total = free?.short_total(plan, found.scenes) else return 0
+  complain(partly_done, "can free only {printf.format_size(total, :decimal)}")
+}
+
 fn show_plan(path: Path, options: Options) -> u8 {
   // Asking for the plan changes nothing.
   claim never uses files except [files.read, io.Folder.lock]
 
   archive = io.Folder.open_to_read(path)
   _lock = archive.lock(shared: true)
-  (found, _, _) = announce(archive, options)
-  survey_exit_code(found)
+  (found, plan, _) = announce(archive, options)
+  max(survey_exit_code(found), quota_exit_code(found, plan, options.free))
 }
 
 // Two prunes at once could each remove the scene that the other relies on, hence the lock.
@@ -144,7 +151,7 @@ fn prune(path: Path, options: Options) -> u8 {
   (found, plan, list) = announce(archive, options)
   outcome = removal.carry_out(archive, found, plan, list)
 
-  var exit_code = survey_exit_code(found)
+  var exit_code = max(survey_exit_code(found), quota_exit_code(found, plan, options.free))
   for setback in outcome.setbacks {
     exit_code = complain(partly_done, report.setback_text(setback))
   }

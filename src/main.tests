@@ -640,6 +640,32 @@ test "--free removes the cloudiest scenes, up to the one that reaches the size" 
   })
 }
 
+test "a size that's out of reach is reported, and the work is done anyway" with scenarios {
+  with_cloudy_scenes(() => {
+    expect run_command("{prune_command} --free 260B").exit_code == 0
+    exact = run_command("{plan_command} --free 600B")
+    expect exact == run_command(plan_command) and exact.exit_code == 0
+
+    stderr = "clearview: can free only 600 B\n"
+    expect run_command("{plan_command} --free 601B")
+      == CommandResult { ..exact, exit_code: 1, stderr }
+    stdout = """
+      keep   a-may (2024-05-10, 100 B)
+               only view in 2024-05..2024-10: r0c0-3
+      remove b-jun (2024-06-10, 400 B)
+      remove d-aug (2024-08-10, 200 B)
+      Plan: keep 1 scene (100 B), hold 0 scenes (0 B), remove 2 scenes (600 B), skip 0.
+      Removed 2 scenes (600 B).
+
+      """
+
+    expect run_command("{prune_command} --free 1GB")
+      == CommandResult { exit_code: 1, stdout, stderr }
+    expect folders_left() == "a-may"
+    expect run_command("{prune_command} --free 1B").stderr == "clearview: can free only 0 B\n"
+  })
+}
+
 test "a damaged scene is the cloudiest, and ties go by date and then by name" with scenarios {
   with_clearings("", () => {
     add_view("all", "2024-05-10", "1111", 21)

@@ -60,3 +60,9 @@ pub fn Quota.limit(self, take plan: Plan, scenes: [Scene]) -> Plan {
   for index in in_order[needed..] { verdicts[index] = :spare }
   Plan { verdicts, removals: in_order[..needed], gaps: plan.gaps, range_gaps: plan.range_gaps }
 }
+
+// Returns the total of a plan's removals, if that's less than the quota.
+pub fn Quota.short_total(self, plan: Plan, scenes: [Scene]) -> Int? {
+  total = plan.removals.sum(index => i128(scenes[index].bytes))
+  if total < @bytes { Int(total) } else { none }
+}

@@ -37,5 +37,6 @@ test "names sort by their bytes, even where those aren't UTF-8" {
 test "the largest quota can be reached by the largest scenes" {
   scenes = List.filled(200, scene("2024-06-01", "0", 1 << 56))
   largest = Quota { bytes: 1_000_000_000_000_000_000 }
-  expect largest.limit(planner.plan(scenes, []), scenes).removals.size == 14
+  plan = largest.limit(planner.plan(scenes, []), scenes)
+  expect plan.removals.size == 14 and largest.short_total(plan, scenes) is none
 }
