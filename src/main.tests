@@ -772,6 +772,24 @@ test "no spare scene takes the place of one that can't be removed" with scenario
   })
 }
 
+test "at every moment of a prune with --free, the scenes that have gone are the cloudiest"
+    with scenarios {
+  set_time_limit(120s)
+  with_cloudy_scenes(() => {
+    operation = each(1..=500)
+    (_, seen) = sim.pause_at_file_operation(
+      operation,
+      1m,
+      () => run_command("{prune_command} --free 261B"),
+      _ => folders_left().words().filter(name => not name.starts_with(".")).join(" "),
+    )
+
+    if operation == 500 { expect seen is none }  // So no operation was left out.
+    expect (seen else folders_left()) is "a-may b-jun c-jul d-aug e-sep" | "a-may b-jun c-jul d-aug"
+      | "a-may b-jun d-aug" | "a-may b-jun"
+  })
+}
+
 // Prunes three views of one cell, of which the plan removes jul and then jun, and calls `interfere`
 // just before the prune's nth file operation. Also returns the scenes that there were at that
 // point.
@@ -922,6 +940,7 @@ fn check_against_model(world: World) {
   drawn = world.scenes
   var options = if world.months == "5,11" { "" } else { " --seasons {world.months}" }
   if world.listed_through is some(day) { options.add(" --listed-through {day}") }
+  if world.free is some(bytes) { options.add(" --free {bytes}B") }
   scenarios.run(main, autostart: false, files: [("clearings.csv", world.clearings_file())], () => {
     write_file("archive/list.txt", "")
     for index, scene in drawn {
@@ -929,11 +948,10 @@ fn check_against_model(world: World) {
     }
 
     planned = run_command(plan_command + options)
-    blank = drawn.count(model.is_blank)
-    complaint = "clearview: {blank.with_noun("folder", "folders")} couldn't be read\n"
-    expect (planned.exit_code, planned.stderr) == if blank == 0 { (0, "") } else { (1, complaint) }
     expected =
       world.expected(positions(drawn).filter(index => planned.stdout.contains("keep   s{index} ")))
+    expect planned.stderr == expected.stderr
+    expect planned.exit_code == if expected.stderr.is_empty() { 0 } else { 1 }
     expect model.outline(planned.stdout) == expected.lines
     expect planned.stdout.contains(world.range_gaps().map(gap => "{gap}\n").join("") + "Plan: ")
 
@@ -978,4 +996,34 @@ test "the plan and the prune are the model's when some days aren't known, too" (
     listed_through: horizon?.date(),
     months: sketches.months(choice),
   })
+}
+
+type FewRanges = List<RangeSketch> where it.size <= 3
+type FewBytes = Int where 1 <= it <= 800  // A drawn scene has 90 to 250 or so.
+
+test "the plan and the prune are the model's with --free, too" (
+  drawn: SceneSketches,
+  cleared: FewClearings,
+  ranges: FewRanges,
+  horizon: HorizonSketch?,
+  free: FewBytes,
+) with scenarios {
+  set_time_limit(120s)
+  check_against_model(World {
+    scenes: drawn,
+    clearings: cleared,
+    ranges,
+    listed_through: horizon?.date(),
+    free,
+    months: "5,11",
+  })
+}
+
+// With a full archive and no clearings, enough scenes can go for their order to matter.
+test "the plan and the prune are the model's with --free, when there's much to choose from" (
+  drawn: [SceneSketch; 12],
+  free: FewBytes,
+) with scenarios {
+  set_time_limit(120s)
+  check_against_model(World { scenes: copy drawn[..], clearings: [], free, months: "1" })
 }

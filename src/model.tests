@@ -11,6 +11,7 @@ pub data World {
   clearings: List<ClearingSketch>,
   ranges: List<RangeSketch> = [],
   listed_through: time.Date? = none,
+  free: Int? = none,
   months: Text,
 }
 
@@ -238,15 +239,38 @@ pub fn amount(scenes: [SceneSketch]) -> Text {
   "{scenes.size.with_noun("scene", "scenes")} ({printf.format_size(scenes.sum(bytes_of), :decimal)})"
 }
 
+fn World.cloudiness(self, index: Size) -> (Int, time.Date, Text) {
+  scene = @scenes[index]
+  (if scene.is_complete() { scene.places().size } else { 0 }, scene.date(), "s{index}")
+}
+
+// Whether a scene that could go isn't reached, because the cloudier ones that can are enough.
+fn World.is_spare(self, index: Size, kept: [Size]) -> Bool {
+  wanted = @free else return false
+  var freed = 0
+  for other, scene in @scenes {
+    if @cloudiness(other) < @cloudiness(index)
+        and not is_blank(scene)
+        and not kept.has(other)
+        and @reasons(scene, kept.map(one => @scenes[one])).is_empty()
+        and @needs(scene).is_empty() {
+      freed += bytes_of(scene)
+    }
+  }
+
+  freed >= wanted
+}
+
 // Each of the lines has the details that are indented below it, which may come in any order, except
 // that those which say what may be needed come last, and in theirs.
-pub data Expected { lines: Map<Text, List<Text>>, removed: List<Size> }
+pub data Expected { lines: Map<Text, List<Text>>, removed: List<Size>, stderr: Text }
 
 // Scene n is called sn. It fails the test if the kept scenes break a rule.
 pub fn World.expected(self, kept: [Size]) -> Expected {
   var lines = Map<Text, List<Text>>()
   var waiting = List<Size>()
   var held = List<Size>()
+  var spare = List<Size>()
   var removed = List<Size>()
   for index, scene in @scenes {
     if is_blank(scene) {
@@ -279,8 +303,13 @@ pub fn World.expected(self, kept: [Size]) -> Expected {
     if kept.has(index) {
       details.append(reasons)
     } else if reasons.is_empty() and needs.is_empty() {
-      action = "remove"
-      removed.push(index)
+      if @is_spare(index, kept) {
+        action = "spare "
+        spare.push(index)
+      } else {
+        action = "remove"
+        removed.push(index)
+      }
     } else if scene.is_complete() {
       action = "wait  "
       waiting.push(index)
@@ -295,14 +324,27 @@ pub fn World.expected(self, kept: [Size]) -> Expected {
   }
 
   for gap in @gaps() + @range_gaps() { lines[gap] = [] }
-  amounts =
-    [copy kept, waiting, held, removed].map(which => amount(which.map(index => @scenes[index])))
+  amounts = [copy kept, waiting, held, spare, removed].map(
+    which => amount(which.map(index => @scenes[index]))
+  )
   skipped = @scenes.count(is_blank)
   wait = if waiting.is_empty() { "" } else { "wait {amounts[1]}, " }
+  spared = if spare.is_empty() { "" } else { "spare {amounts[3]}, " }
   lines[
-    "Plan: keep {amounts[0]}, {wait}hold {amounts[2]}, remove {amounts[3]}, skip {skipped}."
+    "Plan: keep {amounts[0]}, {wait}hold {amounts[2]}, {spared}remove {amounts[4]}, skip {skipped}."
   ] = []
-  Expected { lines, removed }
+
+  var stderr = ""
+  if skipped > 0 {
+    stderr.add("clearview: {skipped.with_noun("folder", "folders")} couldn't be read\n")
+  }
+
+  freed = removed.sum(index => bytes_of(@scenes[index]))
+  if @free is some(wanted) and freed < wanted {
+    stderr.add("clearview: can free only {printf.format_size(freed, :decimal)}\n")
+  }
+
+  Expected { lines, removed, stderr }
 }
 
 // Reads a printed plan into the form of `Expected.lines`.
