@@ -1,6 +1,7 @@
 #!/usr/bin/env python3
-"""Prunes a large, cloudy archive with the built program, kills it partway, and checks what's left.
-Then it prunes another, with clearings whose days aren't known, and dates them afterward.
+"""Frees some room in a large, cloudy archive with the built program. Then it prunes the rest, kills
+that partway, and checks what's left. Last it prunes another archive, with clearings whose days
+aren't known, and dates them afterward.
 
 The number of scenes is the optional argument. The pictures are sparse files, so they take no space.
 """
@@ -90,6 +91,16 @@ def check_archive():
     return left
 
 
+def cloudiness(name):
+    scene = scenes[name]
+    visible = sum(bin(columns).count("1") for columns in scene.rows.values())
+    return visible if scene.is_complete else 0, scene.date, name
+
+
+def size_of(name):
+    return sum(os.path.getsize(f"archive/{name}/{file}") for file in scenes[name].files)
+
+
 scenes, clearings = {}, []
 for number in range(COUNT):
     footprint, visit = divmod(number, PER_FOOTPRINT)
@@ -106,8 +117,27 @@ with open("clearings.csv", "w") as out:
     out.writelines(f"c{at // 6},{d},{r},{c}\n" for at, (d, r, c) in enumerate(clearings))
 full_coverage, brackets = coverage(scenes), bracketing_scenes(clearings)
 
+# The largest size is out of reach, so its plan has every scene that can go.
+command = [COMMAND[0], "plan", *COMMAND[2:], "--free", "1000000TB"]
+full = subprocess.run(command, capture_output=True, text=True)
+assert full.returncode == 1 and "can free only" in full.stderr
+removable = [line.split()[1] for line in full.stdout.splitlines() if line.startswith("remove")]
+gigabytes, freed, cloudiest = COUNT // 15, 0, set()
+for name in sorted(removable, key=cloudiness):
+    if freed < gigabytes * 10**9:
+        freed += size_of(name)
+        cloudiest.add(name)
+
+began = time.monotonic()
+command = COMMAND + ["--free", f"{gigabytes}GB"]
+lines = subprocess.run(command, check=True, capture_output=True, text=True).stdout.splitlines()
+print(*lines[-2:], f"That took {time.monotonic() - began:.1f} s.", sep="\n")
+assert [line.replace("spare ", "remove") for line in lines[:-2]] == full.stdout.splitlines()[:-1]
+assert check_archive() == set(scenes) - cloudiest
+assert 0 < len(cloudiest) < len(removable) / 2
+
 with subprocess.Popen(COMMAND, stdout=subprocess.DEVNULL) as process:
-    while process.poll() is None and len(os.listdir("archive")) > COUNT - 20:
+    while process.poll() is None and len(os.listdir("archive")) > COUNT - len(cloudiest) - 20:
         time.sleep(0.001)
     process.kill()
 assert process.returncode in (-signal.SIGKILL, 0)

@@ -71,8 +71,16 @@ expect_text out 'Removed 3 scenes'
 test "$(ls -A archive | tr '\n' ' ')" = 'piped small '
 test "$(cat outside/file)" = precious
 
-# A write-protected scene stays, even if this runs as root.
+# A tie goes by the bytes that a name has on the disk, and Latin-1's \301 is below UTF-8's \303.
 rm -r archive/piped
+scene "$(printf '\301gua')" 2024-07-01 11 2000
+scene água 2024-07-01 11 2000
+expect_exit 0 "$PROGRAM" prune archive --clearings clearings.csv --free 1B
+expect_text out 'spare  água'
+rm -r archive/água
+test "$(ls -A archive)" = small
+
+# A write-protected scene stays, even if this runs as root.
 scene protected 2024-07-01 11 2000
 chmod a-w archive/protected
 expect_exit 1 prune
