@@ -38,7 +38,7 @@ pub spec fn Plan.lists_its_removals(self) -> Bool {
     }
 }
 
-spec fn Plan.kept(self) -> [Bool] { @verdicts.map(verdict => verdict is :keep(_)) }
+pub spec fn Plan.kept(self) -> [Bool] { @verdicts.map(verdict => verdict is :keep(_)) }
 
 // Whether a scene shows a clearing's cell, and no survivor does from a date in between.
 spec fn is_bracket(scenes: [Scene], kept: [Bool], index: Int, clearing: Clearing) -> Bool {
@@ -141,7 +141,7 @@ fn Survivors.new(scenes: [Scene], take kept: List<Bool>, clearings: [Clearing]) 
 
 fn Survivors.verdict(self, scenes: [Scene], outlook: Outlook, index: Size) -> Verdict {
   proved require @describes(scenes), outlook.describes(scenes)
-  claim (result is :keep(_)) == @kept[index]
+  claim (result is :keep(_)) == @kept[index] and result is not :spare
   claim if result is :keep(reasons) | :wait(reasons) | :hold(reasons) {
     reasons.are_exact(scenes, @listed, @kept, index)
       and waiting.are_exact(reasons.needs, scenes, scenes[index], outlook.unknowns)
@@ -358,6 +358,9 @@ pub fn plan(scenes: [Scene], clearings: [Clearing], unknowns: Unknowns = Unknown
   claim every index, scene in scenes {
     if result.verdicts[index] is :hold(_) { not scene.is_complete }
   }
+
+  // Only a quota makes a scene spare.
+  claim every verdict in result.verdicts { verdict is not :spare }
 
   // The reasons that a scene stays are exactly what depends on it, or may.
   claim every index, verdict in result.verdicts {
