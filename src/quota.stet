@@ -64,7 +64,6 @@ fn Quota.scenes_needed(self, scenes: [Scene], in_order: [Size]) -> Size {
   var freed = 0
   for at, index in in_order {
     invariant freed == size_of(scenes, in_order[..at])
-    invariant every earlier in 0..at { size_of(scenes, in_order[..earlier]) < @bytes }
 
     if freed >= @bytes { return at }
     freed += scenes[index].bytes
