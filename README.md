@@ -4,14 +4,15 @@
 cell in every season, and the views on both sides of each forest clearing. It prefers small, clear
 scenes, removes the others whole, and says which cells make each survivor necessary.
 
-    clearview plan  ARCHIVE --clearings FILE [--seasons 5,11] [--listed-through DATE]
-    clearview prune ARCHIVE --clearings FILE [--seasons 5,11] [--listed-through DATE]
+    clearview plan  ARCHIVE --clearings FILE [--seasons 5,11] [--listed-through DATE] [--free SIZE]
+    clearview prune ARCHIVE --clearings FILE [--seasons 5,11] [--listed-through DATE] [--free SIZE]
 
 `plan` changes nothing, and `prune` removes scenes for good.
 
 Build it with `stet release -o out/clearview`. `--seasons` lists the months in which a season
-begins. The exit code is 0 if all went well, 1 if a folder couldn't be read or removed or the list
-of clearings changed during a prune, and 2 if the run was refused before it came to any removal.
+begins. The exit code is 0 if all went well, 1 if a folder couldn't be read or removed, the list
+of clearings changed during a prune or `--free` asks for more than can go, and 2 if the run was
+refused before it came to any removal.
 
 ## Scenes and clearings
 Each folder directly in the archive is a scene, if it has a `scene.json`:
@@ -105,6 +106,30 @@ Now `jun` is kept, as the last view before `creek`. A waiting scene that nothing
 removed. **Give the option every time,** since it isn't remembered, and a prune without it takes the
 list to be complete.
 
+## Freeing only some room
+A prune removes all that it can, unless `--free` says how much room you need. SIZE is a whole number
+followed directly by `B`, `kB`, `MB`, `GB` or `TB`, which go up in thousands, from `1B` to
+`1000000TB`. Had the first example had one more scene,
+
+    scene jul 2024-07-10 0010 450000000
+    clearview prune archive --clearings clearings.csv --free 400MB
+
+would have removed just that one:
+
+    remove jul (2024-07-10, 450.0 MB)
+    spare  jun (2024-06-20, 500.0 MB)
+
+The scenes that can go are removed, cloudiest first, until their sizes add up to SIZE or more. The
+cloudiest has the fewest visible cells, and one with missing files counts as having none. Ties go to
+the oldest, and then by the bytes of the name. The rest are *spare*: they stay, though they aren't
+necessary. Kept, waiting and held scenes are never removed, and their reasons and the gaps are the
+same as without the option. So a kept scene's "only view" may also be in a spare one.
+
+If all that can go is less than SIZE, both commands do their work anyway, give the total, as in
+`can free only 950.0 MB`, and exit with 1. Leftovers of an interrupted run don't count toward SIZE,
+and if a removal fails, no other scene takes its place. **Each run frees SIZE anew,** so after an
+interrupted prune, ask only for what you still need.
+
 ## How scenes are removed
 A prune locks the archive and syncs the kept and waiting scenes to the disk. Just before each
 removal, it reads the scene and those that replace it again, apart from their pictures, and checks
@@ -130,9 +155,11 @@ folder, isn't noticed. So run downloads and edits of the list under the same loc
   that are left.
 - A list that was already cut short, at the end of a line or inside its last value, can't be told from
   a whole one. The clearings that it lacks can lose their views.
-- A link doesn't protect what it leads to. If a held scene's picture is a link into a spare scene, as
-  after `rdfind -makesymlinks`, that picture goes with the spare one. So does a list of clearings
+- A link doesn't protect what it leads to. If a held scene's picture is a link into a scene that's
+  removed, as after `rdfind -makesymlinks`, that picture goes with it. So does a list of clearings
   that's kept in one.
+- `--free` counts the scenes' sizes as they're printed, so the disk gains less if their files are
+  sparse or have other hard links.
 - A file that can't be deleted leaves remains. That's so of an append-only file, another user's file
   in a sticky folder, or a file that's a mount point. The scene is taken out of the archive whole,
   and each prune reports what's left of it.
@@ -159,7 +186,8 @@ The plan, for any scenes, clearings, ranges and `--listed-through`:
   views is kept or waits.
 - Only complete scenes count toward any of those.
 - Every scene that's kept is the only kept one to show some cell in its season, or is one of a
-  dated clearing's views. Every other complete scene waits if it may be needed, and is removed if not.
+  dated clearing's views. Every other complete scene waits if it may be needed. If not, it's removed,
+  or with `--free` it may be spare.
 - A scene with missing files is held just when it would be needed in that way, or may be needed, if
   it alone were repaired.
 - The reasons that a scene is kept, waits or is held are exactly the cells and clearings that need it,
@@ -167,6 +195,13 @@ The plan, for any scenes, clearings, ranges and `--listed-through`:
 - A removed scene's stand-ins are kept or waiting. The kept ones show each of its cells in its season,
   and each cleared cell of it from a date between its own and the clearing's. Where a cell of it has
   possible days, the stand-ins include all the views that are nearest to them on its side.
+
+With `--free`:
+- The plan differs only in that some of its removals become spare, and the rest are put in order.
+- That order is cloudiest first, then oldest, then by the bytes of the name, and no spare scene comes
+  before one that's removed.
+- The plan removes no scene after the one that reaches SIZE. If its removals come to less, no scene
+  is spare.
 
 Removing:
 - Only `prune` changes the archive. It locks it before the survey, and carries out only the plan
@@ -198,7 +233,9 @@ Removing:
 ### Only tested
 - That a sound archive is read and pruned, and that the printed verdicts, reasons, gaps and sizes
   are right. Whole runs are compared with a plain model, on generated archives, clearings,
-  ranges, seasons and days for `--listed-through`.
+  ranges, seasons, days for `--listed-through` and sizes for `--free`.
+- That SIZE is read rightly, that the sizes and counts of visible cells which `--free` goes by are
+  those of the scenes on the disk, and that a prune takes scenes out in the plan's order.
 - That ranges and `--listed-through` don't change which scenes are kept, and that a range's length
   doesn't slow the plan.
 - That a range's text is read rightly, and that a bad range or date is refused.
@@ -220,5 +257,5 @@ The form of a `scene.json` and of `--seasons` is checked as it's read. An index 
 proved to be in range is checked as the program runs, and stops it with exit code 101.
 
 Planning 60,000 scenes of 32 by 32 cells takes about 13 s and 750 MB of memory. With
-`--listed-through`, or a range on every cell, it takes up to twice as long, and 1.2 GB. Checksums are
-checked at about 1 GB a second, if the disk keeps up.
+`--listed-through`, or a range on every cell, it takes up to twice as long, and 1.2 GB. `--free` adds
+nothing to speak of. Checksums are checked at about 1 GB a second, if the disk keeps up.

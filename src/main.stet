@@ -23,7 +23,7 @@ data Options {
   clearings: cli.File,                 // the CSV list of clearings
   seasons: Calendar = seasons.amazon,  // the months in which a season begins
   listed_through: time.Date?,          // the list has every clearing up to and including this day
-  free: Quota?,                        // stop once this much is removed, cloudiest first (200GB)
+  free: Quota?,                        // remove just this much, such as 200GB, cloudiest first
 }
 
 Command is cli.Cli
