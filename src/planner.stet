@@ -38,7 +38,7 @@ pub spec fn Plan.lists_its_removals(self) -> Bool {
     }
 }
 
-pub spec fn Plan.kept(self) -> [Bool] { @verdicts.map(verdict => verdict is :keep(_)) }
+spec fn Plan.kept(self) -> [Bool] { @verdicts.map(verdict => verdict is :keep(_)) }
 
 // Whether a scene shows a clearing's cell, and no survivor does from a date in between.
 spec fn is_bracket(scenes: [Scene], kept: [Bool], index: Int, clearing: Clearing) -> Bool {
