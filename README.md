@@ -175,9 +175,10 @@ Reading the inputs:
 - A picture's SHA-256 is worked out only if it has a checksum and nothing else wrong with it, and
   never during the removals.
 - Each folder in the archive's listing that isn't hidden is a scene or is recorded as skipped. No
-  name counts as two scenes. A leftover always has a hidden name, and a scene never does.
-- Each line that the CSV reader returns reaches the planner, and no other clearing does. It's a plain
-  date just when its ends are equal.
+  name counts as two scenes. A scene is never taken for a *leftover*, which is what an unfinished
+  removal leaves, in a folder called `.clearview-removing-NUMBER`.
+- The plan is made for every row that's read from the list, and for no other clearing. A range whose
+  ends are equal counts as a plain date.
 
 The plan, for any scenes, clearings, ranges and `--listed-through`:
 - Every cell that a complete scene shows in a season is shown in that season by one that's kept.
@@ -191,12 +192,14 @@ The plan, for any scenes, clearings, ranges and `--listed-through`:
 - A scene with missing files is held just when it would be needed in that way, or may be needed, if
   it alone were repaired.
 - The reasons that a scene is kept, waits or is held are exactly the cells and clearings that need it,
-  or may. (With `--listed-through 9999-12-31`, that's as if there were a later day.)
-- A removed scene's stand-ins are kept or waiting. The kept ones show each of its cells in its season,
-  and each cleared cell of it from a date between its own and the clearing's. Where a cell of it has
-  possible days, the stand-ins include all the views that are nearest to them on its side.
+  or may. "Only view" means that no other kept scene has one, though a waiting or spare scene may.
+  (`--listed-through 9999-12-31` is treated as if there were a later day.)
+- Each scene that's removed has *stand-ins*, which are kept or waiting scenes that replace it. The
+  kept ones show all of its cells in its season. For each dated clearing on those cells, one of them
+  has a view between it and the clearing. For a clearing whose day isn't known, the stand-ins include
+  the views that may be needed in its place.
 
-With `--free`:
+With `--free`, given each scene's size and number of visible cells, which are only tested:
 - The plan differs only in that some of its removals become spare, and the rest are put in order.
 - That order is cloudiest first, then oldest, then by the bytes of the name, and no spare scene comes
   before one that's removed.
@@ -204,27 +207,29 @@ With `--free`:
   is spare.
 
 Removing:
-- Only `prune` changes the archive. It locks it before the survey, and carries out only the plan
-  that it has printed, for the archive, clearings and options on its command line.
+- Only `prune` changes the archive. It locks it before reading the scenes, and carries out only the
+  plan that it has printed, for the archive, clearings and options on its command line.
 - The kept and waiting scenes are synced before anything is renamed or deleted.
 - Only a scene that the plan removes is taken out, and only after it and its stand-ins were read
   again and found unchanged. So it never has the last view of a cell in its season.
-- After that, and before the scene is taken out, the list of clearings that the plan was made from is
-  opened again by its name and found unchanged, if it was a regular file. Once it's found changed, no
-  more scenes are taken out, and that's recorded once.
+- Between that check and taking the scene out, the list of clearings is opened again and found
+  unchanged, if it's a regular file. Once it's found changed, no more scenes are taken out, and that's
+  recorded once.
 - Files are deleted only from a leftover, or from a folder that has been durably renamed to a
   leftover's name.
 - Each scene that the plan removes is either deleted or recorded as a failure, unless the list was
-  found changed.
+  found changed, or the run failed before it removed anything.
 
 ### Where the proofs stop
 - They're about what the system's calls returned, and take a sync or a rename at its word. They
   don't cover a change after the last check.
 - "Unchanged" means the same names, sizes, times and inodes, and a `scene.json` that gives the same
-  date, cells and completeness. A picture that's rewritten after the survey, with its size and time
-  put back, isn't noticed.
+  date, cells and completeness. A picture that's rewritten after it was first read, with its size
+  and time put back, isn't noticed.
 - For the list, "unchanged" means the same inode, size, modification time and change time.
-- They begin at the rows that the library's CSV reader returns, and at the options as parsed.
+- They begin at the options as parsed, and at the rows that the library's CSV reader returns. A row
+  needn't be a line: two stray quotes can make one value of the lines between them, and hide their
+  clearings.
 - They end at the plan's verdicts and reasons. The text is proved to be made from that same plan,
   but not to say the right thing.
 - They don't say that a run finishes, or that it reads or removes anything: a program that skipped
@@ -234,8 +239,8 @@ Removing:
 - That a sound archive is read and pruned, and that the printed verdicts, reasons, gaps and sizes
   are right. Whole runs are compared with a plain model, on generated archives, clearings,
   ranges, seasons, days for `--listed-through` and sizes for `--free`.
-- That SIZE is read rightly, that the sizes and counts of visible cells which `--free` goes by are
-  those of the scenes on the disk, and that a prune takes scenes out in the plan's order.
+- That `plan` prints the same plan as `prune` does.
+- That SIZE is read rightly, and that a prune takes scenes out in the plan's order.
 - That ranges and `--listed-through` don't change which scenes are kept, and that a range's length
   doesn't slow the plan.
 - That a range's text is read rightly, and that a bad range or date is refused.
