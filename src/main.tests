@@ -893,6 +893,41 @@ test "however and whenever the list changes, no more scenes are removed" with sc
   })
 }
 
+// A scene at r7c20, whose only listed file is red.tif, unless `listed` says otherwise.
+fn add_plot(name: Str, date: Str, grid: Str, bytes: Size, listed: Str? = none) {
+  files = listed else "\"files\":\{\"red.tif\":{bytes}}"
+  manifest = "\{\"date\":\"{date}\",\"row\":7,\"column\":20,\"grid\":[\"{grid}\"],{files}}"
+  write_file("archive/{name}/scene.json", manifest)
+  write_file("archive/{name}/red.tif", "x".repeat(bytes))
+}
+
+// Runs a test on an archive in which only a clearing can keep jun or aug.
+fn with_three_plots(steps: fn()) {
+  with_clearings("", () => {
+    add_plot("may", "2024-05-20", "1111", 10)
+    add_plot("jun", "2024-06-20", "0011", 30)
+    add_plot("aug", "2024-08-01", "1100", 20)
+    steps()
+  })
+}
+
+fn refusal(message: Str) -> CommandResult {
+  CommandResult { exit_code: 2, stderr: "clearview: {message}\n" }
+}
+
+test "a list that's still being written refuses the run" with scenarios {
+  with_three_plots(() => {
+    export = main_host().run_function(() => io.open_to_write("clearings.csv"))
+    outcome = run_command(each(prune_command, plan_command))
+    expect folders_left() == "aug jun may"
+    expect outcome == refusal("the list of clearings is being written")
+
+    main_host().run_function(() => export.add("k,2024-07-01,7,22\n"))
+    export.close()
+    expect run_command(prune_command).exit_code == 0 and folders_left() == "jun may"
+  })
+}
+
 // Under the first calendar x goes, and under the second x is what lets y go.
 test "two commands at once act as if one ran after the other" with scenarios {
   set_time_limit(120s)
