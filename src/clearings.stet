@@ -93,6 +93,19 @@ pub fn Source.read(path: Path) -> Source {
   // The metadata comes first, so any change after the text is read shows in it.
   claim before file_details.metadata { io.read_text never called }
 
+  // A regular file is accepted only if Linux was asked about writers on both sides of the reading,
+  // and never reported one.
+  claim if succeeds { io.is_open_for_writing never returned some(true) }
+  claim before io.read_text {
+    any file_details.metadata returned metadata {
+      metadata?.kind is not some(:file) or io.is_open_for_writing called
+    }
+  }
+
+  claim if succeeds and result.metadata?.kind is some(:file) {
+    after io.read_text returned _ { io.is_open_for_writing called }
+  }
+
   metadata = file_details.metadata(path, follow: true)
   Source { path, text: io.read_text(path), metadata }
 }

@@ -915,16 +915,73 @@ fn refusal(message: Str) -> CommandResult {
   CommandResult { exit_code: 2, stderr: "clearview: {message}\n" }
 }
 
+// Begins to rewrite the list of clearings in place, and gets as far as its header.
+fn begin_export() -> io.File {
+  main_host().run_function(() => {
+    file = io.open_to_write("clearings.csv")
+    file.resize(header.size)
+    file
+  })
+}
+
+fn finish_export(take file: io.File) {
+  main_host().run_function(() => file.add("k,2024-07-01,7,22\n"))
+}
+
 test "a list that's still being written refuses the run" with scenarios {
   with_three_plots(() => {
-    export = main_host().run_function(() => io.open_to_write("clearings.csv"))
+    export = begin_export()
     outcome = run_command(each(prune_command, plan_command))
     expect folders_left() == "aug jun may"
     expect outcome == refusal("the list of clearings is being written")
 
-    main_host().run_function(() => export.add("k,2024-07-01,7,22\n"))
-    export.close()
+    finish_export(export)
     expect run_command(prune_command).exit_code == 0 and folders_left() == "jun may"
+  })
+}
+
+// Holds an export's file while a command runs.
+shared port Export = OpenList { hold, release }
+type OpenList { file: io.File? = none }
+
+fn OpenList.hold(edit self, take file: io.File) { @file = file }
+
+fn OpenList.release(edit self) -> io.File? { @file.take() }
+
+// The export's list has a clearing just while it's closed, and a bare header while it's open.
+test "whenever an export opens or closes the list, by any name, no plan is made from half of it"
+    with scenarios, Export = OpenList {} {
+  set_time_limit(120s)
+  with_three_plots(() => {
+    finish_export(begin_export())
+    main_host().run_function(() => {
+      file_details.make_symlink("clearings.csv", "latest.csv")
+      file_details.make_symlink("latest.csv", "current.csv")
+    })
+
+    command = "plan archive --clearings {each("clearings.csv", "current.csv")}"
+    whole = run_command(command)
+    expect whole.stdout.contains("keep   jun")
+
+    was_open = each(false, true)
+    if was_open { Export.hold(begin_export()) }
+    operation = each(1..=40)
+    (outcome, _) = sim.pause_at_file_operation(
+      operation,
+      1m,
+      () => run_command(command),
+      _ => if Export.release() is some(file) {
+        finish_export(file)
+      } else {
+        Export.hold(begin_export())
+      },
+    )
+
+    being_written = refusal("the list of clearings is being written")
+    expect outcome == whole or outcome == being_written
+
+    // So the operations run from before the list is looked at until after it has been read.
+    if operation is 1 | 40 { expect (outcome == whole) == (was_open == (operation == 1)) }
   })
 }
 
