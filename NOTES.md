@@ -24,6 +24,7 @@
     without it.
 12. No scene is removed after the one that reaches `--free`'s size.
 13. Without `--free`, no scene is spare, and every scene that can go does.
+14. No scene is removed on a list that was found open for writing.
 
 ## Other rules
 - Each year has its own seasons, so a view from 2023 doesn't stand in for 2024. They begin in May
@@ -65,8 +66,10 @@
 - The list also counts as changed if it's saved again with the same text, is touched, gets new
   permissions or a hard link, or can no longer be reached by its name. If it looks the same but can't
   be read again, that scene stays, and the failure is reported like any other.
-- The list is checked only when a scene is about to go. So a prune with none to remove doesn't notice
-  a change, and leftovers, which are no longer scenes, are deleted regardless.
+- Whether the list is open for writing is asked just before and just after it's read, which is after
+  any wait for the lock. It isn't asked again during the removals.
+- The list is checked for changes only when a scene is about to go. So a prune with none to remove
+  doesn't notice a change, and leftovers, which are no longer scenes, are deleted regardless.
 - An option that's given twice refuses the run, so several lists of clearings have to be joined.
 - A prune that can't print its plan removes nothing.
 - Both commands wait for as long as the archive is locked against them.

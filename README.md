@@ -12,7 +12,7 @@ scenes, removes the others whole, and says which cells make each survivor necess
 Build it with `stet release -o out/clearview`. `--seasons` lists the months in which a season
 begins. The exit code is 0 if all went well, 1 if a folder couldn't be read or removed, the list
 of clearings changed during a prune or `--free` asks for more than can go, and 2 if the run was
-refused before it came to any removal.
+refused before it came to any removal. A refusal goes to standard error, and changes nothing.
 
 ## Scenes and clearings
 Each folder directly in the archive is a scene, if it has a `scene.json`:
@@ -42,6 +42,10 @@ match counts as missing, and if one can't be read, its folder is skipped.
 The clearings are CSV with the columns `name,date,row,column`, and a line for each cleared cell. If
 all that's known is that a cell was cleared between two days, ends included, its date is a range,
 such as `2024-06-01..2024-08-31`.
+
+If the list is a regular file that's open for writing when it's read, both commands say
+`the list of clearings is being written`, and refuse the run. Run it again when the export has ended.
+That goes for a file behind a link or `/dev/stdin` too.
 
 ## An example
     scene() {  # NAME DATE GRID BYTES
@@ -155,6 +159,10 @@ folder, isn't noticed. So run downloads and edits of the list under the same loc
   that are left.
 - A list that was already cut short, at the end of a line or inside its last value, can't be told from
   a whole one. The clearings that it lacks can lose their views.
+- Linux tells whether a list is open for writing only for your own files on a local disk, or to root,
+  and only while the file has a name that you can reach. Otherwise the run goes on. Nor is an export
+  noticed if it has the file closed just then, as between two `>>`, if it has died, or if it feeds a
+  pipe. One that opens the list after it was read stops a prune only once it writes.
 - A link doesn't protect what it leads to. If a held scene's picture is a link into a scene that's
   removed, as after `rdfind -makesymlinks`, that picture goes with it. So does a list of clearings
   that's kept in one.
@@ -179,6 +187,8 @@ Reading the inputs:
   removal leaves, in a folder called `.clearview-removing-NUMBER`.
 - The plan is made for every row that's read from the list, and for no other clearing. A range whose
   ends are equal counts as a plain date.
+- A list that's a regular file is used only if Linux was asked about writers before and after it was
+  read, and reported none. That it's asked about the right file is only tested.
 
 The plan, for any scenes, clearings, ranges and `--listed-through`:
 - Every cell that a complete scene shows in a season is shown in that season by one that's kept.

@@ -2,6 +2,9 @@ stet 55 sha384:26ddffcae810c9e652173bd82c143449b901fbec22662ef3d37be99e9c436ea6b
 
 // All that this program may access. If its code needs more, stet check says what to add.
 limits src/main.stet
-  may read $--clearings
+  // Only $--clearings is read. But if that's /dev/stdin, the file behind it may be anywhere, and it
+  // takes that file's own name to ask whether it's being written.
+  may read anything
   may edit $1
   only src/clearings, src/main, src/removal, src/survey may use files
+  only src/clearings may use system.any_path

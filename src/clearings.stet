@@ -2,6 +2,7 @@
 import csv
 import file_details
 import io
+import system
 import unix { Metadata }
 import ./brackets { Clearing }
 import ./scenes { Cell }
@@ -107,7 +108,26 @@ pub fn Source.read(path: Path) -> Source {
   }
 
   metadata = file_details.metadata(path, follow: true)
-  Source { path, text: io.read_text(path), metadata }
+  is_regular = metadata?.kind is some(:file)
+  if is_regular { check_no_writer(path) }
+  text = io.read_text(path)
+  if is_regular { check_no_writer(path) }
+  Source { path, text, metadata }
+}
+
+// An export may have more to write, however whole the list looks so far.
+pub data BeingWritten {}
+
+// Linux won't say who has a link open, and /dev/stdin is one, so it's asked about the file itself.
+// It can't tell for a file that has lost its name, or whose name this user can't reach.
+fn check_no_writer(path: Path) {
+  own_name: Path = system.any_path(io.real_path(path)) catch cause {
+    if cause.reason is not :missing | :denied | :invalid { fail cause }
+    path
+  }
+
+  has_writer = io.is_open_for_writing(own_name) catch io.Error { reason: :denied, .. } { none }
+  if has_writer == true { fail BeingWritten {} }
 }
 
 // Any write moves a file's change time, which no program can put back. So the text, which may be

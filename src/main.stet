@@ -176,6 +176,7 @@ fn main() -> u8 {
   run(command) catch e {
     match e {
       Refusal(refusal) => complain(refused, refusal.message)
+      clearings.BeingWritten(_) => complain(refused, "the list of clearings is being written")
       io.Error(cause) => complain(refused, cause.unquoted())
     }
   }
