@@ -39,8 +39,17 @@ pub NoHeader is Shown {
   }
 }
 
+spec fn is_one_line(row: [List<u8>]) -> Bool {
+  every value in row { not value.has('\n') and not value.has('\r') }
+}
+
 // Returns the clearings in order, without repeats.
 pub fn parse(text: Str) -> Listed {
+  // No line is read as part of another, whether in the header or in a column that isn't used.
+  claim if succeeds {
+    every row in csv.table_of(csv.without_bom(text, true), ',') { is_one_line(row) }
+  }
+
   // Each line is a clearing, and there are no others. A line that can't be read refuses the list.
   claim if succeeds {
     csv.decode<Line>(text, ',') returns lines and every clearing: Clearing {

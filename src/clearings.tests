@@ -55,3 +55,53 @@ test "a range that runs backward, lacks an end or has a bad date refuses the who
     ..,
   }
 }
+
+// A way to write a value, in which VALUE stands for what it should be.
+table Spelling | form: Str           | spans_lines: Bool {
+  bare         | "VALUE"             | false
+  quoted       | "\"VALUE\""         | false
+  with_lf      | "\"VALUE\nmore\""   | true
+  with_cr_lf   | "\"\r\nVALUE\""     | true
+  with_cr      | "\"VALUE\r\""       | true
+  with_quotes  | "\"\"\"\n\n\"\",\"" | true
+}
+
+type Column = Int where 0 <= it < 5
+
+// One of a row's values is written in the drawn way, and the rest are bare.
+data RowSketch { column: Column, spelling: Spelling, follows_blank_line: Bool, has_cr: Bool }
+
+fn RowSketch.written(self, values: [Str; 5]) -> Text {
+  var cells = values.map(value => Text(value))
+  cells[@column] = @spelling.form.replace("VALUE", values[@column])
+  ending = if @has_cr { "\r\n" } else { "\n" }
+  "{if @follows_blank_line { ending } else { "" }}{cells.join(",")}{ending}"
+}
+
+test "each line gives a clearing, or else the first value that spans lines is named" (
+  header: RowSketch,
+  rows: List<RowSketch>,
+  has_mark: Bool,
+) {
+  var text = Text(if has_mark { "\u{feff}" } else { "" }), first_span: Int? = none
+  for at, row in [header] + rows {
+    if first_span is none and row.spelling.spans_lines {
+      first_span = text.count("\n") + if row.follows_blank_line { 2 } else { 1 }
+    }
+
+    text.add(
+      if at == 0 {
+        row.written(["name", "date", "row", "column", "note"])
+      } else {
+        row.written(["k", "2024-06-10", "0", "{at}", "seen"])
+      }
+    )
+  }
+
+  outcome: Text = { "{parse(text).dated.size} clearings" } catch e { "{e}" }
+  if first_span is some(line) {
+    expect outcome == "a value spans lines, on line {line}"
+  } else {
+    expect outcome == "{rows.size} clearings"
+  }
+}
