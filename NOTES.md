@@ -24,7 +24,8 @@
     without it.
 12. No scene is removed after the one that reaches `--free`'s size.
 13. Without `--free`, no scene is spare, and every scene that can go does.
-14. No scene is removed on a list that was found open for writing.
+14. No scene is removed on a list that was found open for writing, or in which one line was read as
+    part of another.
 
 ## Other rules
 - Each year has its own seasons, so a view from 2023 doesn't stand in for 2024. They begin in May
@@ -63,6 +64,8 @@
   root, and that's reported as a failure. A file that's only read-only doesn't protect it.
 - One bad line in the list of clearings, or a missing header, refuses the whole run. A header alone
   means that there are no clearings.
+- A lone carriage return in a value counts as a line break. If the list stops being valid CSV in or
+  before the row whose value spans lines, it's refused as invalid instead.
 - The list also counts as changed if it's saved again with the same text, is touched, gets new
   permissions or a hard link, or can no longer be reached by its name. If it looks the same but can't
   be read again, that scene stays, and the failure is reported like any other.

@@ -43,6 +43,10 @@ The clearings are CSV with the columns `name,date,row,column`, and a line for ea
 all that's known is that a cell was cleared between two days, ends included, its date is a range,
 such as `2024-06-01..2024-08-31`.
 
+A value may be in quotes, but has to be on one line, since two ditto marks (`"`) look just like a note
+of two lines. A line break in any value, even in the header or in a column that isn't used, refuses
+the run. The message names the line where the first begins: `a value spans lines, on line 2`.
+
 If the list is a regular file that's open for writing when it's read, both commands say
 `the list of clearings is being written`, and refuse the run. Run it again when the export has ended.
 That goes for a file behind a link or `/dev/stdin` too.
@@ -185,6 +189,7 @@ Reading the inputs:
 - Each folder in the archive's listing that isn't hidden is a scene or is recorded as skipped. No
   name counts as two scenes. A scene is never taken for a *leftover*, which is what an unfinished
   removal leaves, in a folder called `.clearview-removing-NUMBER`.
+- No value in a list that's accepted has a line break, in any column or in the header.
 - The plan is made for every row that's read from the list, and for no other clearing. A range whose
   ends are equal counts as a plain date.
 - A list that's a regular file is used only if Linux was asked about writers before and after it was
@@ -237,9 +242,7 @@ Removing:
   date, cells and completeness. A picture that's rewritten after it was first read, with its size
   and time put back, isn't noticed.
 - For the list, "unchanged" means the same inode, size, modification time and change time.
-- They begin at the options as parsed, and at the rows that the library's CSV reader returns. A row
-  needn't be a line: two stray quotes can make one value of the lines between them, and hide their
-  clearings.
+- They begin at the options as parsed, and at the rows that the library's CSV reader returns.
 - They end at the plan's verdicts and reasons. The text is proved to be made from that same plan,
   but not to say the right thing.
 - They don't say that a run finishes, or that it reads or removes anything: a program that skipped

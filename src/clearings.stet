@@ -39,8 +39,41 @@ pub NoHeader is Shown {
   }
 }
 
+// Two stray quotes make one value of the lines between them, and would hide their clearings.
+pub data SpansLines { line: Size }
+
+pub SpansLines is Shown {
+  fn text(self) -> LogLine { "a value spans lines, on line {@line}" }
+}
+
 spec fn is_one_line(row: [List<u8>]) -> Bool {
   every value in row { not value.has('\n') and not value.has('\r') }
+}
+
+// Returns the line on which the first value with a line break begins, which is its row's first. It
+// looks only as far as the text is valid CSV, and leaves it to `csv.decode` to refuse the rest.
+fn first_spanning_line(text: Str) -> Size? {
+  spec body = csv.without_bom(text, true)
+  claim if result is none and csv.is_table(body, ',', system.no_limit) {
+    every row in csv.table_of(body, ',') { is_one_line(row) }
+  }
+
+  var rows = csv.reader(text, ',')
+  loop {
+    invariant rows.separator_byte() == ',' and not rows.is_exact() and not rows.has_failed()
+    invariant rows.names.is_empty() and rows.max_cells == system.no_limit
+    invariant if csv.is_table(body, ',', system.no_limit) {
+      csv.is_table(rows.remaining(), ',', system.no_limit)
+    }
+
+    invariant if every row in csv.table_of(rows.remaining(), ',') { is_one_line(row) } {
+      every row in csv.table_of(body, ',') { is_one_line(row) }
+    }
+
+    has_row = rows.next() catch _ { false }
+    if not has_row { return none }
+    if rows.row.any(value => value.has('\n') or value.has('\r')) { return rows.line }
+  }
 }
 
 // Returns the clearings in order, without repeats.
@@ -63,6 +96,7 @@ pub fn parse(text: Str) -> Listed {
     }
   }
 
+  if first_spanning_line(text) is some(line) { fail SpansLines { line } }
   header = csv.named_reader(text, ',').names
   if not ["name", "date", "row", "column"].all(name => header.has(name)) { fail NoHeader {} }
 
