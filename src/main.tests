@@ -1026,6 +1026,50 @@ test "a quoted value on one line may have commas and quotes" with scenarios {
   })
 }
 
+// The simulated machine has no pipe for a list, but a file under /dev is a device, which isn't a
+// regular file either.
+const piped_prune = "prune archive --clearings /dev/stdin"
+
+test "a prune takes a piped list when the archive isn't locked" with scenarios {
+  with_three_plots(() => {
+    stdout = """
+      remove aug (2024-08-01, 100 B)
+      keep   jun (2024-06-20, 110 B)
+               last view before k (2024-07-01): r7c22
+      keep   may (2024-05-20, 90 B)
+               only view in 2024-05..2024-10: r7c20-21
+      gap    no view after k (2024-07-01): r7c22
+      Plan: keep 2 scenes (200 B), hold 0 scenes (0 B), remove 1 scene (100 B), skip 0.
+      Removed 1 scene (100 B).
+
+      """
+
+    write_file("/dev/stdin", "{header}k,2024-07-01,7,22\n")
+    expect run_command(piped_prune) == CommandResult { stdout }
+  })
+}
+
+// Starts a command while another program has the archive's lock. After `time`, that program adds a
+// clearing which needs jun, and lets go.
+fn run_during_edit(command: Str, shared: Bool, time: Duration) -> CommandResult {
+  lock = main_host().run_function(() => io.lock("archive/", 0s, shared))
+  process = start_command(command)
+  scenarios.wait(time)
+  finish_export(begin_export())
+  _ = take lock
+  exit_code = process.wait_for_exit(1m) else panic("the lock is free")
+  CommandResult { exit_code, stdout: process.stdout(), stderr: process.stderr() }
+}
+
+test "a piped list doesn't go stale behind the lock" with scenarios {
+  with_three_plots(() => {
+    write_file("/dev/stdin", header)
+    outcome = run_during_edit(piped_prune, shared: each(true, false), 1s)
+    expect folders_left() == "aug jun may"
+    expect outcome == refusal("the archive is locked")
+  })
+}
+
 // Under the first calendar x goes, and under the second x is what lets y go.
 test "two commands at once act as if one ran after the other" with scenarios {
   set_time_limit(120s)
