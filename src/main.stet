@@ -1,5 +1,6 @@
 // The clearview command.
 import cli
+import file_details
 import io
 import printf
 import system
@@ -144,6 +145,13 @@ fn prune(path: Path, options: Options) -> u8 {
 
   claim before survey.survey(archive, _) {
     any io.Folder.lock(locked, _, shared) returned _ { locked == archive and not shared }
+  }
+
+  // Whoever has the lock may be editing the list, and only a regular file would show the edit.
+  claim before io.Folder.lock(_, wait, _) {
+    wait == 0s or any file_details.metadata(file, follow) returned metadata {
+      file == options.clearings.path() and follow and metadata?.kind is some(:file)
+    }
   }
 
   archive = io.Folder.open_to_edit(path)
