@@ -75,4 +75,5 @@
   doesn't notice a change, and leftovers, which are no longer scenes, are deleted regardless.
 - An option that's given twice refuses the run, so several lists of clearings have to be joined.
 - A prune that can't print its plan removes nothing.
-- Both commands wait for as long as the archive is locked against them.
+- Whether a prune may wait for the lock goes by what its list is when it finds the archive locked. A
+  link to a regular file waits, and a list that's missing doesn't. A running `plan` locks it too.

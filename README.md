@@ -155,6 +155,10 @@ A change in the moment between those checks and the rename, which includes a syn
 folder, isn't noticed. So run downloads and edits of the list under the same lock:
 `flock --shared ARCHIVE COMMAND`. On NFS, that lock may cover only one machine.
 
+A piped list would miss an edit that's made while a prune waits for the lock. So a prune whose list
+isn't a regular file never waits: if the archive is locked, it says `the archive is locked`, and
+refuses the run. `plan`, and a prune with a regular file, wait for as long as it takes.
+
 ## Limits
 - A picture without a checksum is never read, and is trusted by its size. So an abandoned download
   that reserved its space counts, and can replace a real scene.
@@ -167,6 +171,11 @@ folder, isn't noticed. So run downloads and edits of the list under the same loc
   and only while the file has a name that you can reach. Otherwise the run goes on. Nor is an export
   noticed if it has the file closed just then, as between two `>>`, if it has died, or if it feeds a
   pipe. One that opens the list after it was read stops a prune only once it writes.
+- A prune can't tell that a pipe's text is out of date. An edit is missed if it ends after the pipe was
+  filled and before the prune asks for the lock, or if it doesn't take the lock. A copy of the list,
+  such as two lists joined in a file, misses edits too, and being a regular file it does wait. So does
+  `/dev/stdin < FILE`, which keeps the old text if an edit replaces FILE, as `sed -i` does. The safest
+  is to give the list's own name.
 - A link doesn't protect what it leads to. If a held scene's picture is a link into a scene that's
   removed, as after `rdfind -makesymlinks`, that picture goes with it. So does a list of clearings
   that's kept in one.
@@ -224,6 +233,7 @@ With `--free`, given each scene's size and number of visible cells, which are on
 Removing:
 - Only `prune` changes the archive. It locks it before reading the scenes, and carries out only the
   plan that it has printed, for the archive, clearings and options on its command line.
+- A prune waits for the lock only after finding that its list is a regular file.
 - The kept and waiting scenes are synced before anything is renamed or deleted.
 - Only a scene that the plan removes is taken out, and only after it and its stand-ins were read
   again and found unchanged. So it never has the last view of a cell in its season.

@@ -155,7 +155,12 @@ fn prune(path: Path, options: Options) -> u8 {
   }
 
   archive = io.Folder.open_to_edit(path)
-  _lock = archive.lock()
+  _lock = archive.lock(0s) catch io.Error { reason: :busy, .. } {
+    list_kind = file_details.metadata(options.clearings.path(), follow: true)?.kind
+    if list_kind is not some(:file) { fail Refusal { message: "the archive is locked" } }
+    archive.lock()
+  }
+
   (found, plan, list) = announce(archive, options)
   outcome = removal.carry_out(archive, found, plan, list)
 

@@ -57,4 +57,4 @@ os.close(lock)
 for process in waiting:
     code, _, errors = finish(process)
     assert code == 0, (process.args, errors)
-assert sorted(os.listdir("archive")) == ["jun", "may"]
+assert os.listdir("archive") == ["jun"]  # Without the clearing, may would have replaced it.
