@@ -1070,6 +1070,37 @@ test "a piped list doesn't go stale behind the lock" with scenarios {
   })
 }
 
+test "a run that waits for the lock says just that" with scenarios {
+  with_three_plots(() => {
+    outcome = run_during_edit(prune_command, shared: true, 15s)
+    expect (outcome.exit_code, outcome.stderr)
+      == (0, "clearview: waiting for the lock on archive\n")
+    expect folders_left() == "jun may"
+  })
+}
+
+test "a null grid, files or sha256 is reported as a null date is" with scenarios {
+  with_three_plots(() => {
+    add_plot("jun", "2024-06-20", "0011", 30, `"files":{"red.tif":30},"sha256":null`)
+    add_plot("jul", "2024-07-10", "0010", 20, `"files":null`)
+    no_grid = `{"date":"2024-08-01","row":7,"column":20,"grid":null,"files":{"red.tif":20}}`
+    write_file("archive/aug/scene.json", no_grid)
+    stdout = """
+      keep   may (2024-05-20, 90 B)
+               only view in 2024-05..2024-10: r7c20-23
+      skip   aug: scene.json: "grid": is null
+      skip   jul: scene.json: "files": is null
+      skip   jun: scene.json: "sha256": is null
+      Plan: keep 1 scene (90 B), hold 0 scenes (0 B), remove 0 scenes (0 B), skip 3.
+      Removed 0 scenes (0 B).
+
+      """
+
+    expect run_command(prune_command)
+      == CommandResult { exit_code: 1, stdout, stderr: "clearview: 3 folders couldn't be read\n" }
+  })
+}
+
 // Under the first calendar x goes, and under the second x is what lets y go.
 test "two commands at once act as if one ran after the other" with scenarios {
   set_time_limit(120s)
