@@ -85,6 +85,9 @@ claim before removal.carry_out(archive, found, plan, list) {
   }
 }
 
+// A wait with no end would print the library's advice, which is to end whatever has the lock.
+claim before io.Folder.lock(_, wait, _) { wait < forever }
+
 // A problem that ends the run before any scene is removed.
 data Refusal { message: Text }
 

@@ -1079,6 +1079,19 @@ test "a run that waits for the lock says just that" with scenarios {
   })
 }
 
+test "however long the wait, either command says so once, with the archive's name as given"
+    with scenarios {
+  set_time_limit(120s)
+  with_three_plots(() => {
+    main_host().run_function(() => file_details.make_symlink("archive", "link"))
+    (command, name) = (each("plan", "prune"), each("archive", "./archive/", "link"))
+    time = each(100ms, 11s, 3m)
+    outcome = run_during_edit("{command} {name} --clearings clearings.csv", shared: false, time)
+    expect outcome.stderr == "clearview: waiting for the lock on {name}\n"
+    expect outcome.exit_code == 0 and outcome.stdout.contains("keep   jun")
+  })
+}
+
 test "a null grid, files or sha256 is reported as a null date is" with scenarios {
   with_three_plots(() => {
     add_plot("jun", "2024-06-20", "0011", 30, `"files":{"red.tif":30},"sha256":null`)

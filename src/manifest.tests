@@ -61,6 +61,14 @@ test "checksums in any other form are refused" {
   expect checksums_complaint(field).contains("sha256")
 }
 
+test "whichever field is null, that's all that's said" {
+  var tree = json.parse(good).tree()
+  expect tree.put("sha256", json.parse(`{}`).tree())
+  field = each(tree.root().entries().map(member => Text(member.name)))
+  expect tree.put(field, :null)
+  expect complaint(good, tree.json()) == "\"{field}\": is null"
+}
+
 test "other metadata is allowed" {
   expect complaint(`"row"`, `"sensor":"MSI","row"`) == "accepted"
 }
