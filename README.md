@@ -28,7 +28,8 @@ Each folder directly in the archive is a scene, if it has a `scene.json`:
 
 All scenes share one map, whose rows and columns count from 0. `row` and `column` place the grid's
 top left corner on it. In the grid, 1 is a visible cell, and 0 is cloud or no data. `files` gives the
-size in bytes of each file that the scene should have. Other fields are ignored.
+size in bytes of each file that the scene should have. Other fields are ignored. If one of those above
+is `null`, the folder is skipped, with a line such as `scene.json: "sha256": is null`.
 
 **Don't list empty marker files.** A listed file that's empty is taken for a failed download, and
 counts as missing. One that isn't listed does no harm. A `scene.json` that lists only empty files is
@@ -157,7 +158,8 @@ folder, isn't noticed. So run downloads and edits of the list under the same loc
 
 A piped list would miss an edit that's made while a prune waits for the lock. So a prune whose list
 isn't a regular file never waits: if the archive is locked, it says `the archive is locked`, and
-refuses the run. `plan`, and a prune with a regular file, wait for as long as it takes.
+refuses the run. `plan`, and a prune with a regular file, wait for as long as it takes. They say so
+once, on standard error: `clearview: waiting for the lock on ARCHIVE`.
 
 ## Limits
 - A picture without a checksum is never read, and is trusted by its size. So an abandoned download

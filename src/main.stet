@@ -127,12 +127,23 @@ fn quota_exit_code(found: Survey, plan: Plan, free: Quota?) -> u8 {
   complain(partly_done, "can free only {printf.format_size(total, :decimal)}")
 }
 
+fn wait_for_lock(archive: io.Folder, path: Path, shared: Bool) -> io.Lock {
+  name = "{path}"
+  Log.line("clearview: waiting for the lock on {system.unquoted_line(name)}")
+  loop {
+    return archive.lock(1m, shared) catch io.Error { reason: :busy, .. } { continue }
+  }
+}
+
 fn show_plan(path: Path, options: Options) -> u8 {
   // Asking for the plan changes nothing.
   claim never uses files except [files.read, io.Folder.lock]
 
   archive = io.Folder.open_to_read(path)
-  _lock = archive.lock(shared: true)
+  _lock = archive.lock(0s, shared: true) catch io.Error { reason: :busy, .. } {
+    wait_for_lock(archive, path, shared: true)
+  }
+
   (found, plan, _) = announce(archive, options)
   max(survey_exit_code(found), quota_exit_code(found, plan, options.free))
 }
@@ -161,7 +172,7 @@ fn prune(path: Path, options: Options) -> u8 {
   _lock = archive.lock(0s) catch io.Error { reason: :busy, .. } {
     list_kind = file_details.metadata(options.clearings.path(), follow: true)?.kind
     if list_kind is not some(:file) { fail Refusal { message: "the archive is locked" } }
-    archive.lock()
+    wait_for_lock(archive, path, shared: false)
   }
 
   (found, plan, list) = announce(archive, options)

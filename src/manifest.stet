@@ -37,7 +37,11 @@ Manifest is Json { null_is_none = false }
 pub fn parse(bytes: [u8]) -> Manifest {
   claim if succeeds { json.means(json.unmarked(bytes), result) }
 
-  json.decode<Manifest>(bytes)
+  json.decode<Manifest>(bytes) catch e {
+    // For a null list or map, the library goes on with advice that's meant for a programmer.
+    reason: Text = "{e.reason}"
+    fail if reason.starts_with("is null") { json.Error { ..e, reason: "is null" } } else { e }
+  }
 }
 
 pub fn Manifest.checksum_of(self, file: Str) -> Str? {

@@ -48,7 +48,9 @@ for mode in [fcntl.LOCK_SH, fcntl.LOCK_EX]:
 waiting = [start(f"prune archive --clearings {given}")
            for given in ["list.csv", "link.csv", "/dev/stdin < list.csv"]]
 waiting += [start(f"plan archive --clearings {given}") for given in ["list.csv", "<(cat list.csv)"]]
-time.sleep(1)
+for process in waiting:
+    assert process.stderr.readline() == "clearview: waiting for the lock on archive\n", process.args
+time.sleep(11)  # After 10 s, the library would add a message of its own.
 assert all(process.poll() is None for process in waiting)
 with open("list.csv", "a") as out:
     out.write("k,2024-07-01,0,0\n")
@@ -56,5 +58,5 @@ os.close(lock)
 
 for process in waiting:
     code, _, errors = finish(process)
-    assert code == 0, (process.args, errors)
+    assert (code, errors) == (0, ""), (process.args, errors)
 assert os.listdir("archive") == ["jun"]  # Without the clearing, may would have replaced it.
