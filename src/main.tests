@@ -1114,6 +1114,56 @@ test "a null grid, files or sha256 is reported as a null date is" with scenarios
   })
 }
 
+const sum_of_10 = "fc11d6f28e59d3cc33c0b14ceb644bf0902ebd63d61218dffe9e7dac7c254542"
+const sum_of_30 = "666a596df2cf2181e69835c4f812f7c6117ecbe5136a3a6be2a07ef4aaccd343"
+
+test "a file that's listed as find prints it counts" with scenarios {
+  with_clearings("k,2024-07-01,7,22\n", () => {
+    add_plot("may", "2024-05-20", "1111", 10, `"files":{"./red.tif":10}`)
+    checked = with_sums(`"files":{"./red.tif":30}`, [("red.tif", sum_of_30)])
+    add_plot("jun", "2024-06-20", "0011", 30, checked)
+    add_plot("aug", "2024-08-01", "1100", 40)
+    stdout = """
+      remove aug (2024-08-01, 120 B)
+      keep   jun (2024-06-20, 200 B)
+               last view before k (2024-07-01): r7c22
+      keep   may (2024-05-20, 92 B)
+               only view in 2024-05..2024-10: r7c20-21
+      gap    no view after k (2024-07-01): r7c22
+      Plan: keep 2 scenes (292 B), hold 0 scenes (0 B), remove 1 scene (120 B), skip 0.
+      Removed 1 scene (120 B).
+
+      """
+
+    expect run_command(prune_command) == CommandResult { stdout }
+  })
+}
+
+test "a leading ./ doesn't hide a checksum, and isn't printed" with scenarios {
+  with_clearings("", () => {
+    right = with_sums(`"files":{"red.tif":10}`, [("./red.tif", sum_of_10)])
+    add_plot("may", "2024-05-20", "1100", 10, right)
+    other_sum = "1702245ac78581c3218750b9aa8c45403e5ac485bd41b428f79a60f7b11c379b"
+    wrong = with_sums(`"files":{"red.tif":30}`, [("./red.tif", other_sum)])
+    add_plot("jun", "2024-06-20", "0010", 30, wrong)
+    add_plot("aug", "2024-08-01", "0001", 20, `"files":{"./red.tif":20,"./nir.tif":5}`)
+    stdout = """
+      hold   aug (2024-08-01, 116 B)
+               nir.tif is missing
+               if repaired, only view in 2024-05..2024-10: r7c23
+      hold   jun (2024-06-20, 200 B)
+               red.tif doesn't match its checksum
+               if repaired, only view in 2024-05..2024-10: r7c22
+      keep   may (2024-05-20, 180 B)
+               only view in 2024-05..2024-10: r7c20-21
+      Plan: keep 1 scene (180 B), hold 2 scenes (316 B), remove 0 scenes (0 B), skip 0.
+
+      """
+
+    expect run_command(plan_command) == CommandResult { stdout }
+  })
+}
+
 // Under the first calendar x goes, and under the second x is what lets y go.
 test "two commands at once act as if one ran after the other" with scenarios {
   set_time_limit(120s)
