@@ -61,6 +61,22 @@ test "checksums in any other form are refused" {
   expect checksums_complaint(field).contains("sha256")
 }
 
+test "a leading ./ gets no path past a rule" {
+  (first, second) = (each("", "./"), each("", "./"))
+  expect complaint(`"red.tif":5`, "\"{first}red.tif\":5,\"{second}red.tif\":5")
+    == `"files.*": appears twice`
+  expect checksums_complaint("\{\"{first}red.tif\":\"SUM\",\"{second}red.tif\":\"SUM\"}")
+    == `"sha256.*": appears twice`
+  expect checksums_complaint("\{\"{first}nir.tif\":\"SUM\"}").contains("only files that are listed")
+  expect complaint("red.tif", "{first}scene.json").contains("besides scene.json")
+}
+
+test "any other empty, . or .. part is refused, in files and in sha256" {
+  path = each("", "./", "././red.tif", ".//red.tif", "/red.tif", "red.tif/", "a/../red.tif")
+  expect complaint("red.tif", path).contains("no empty, . or .. part")
+  expect checksums_complaint("\{\"{path}\":\"SUM\"}").contains("no empty, . or .. part")
+}
+
 test "whichever field is null, that's all that's said" {
   var tree = json.parse(good).tree()
   expect tree.put("sha256", json.parse(`{}`).tree())

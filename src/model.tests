@@ -31,12 +31,17 @@ fn bands(scene: SceneSketch) -> Map<Text, Text> {
   listed
 }
 
+fn spelled(file: Str, has_dot: Bool) -> Text {
+  if has_dot { "\"./{file}\"" } else { "\"{file}\"" }
+}
+
 fn checksums_field(scene: SceneSketch) -> Text {
   if scene.sums is :neither { return "" }
   members = bands(scene).filter_map((file, contents) => {
     if scene.sums is :red and file == "nir.tif" { return none }
     digits = codec.hex(sha256.sha256(contents))
-    "\"{file}\":\"{if scene.sums is :capitals { digits.upper_ascii() } else { digits }}\""
+    name = spelled(file, scene.dots_in_sums)
+    "{name}:\"{if scene.sums is :capitals { digits.upper_ascii() } else { digits }}\""
   })
 
   `,"sha256":{` + "{members.join(",")}}"
@@ -51,7 +56,8 @@ pub fn files(scene: SceneSketch) -> Map<Text, Text> {
   if scene.luck == 7 { contents.swap_remove("bands/red.tif") }
   if scene.extra is :marker { contents["done"] = "" }
 
-  listed = bands(scene).map((file, band) => "\"{file}\":{band.size}").join(",")
+  listed =
+    bands(scene).map((file, band) => "{spelled(file, scene.dots_in_files)}:{band.size}").join(",")
   grid =
     scene.visible.map(line => line.map(is_visible => if is_visible { "1" } else { "0" }).join(""))
   contents["scene.json"] = `{"date":"`

@@ -44,6 +44,8 @@ pub data SceneSketch {
   luck: Luck,
   extra: Extra,
   sums: Sums,
+  dots_in_files: Bool,  // whether the paths there begin with ./
+  dots_in_sums: Bool,
 }
 
 pub data ClearingSketch { which: NameChoice, when: When, row: Row, column: Column }

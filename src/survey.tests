@@ -37,6 +37,35 @@ test "a file that's absent, cut short, too long or a link makes a scene incomple
   ]
 }
 
+const path_parts: [Str; 7] = ["", ".", "..", "...", "bands", "link", "red.tif"]
+
+// There's a red.tif of the right size wherever one of these paths could lead.
+test "however a path is spelled, only a regular file in the scene's own folder counts" {
+  for folder in ["archive", "archive/.b", "archive/a", "archive/a/bands"] {
+    Fs.write_file("{folder}/red.tif", "12345")
+  }
+
+  file_details.make_symlink("../.b", "archive/a/link")
+  parts = List.filled_by(each(1..=3), _ => each(path_parts))
+  path = parts.join("/")
+  if path.starts_with("./") { return }  // The next line adds that.
+  listed = manifest_text("2024-06-01", "1", 5).replace("bands/red.tif", each(path, "./{path}"))
+  Fs.write_file("archive/a/scene.json", listed)
+
+  found = look()
+  if parts.any(part => part is "" | "." | "..") {
+    expect found.skipped is [Skipped { why: :bad_manifest(_), .. }]
+  } else {
+    flaws: List<Flaw> = match path {
+      "red.tif" | "bands/red.tif" => []
+      "bands" | "link" => [:not_a_file(path)]
+      else => [:missing(path)]
+    }
+
+    expect found.inventories.map(inventory => inventory.flaws) == [flaws]
+  }
+}
+
 // The sizes are on both sides of each power of two, since a picture is read in pieces.
 test "with a checksum, a scene counts just when every byte of its picture is right" {
   size = (1 << each(1..=19)) + each(-1, 0, 1)
