@@ -26,6 +26,8 @@
 13. Without `--free`, no scene is spare, and every scene that can go does.
 14. No scene is removed on a list that was found open for writing, or in which one line was read as
     part of another.
+15. However a path is spelled, only a regular file inside the scene's own folder counts, and its
+    checksum is never overlooked.
 
 ## Other rules
 - Each year has its own seasons, so a view from 2023 doesn't stand in for 2024. They begin in May
@@ -49,7 +51,7 @@
   that message or change its total.
 - `--free`'s number may begin with zeros. Its unit has to be in the case that README.md gives.
 - A listed file that's a link, or has another size than the listed one, counts as missing. So does
-  one whose path isn't spelled plainly, such as `./red.tif`.
+  one whose path goes through a link. A path that begins or ends with `/` has an empty part.
 - `"sha256": {}` is valid, and `"sha256": null` isn't. A picture that has several names, by hard
   links, is read once for each name that has a checksum.
 - A scene's size is that of all its regular files, listed or not, and all of them go with it. Hard

@@ -31,6 +31,10 @@ top left corner on it. In the grid, 1 is a visible cell, and 0 is cloud or no da
 size in bytes of each file that the scene should have. Other fields are ignored. If one of those above
 is `null`, the folder is skipped, with a line such as `scene.json: "sha256": is null`.
 
+A path in `files` or `sha256` may begin with one `./`, as `find .` prints it. That makes no difference
+to any rule, and isn't printed. Any other empty, `.` or `..` part of a path makes the `scene.json`
+invalid, and so does naming one file twice in `files`, or twice in `sha256`.
+
 **Don't list empty marker files.** A listed file that's empty is taken for a failed download, and
 counts as missing. One that isn't listed does no harm. A `scene.json` that lists only empty files is
 invalid, so its folder is skipped.
@@ -269,6 +273,7 @@ Removing:
 - That ranges and `--listed-through` don't change which scenes are kept, and that a range's length
   doesn't slow the plan.
 - That a range's text is read rightly, and that a bad range or date is refused.
+- That a leading `./` makes no difference, and that a file which is named twice is refused.
 - That a folder's listing goes all the way down, which folders are skipped and why, and that
   leftovers are found.
 - The checks for links, mount points, write protection, immutable files and files that are being
@@ -283,8 +288,9 @@ Removing:
 - That the lock is held to the end, so that two runs can't interfere.
 - Messages and exit codes, and that an option which is given twice is refused.
 
-The form of a `scene.json` and of `--seasons` is checked as it's read. An index or a sum that isn't
-proved to be in range is checked as the program runs, and stops it with exit code 101.
+The form of a `scene.json`, its paths included, and of `--seasons` is checked as it's read. An index
+or a sum that isn't proved to be in range is checked as the program runs, and stops it with exit
+code 101.
 
 Planning 60,000 scenes of 32 by 32 cells takes about 13 s and 750 MB of memory. With
 `--listed-through`, or a range on every cell, it takes up to twice as long, and 1.2 GB. `--free` adds

@@ -7,9 +7,24 @@ pub const file_name = "scene.json"
 
 type GridRow = Text where it.bytes.all(mark => mark is '0' | '1'), "must have only 0s and 1s"
 
+// A path in a scene's folder, spelled as a listing of the folder would. A file has just one.
+pub type FilePath = distinct Text where Str(it).split('/').all(part => part is not "" | "." | "..")
+
+pub FilePath is Shown {
+  fn text(self) -> Text { Text(self) }
+}
+
+// The ./ that `find .` prints is dropped here, so no rule sees it, not even the one against
+// repeats.
+pub FilePath is FromText {
+  misfit = "must be a path with no empty, . or .. part, other than one leading ./"
+
+  fn read(text: Str) -> FilePath? { FilePath.of(text.strip_prefix("./") else text) }
+}
+
 // Otherwise it doesn't describe a scene, since there's no picture in it.
-type Files = Map<Text, Size>
-  where it.any((name, size) => name != file_name and size > 0),
+type Files = Map<FilePath, Size>
+  where it.any((name, size) => Str(name) != file_name and size > 0),
     "must list at least one file that isn't empty, besides scene.json"
 
 type Checksum = Text
@@ -21,9 +36,9 @@ pub type Manifest {
   pub readonly date: time.Date,
   row: u32,  // the map cell at the grid's top left corner
   column: u32,
-  grid: List<GridRow>,           // 1 for a visible cell, and 0 for cloud or no data
-  pub readonly files: Files,     // each file's path in the folder, and its size in bytes
-  sha256: Map<Text, Checksum>?,  // for some or all of those files
+  grid: List<GridRow>,               // 1 for a visible cell, and 0 for cloud or no data
+  pub readonly files: Files,         // each file's path in the folder, and its size in bytes
+  sha256: Map<FilePath, Checksum>?,  // for some or all of those files
 }
   where grid.size > 0 and grid.all(line => line.size == grid[0].size and line.size > 0),
     "the grid must be a rectangle",
@@ -44,7 +59,7 @@ pub fn parse(bytes: [u8]) -> Manifest {
   }
 }
 
-pub fn Manifest.checksum_of(self, file: Str) -> Str? {
+pub fn Manifest.checksum_of(self, file: FilePath) -> Str? {
   // No checksum in the manifest is overlooked, and none is made up.
   claim if @sha256 is some(checksums) { result == checksums.get(file) } else { result is none }
 

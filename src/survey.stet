@@ -6,7 +6,7 @@ import json
 import sha256 { Sha256 }
 import system
 import unix { FileInfo }
-import ./manifest { Manifest }
+import ./manifest { FilePath, Manifest }
 import ./scenes { Cell, Scene }
 import ./seasons { Calendar }
 
@@ -31,7 +31,7 @@ pub type Skip =
 pub data Skipped { name: Text, why: Skip }
 
 // The SHA-256 of each picture that was read, by its path in the scene's folder.
-pub type Digests = Map<Text, [u8; 32]>
+pub type Digests = Map<FilePath, [u8; 32]>
 
 // What a scene's folder held when it was surveyed.
 pub data Inventory { inode: Int, entries: List<io.Entry>, digests: Digests, flaws: List<Flaw> }
@@ -113,8 +113,8 @@ fn file_being_written(folder: io.Folder, entries: [io.Entry]) -> Text? {
 }
 
 // Only a regular file counts, since a link may lead into a scene that's about to be removed.
-spec fn has_in_full(entries: [io.Entry], file: Str, size: Size) -> Bool {
-  entries.first_where(entry => entry.name == file) is some(entry)
+spec fn has_in_full(entries: [io.Entry], file: FilePath, size: Size) -> Bool {
+  entries.first_where(entry => entry.name == Str(file)) is some(entry)
     and entry.stat.kind is :file
     and entry.stat.size == size
     and entry.stat.size > 0
@@ -152,7 +152,7 @@ fn flaws_of(listed: Manifest, entries: [io.Entry], digests: Digests) -> List<Fla
 
   stats = stats_by_name(entries)
   listed.files.filter_map((file, size) => {
-    flaw_in(stats.get(file), file, size) else checksum_flaw(listed, digests, file)
+    flaw_in(stats.get(Str(file)), Str(file), size) else checksum_flaw(listed, digests, file)
   })
 }
 
@@ -164,30 +164,30 @@ fn flaw_in(found: io.Stat?, file: Str, size: Size) -> Flaw? {
   none
 }
 
-fn checksum_flaw(listed: Manifest, digests: Digests, file: Str) -> Flaw? {
+fn checksum_flaw(listed: Manifest, digests: Digests, file: FilePath) -> Flaw? {
   checksum = try listed.checksum_of(file)
   if digests.get(file) is some(digest) and codec.from_hex(checksum) == some(digest[..]) {
     return none
   }
 
-  :wrong_checksum(file)
+  :wrong_checksum(Text(file))
 }
 
 // Reads a picture in pieces, since it may run to gigabytes.
-fn digest_of(folder: io.Folder, file: Str) -> [u8; 32] {
+fn digest_of(folder: io.Folder, file: FilePath) -> [u8; 32] {
   claim never uses files except [files.read]
   claim every contents: List<u8> {
-    if succeeds and io.holds(folder.name_of(file), contents) {
+    if succeeds and io.holds(folder.name_of(Str(file)), contents) {
       result[..] == sha256.sha256_of(contents)
     }
   }
 
-  picture = folder.open(file)
+  picture = folder.open(Str(file))
   var hash = Sha256.new(), piece = List.filled(1 << 16, u8(0)), at = 0
   loop {
     // The hash has had just the bytes before `at`.
     invariant every contents: List<u8> {
-      if io.holds(folder.name_of(file), contents) {
+      if io.holds(folder.name_of(Str(file)), contents) {
         at <= contents.size and hash.has_input(contents[..at])
       }
     }
@@ -199,7 +199,7 @@ fn digest_of(folder: io.Folder, file: Str) -> [u8; 32] {
   }
 }
 
-spec fn is_to_be_read(listed: Manifest, entries: [io.Entry], file: Str) -> Bool {
+spec fn is_to_be_read(listed: Manifest, entries: [io.Entry], file: FilePath) -> Bool {
   listed.checksum_of(file) is not none
     and listed.files.get(file) is some(size)
     and has_in_full(entries, file, size)
@@ -228,7 +228,8 @@ fn digests_of(folder: io.Folder, listed: Manifest, entries: [io.Entry]) -> Diges
   stats = stats_by_name(entries)
   var digests = Digests()
   for file, size in listed.files {
-    if listed.checksum_of(file) is not none and flaw_in(stats.get(file), file, size) is none {
+    if listed.checksum_of(file) is not none
+        and flaw_in(stats.get(Str(file)), Str(file), size) is none {
       digests[file] = digest_of(folder, file)
     }
   }
