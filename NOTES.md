@@ -1,9 +1,9 @@
 # Notes
 
 ## Open questions
-- Should `--free` ever remove a waiting scene? Its ticket passes over only "the kept and held
-  scenes", but removing one that waits would break rule 9. So those are passed over too, even if the
-  run then can't free enough. To give up their views, leave out `--listed-through` or the range.
+- Should a prune with `--clearings /dev/stdin < FILE` wait for the lock? That's a regular file, so it
+  does. But if the edit that it waits for replaces FILE, as `sed -i` does, the prune reads the old one,
+  as it would from a pipe, and a new clearing can lose its views.
 
 ## Rules that must always hold
 1. A cell that had a clear view in a season still has one afterward.
@@ -21,7 +21,7 @@
    views that it would have had without the prune.
 10. With no range and no `--listed-through`, no scene waits. Neither changes which scenes are kept.
 11. With `--free`, the kept, waiting and held scenes, their reasons and the gaps are just as they are
-    without it.
+    without it. So it never removes a waiting scene.
 12. No scene is removed after the one that reaches `--free`'s size.
 13. Without `--free`, no scene is spare, and every scene that can go does.
 14. No scene is removed on a list that was found open for writing, or in which one line was read as
