@@ -62,10 +62,13 @@ fn first_spanning_line(text: Str) -> Size? {
   loop {
     invariant rows.separator_byte() == ',' and not rows.is_exact() and not rows.has_failed()
     invariant rows.names.is_empty() and rows.max_cells == system.no_limit
+
+    // What's left of a valid text is valid, so the reader fails only on a text that isn't.
     invariant if csv.is_table(body, ',', system.no_limit) {
       csv.is_table(rows.remaining(), ',', system.no_limit)
     }
 
+    // The rows that have been read are each on one line.
     invariant if every row in csv.table_of(rows.remaining(), ',') { is_one_line(row) } {
       every row in csv.table_of(body, ',') { is_one_line(row) }
     }

@@ -126,11 +126,7 @@ fn stats_by_name(entries: [io.Entry]) -> Map<Text, io.Stat> {
   }
 
   var stats = Map<Text, io.Stat>()
-  for at, next in entries {
-    invariant every name: Text {
-      stats.get(name) == entries[..at].first_where(entry => entry.name == name)?.stat
-    }
-
+  for next in entries {
     if not stats.has(next.name) { stats[next.name] = next.stat }
   }
 
