@@ -208,7 +208,7 @@ Reading the inputs:
 - The plan is made for every row that's read from the list, and for no other clearing. A range whose
   ends are equal counts as a plain date.
 - A list that's a regular file is used only if Linux was asked about writers before and after it was
-  read, and reported none. That it's asked about the right file is only tested.
+  read, and never reported one. That it's asked about the right file is only tested.
 
 The plan, for any scenes, clearings, ranges and `--listed-through`:
 - Every cell that a complete scene shows in a season is shown in that season by one that's kept.

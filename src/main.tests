@@ -5,7 +5,7 @@ import server/scenarios {
   start_command, write_file,
 }
 import sim
-import unix { FileControl }
+import unix { FileControl, FileInfo }
 import ./model { World }
 import ./samples { manifest_text }
 import ./scenes { positions }
@@ -937,6 +937,15 @@ test "a list that's still being written refuses the run" with scenarios {
 
     finish_export(export)
     expect run_command(prune_command).exit_code == 0 and folders_left() == "jun may"
+  })
+}
+
+test "where Linux can't tell whether the list is being written, the run goes on" with scenarios {
+  with_three_plots(() => {
+    usual = run_command(plan_command)
+    _export = begin_export()
+    for _ in 0..2 { FileInfo.has_writer_in.answer_next(:unknown) }
+    expect run_command(plan_command) == usual
   })
 }
 
