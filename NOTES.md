@@ -78,4 +78,5 @@
 - An option that's given twice refuses the run, so several lists of clearings have to be joined.
 - A prune that can't print its plan removes nothing.
 - Whether a prune may wait for the lock goes by what its list is when it finds the archive locked. A
-  link to a regular file waits, and a list that's missing doesn't. A running `plan` locks it too.
+  link to a regular file waits, and a list that's missing doesn't. A running `plan` also holds
+  the lock, so it too refuses a prune with a piped list.

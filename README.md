@@ -173,6 +173,8 @@ once, on standard error: `clearview: waiting for the lock on ARCHIVE`.
   that are left.
 - A list that was already cut short, at the end of a line or inside its last value, can't be told from
   a whole one. The clearings that it lacks can lose their views.
+- If the header has an extra column and no line break, a clearing that's appended to it becomes more
+  column names, and is lost.
 - Linux tells whether a list is open for writing only for your own files on a local disk, or to root,
   and only while the file has a name that you can reach. Otherwise the run goes on. Nor is an export
   noticed if it has the file closed just then, as between two `>>`, if it has died, or if it feeds a

@@ -2,8 +2,8 @@ stet 55 sha384:26ddffcae810c9e652173bd82c143449b901fbec22662ef3d37be99e9c436ea6b
 
 // All that this program may access. If its code needs more, stet check says what to add.
 limits src/main.stet
-  // Only $--clearings is read. But if that's /dev/stdin, the file behind it may be anywhere, and it
-  // takes that file's own name to ask whether it's being written.
+  // Outside the archive, only $--clearings is read. But if that's /dev/stdin, the file behind it
+  // may be anywhere, and it takes that file's own name to ask whether it's being written.
   may read anything
   may edit $1
   only src/clearings, src/main, src/removal, src/survey may use files
