@@ -7,81 +7,33 @@ import server/scenarios {
 import sim
 import unix { FileControl, FileInfo }
 import ./model { World }
-import ./samples { manifest_text }
+import ./runs/setup {
+  add_mixed_archive, add_scene, add_three_scenes, folders_left, header, is_refusal, mixed_plan,
+  plan_command, prune_command, r7c20, refusal, scenes_left, with_machine,
+}
+import ./samples { folder, nested, with_sums }
 import ./scenes { positions }
 import ./sketches { CalendarChoice, ClearingSketch, HorizonSketch, RangeSketch, SceneSketch }
 
-const plan_command = "plan archive --clearings clearings.csv"
-const prune_command = "prune archive --clearings clearings.csv"
-
-fn add_scene(name: Str, date: Str, grid: Str, bytes: Size, is_complete: Bool = true) {
-  write_file("archive/{name}/scene.json", manifest_text(date, grid, bytes))
-  if is_complete {
-    write_file("archive/{name}/bands/red.tif", "x".repeat(bytes))
-  }
-}
-
-// Runs a test on an archive that has a scene for each kind of verdict.
-fn with_archive(steps: fn()) {
-  list = "name,date,row,column\nkm 40,2024-08-10,0,0\nkm 40,2024-08-10,0,1\n"
-  scenarios.run(main, autostart: false, files: [("clearings.csv", list)], () => {
-    add_scene("a", "2024-05-20", "1111", 100)
-    add_scene("b", "2024-06-20", "0011", 300)
-    add_scene("c", "2024-08-01", "1100", 200)
-    add_scene("d", "2024-08-10", "1000", 200)
-    add_scene("e", "2024-09-01", "0100", 200, is_complete: false)
-    add_scene("f", "2024-12-01", "1001", 200)
-    add_scene("g", "2025-01-01", "0001", 200, is_complete: false)
-    write_file("archive/papers/draft.txt", "mine")
-    steps()
-  })
-}
-
-// The names at the top of the archive that still have a file in them.
-fn folders_left() -> Text {
-  paths = main_host().edit_disk(disk => disk.files.keys())
-  names = paths.filter_map(path => Text(try path.strip_prefix("archive/")?.split('/').first()))
-  Set.of(names).keys().sorted().join(" ")
-}
-
-const expected_plan = """
-  keep   a (2024-05-20, 186 B)
-           only view in 2024-05..2024-10: r0c2-3
-  remove b (2024-06-20, 386 B)
-  keep   c (2024-08-01, 286 B)
-           last view before km 40 (2024-08-10): r0c0-1
-  keep   d (2024-08-10, 286 B)
-           view on the day of km 40 (2024-08-10): r0c0
-  hold   e (2024-09-01, 86 B)
-           bands/red.tif is missing
-           if repaired, first view after km 40 (2024-08-10): r0c1
-  keep   f (2024-12-01, 286 B)
-           only view in 2024-11..2025-04: r0c0 r0c3
-           first view after km 40 (2024-08-10): r0c0
-  remove g (2025-01-01, 86 B)
-           bands/red.tif is missing
-  skip   papers: it has no scene.json
-  gap    no view after km 40 (2024-08-10): r0c1
-  Plan: keep 4 scenes (1.0 kB), hold 1 scene (86 B), remove 2 scenes (472 B), skip 1.
-
-  """
-
 test "the plan explains each survivor, and removes nothing" with scenarios {
-  with_archive(() => {
-    expect run_command(plan_command) == CommandResult { stdout: expected_plan }
+  with_machine(() => {
+    add_mixed_archive()
+    expect run_command(plan_command) == CommandResult { stdout: mixed_plan }
     expect read_file("archive/b/scene.json") is not none
   })
 }
 
 test "shorter seasons need more scenes" with scenarios {
-  with_archive(() => {
+  with_machine(() => {
+    add_mixed_archive()
     expect run_command("{plan_command} --seasons 6,12").stdout.contains("keep   b")
     expect run_command("{plan_command} --seasons 6,13").exit_code == 2
   })
 }
 
 test "a damaged manifest is reported, and the rest are planned without it" with scenarios {
-  with_archive(() => {
+  with_machine(() => {
+    add_mixed_archive()
     write_file("archive/a/scene.json", "")
     outcome = run_command(plan_command)
     expect outcome.stdout.contains("keep   b") and outcome.stdout.contains("skip   a: scene.json: ")
@@ -90,10 +42,11 @@ test "a damaged manifest is reported, and the rest are planned without it" with 
 }
 
 test "a scene with no picture doesn't replace one that has a picture" with scenarios {
-  with_archive(() => {
-    add_scene("h", "2024-05-21", "1111", 0)
+  with_machine(() => {
+    add_mixed_archive()
+    add_scene("h", folder("2024-05-21", "1111", 0, nested))
     if each(false, true) {
-      itself = manifest_text("2024-05-21", "1111", 82).replace("bands/red.tif", "scene.json")
+      itself = folder("2024-05-21", "1111", 82, "scene.json", files: [])["scene.json"]
       expect itself.size == 82
       write_file("archive/h/scene.json", itself)
     }
@@ -104,31 +57,21 @@ test "a scene with no picture doesn't replace one that has a picture" with scena
   })
 }
 
-const header = "name,date,row,column\n"
 const red = "red picture of the forest"
 const nir = "near infrared picture"
-
-// Runs a test on an archive that it fills itself.
-fn with_clearings(lines: Str, steps: fn()) {
-  scenarios.run(main, autostart: false, files: [("clearings.csv", header + lines)], steps)
-}
-
-// `listed` is the rest of the manifest, from "files" on.
-fn add_download(name: Str, date: Str, grid: Str, listed: Str, files: [(Str, Str)]) {
-  place = `"row":0,"column":0`
-  manifest = "\{\"date\":\"{date}\",{place},\"grid\":[\"{grid}\"],{listed}}"
-  write_file("archive/{name}/scene.json", manifest)
-  for (file, contents) in files { write_file("archive/{name}/{file}", contents) }
-}
 
 const both_bands = `"files":{"red.tif":25,"nir.tif":21}`
 const red_band = `"files":{"red.tif":25}`
 const empty_band = `"files":{"red.tif":25,"nir.tif":0}`
 
+fn bands(in_red: Str, in_nir: Str) -> List<(Str, Str)> {
+  [("red.tif", in_red), ("nir.tif", in_nir)]
+}
+
 test "a scene with an empty band doesn't replace a real one" with scenarios {
-  with_clearings("", () => {
-    add_download("good", "2024-06-01", "11", both_bands, [("red.tif", red), ("nir.tif", nir)])
-    add_download("bad", "2024-07-01", "11", empty_band, [("red.tif", red), ("nir.tif", "")])
+  with_machine(() => {
+    add_scene("good", folder("2024-06-01", "11", listed: both_bands, files: bands(red, nir)))
+    add_scene("bad", folder("2024-07-01", "11", listed: empty_band, files: bands(red, "")))
     stdout = """
       remove bad (2024-07-01, 114 B)
                nir.tif is empty
@@ -144,9 +87,10 @@ test "a scene with an empty band doesn't replace a real one" with scenarios {
 
 test "an empty band isn't a clearing's view, and an unlisted empty file does no harm"
     with scenarios {
-  with_clearings("km 40,2024-06-15,0,0\n", () => {
-    add_download("good", "2024-06-01", "10", red_band, [("red.tif", red), ("done", "")])
-    add_download("bad", "2024-07-01", "11", empty_band, [("red.tif", red), ("nir.tif", "")])
+  with_machine(clearings: "km 40,2024-06-15,0,0\n", () => {
+    with_marker = [("red.tif", red), ("done", "")]
+    add_scene("good", folder("2024-06-01", "10", listed: red_band, files: with_marker))
+    add_scene("bad", folder("2024-07-01", "11", listed: empty_band, files: bands(red, "")))
     stdout = """
       hold   bad (2024-07-01, 114 B)
                nir.tif is empty
@@ -168,18 +112,13 @@ const red_sum = "5a0314d772555683f4b1fdbb1a8989f950544c1391032c912c2424c77f2df96
 const nir_sum = "ef45f88adccc72ac468eefea5990d5c44f81c8fde4631da28a613dab1ec1a381"
 const reserved = "000000000000000000000"  // It's as long as `nir`.
 
-fn with_sums(listed: Str, sums: [(Str, Str)]) -> Text {
-  members = sums.map(((file, sum)) => "\"{file}\":\"{sum}\"").join(",")
-  "{listed},\"sha256\":\{{members}}"
-}
-
 test "an abandoned download doesn't replace a real scene" with scenarios {
-  with_clearings("", () => {
+  with_machine(() => {
     june_sum = "89a4cc0cfdcb7a4503fed9fcc7edd49a9eaf69bf2c3e4228160497f159e810a4"
     good = with_sums(both_bands.replace("25", "33"), [("red.tif", june_sum), ("nir.tif", nir_sum)])
-    add_download("good", "2024-06-01", "11", good, [("red.tif", "{red} in June"), ("nir.tif", nir)])
+    add_scene("good", folder("2024-06-01", "11", listed: good, files: bands("{red} in June", nir)))
     bad = with_sums(both_bands, [("red.tif", red_sum), ("nir.tif", nir_sum)])
-    add_download("bad", "2024-07-01", "11", bad, [("red.tif", red), ("nir.tif", reserved)])
+    add_scene("bad", folder("2024-07-01", "11", listed: bad, files: bands(red, reserved)))
     pruned = """
       remove bad (2024-07-01, 301 B)
                nir.tif doesn't match its checksum
@@ -203,12 +142,13 @@ test "an abandoned download doesn't replace a real scene" with scenarios {
 }
 
 test "a picture that doesn't match its checksum isn't a clearing's view" with scenarios {
-  with_clearings("km 40,2024-06-15,0,0\n", () => {
+  with_machine(clearings: "km 40,2024-06-15,0,0\n", () => {
     capitals = with_sums(red_band, [("red.tif", red_sum.upper_ascii())])
-    add_download("a", "2024-06-01", "1", capitals, [("red.tif", red)])
+    add_scene("a", folder("2024-06-01", "1", listed: capitals, files: [("red.tif", red)]))
     below = with_sums(`"files":{"bands/nir.tif":21}`, [("bands/nir.tif", nir_sum)])
-    add_download("b", "2024-07-01", "1", below, [("bands/nir.tif", "near infrared picturx")])
-    add_download("c", "2024-08-01", "1", red_band, [("red.tif", red)])
+    damaged = [("bands/nir.tif", "near infrared picturx")]
+    add_scene("b", folder("2024-07-01", "1", listed: below, files: damaged))
+    add_scene("c", folder("2024-08-01", "1", listed: red_band, files: [("red.tif", red)]))
     stdout = """
       keep   a (2024-06-01, 189 B)
                last view before km 40 (2024-06-15): r0c0
@@ -227,13 +167,13 @@ test "a picture that doesn't match its checksum isn't a clearing's view" with sc
 
 test "only a file with a checksum, and with nothing else wrong, is judged by its contents"
     with scenarios {
-  with_clearings("", () => {
+  with_machine(() => {
     only_red = with_sums(both_bands, [("red.tif", red_sum)])
-    add_download("a", "2024-06-01", "1", only_red, [("red.tif", red), ("nir.tif", reserved)])
+    add_scene("a", folder("2024-06-01", "1", listed: only_red, files: bands(red, reserved)))
     cut_short = with_sums(red_band, [("red.tif", red_sum)])
-    add_download("b", "2024-07-01", "1", cut_short, [("red.tif", "red pictur")])
+    add_scene("b", folder("2024-07-01", "1", listed: cut_short, files: [("red.tif", "red pictur")]))
     only_nir = with_sums(both_bands, [("nir.tif", nir_sum)])
-    add_download("c", "2024-08-01", "1", only_nir, [("red.tif", red)])
+    add_scene("c", folder("2024-08-01", "1", listed: only_nir, files: [("red.tif", red)]))
     stdout = """
       keep   a (2024-06-01, 223 B)
                only view in 2024-05..2024-10: r0c0
@@ -256,15 +196,16 @@ fn forbid_reading(path: Path) {
 }
 
 test "a scene whose checksums can't be checked is skipped, and replaces nothing" with scenarios {
-  with_clearings("", () => {
-    add_scene("a", "2024-06-01", "1", 1000)
+  with_machine(() => {
+    add_scene("a", folder("2024-06-01", "1", 1000, nested))
     (file, sum, why) = each(
       ("nir.tif", red_sum, "scene.json: "),
       ("red.tif", "5a0314", "scene.json: "),
       ("red.tif", red_sum, "archive/b/red.tif: access is denied\n"),
     )
 
-    add_download("b", "2024-07-01", "1", with_sums(red_band, [(file, sum)]), [("red.tif", red)])
+    listed = with_sums(red_band, [(file, sum)])
+    add_scene("b", folder("2024-07-01", "1", listed: listed, files: [("red.tif", red)]))
     if why.contains("denied") { forbid_reading("archive/b/red.tif") }
     outcome = run_command(each(plan_command, prune_command))
     expect outcome.stdout.contains("skip   b: {why}") and folders_left() == "a b"
@@ -273,35 +214,38 @@ test "a scene whose checksums can't be checked is skipped, and replaces nothing"
 }
 
 test "a name can't forge a line of the plan" with scenarios {
-  with_archive(() => {
-    add_scene("h\nkeep   b\u{1b}[2J", "2024-06-01", "0", 1)
+  with_machine(() => {
+    add_mixed_archive()
+    add_scene("h\nkeep   b\u{1b}[2J", folder("2024-06-01", "0", 1, nested))
     printed = run_command(plan_command).stdout
     expect not printed.contains("\nkeep   b") and not printed.contains("\u{1b}")
   })
 }
 
 test "a missing archive or a bad list is refused" with scenarios {
-  with_archive(() => {
+  with_machine(() => {
+    add_mixed_archive()
     expect run_command("plan nowhere --clearings clearings.csv")
-      == CommandResult { exit_code: 2, stderr: "clearview: nowhere: no such file or folder\n" }
+      == refusal("nowhere: no such file or folder")
     expect run_command("plan archive").exit_code == 2
-    write_file("clearings.csv", "name,date,row,column\nx,soon,0,0\n")
-    outcome = run_command(plan_command)
-    expect outcome.exit_code == 2 and outcome.stdout == "" and outcome.stderr.contains("line 2")
+    write_file("clearings.csv", "{header}x,soon,0,0\n")
+    expect is_refusal(run_command(plan_command), about: "line 2")
   })
 }
 
 test "a prune removes what the plan says, and a second one finds nothing to do" with scenarios {
-  with_archive(() => {
+  with_machine(() => {
+    add_mixed_archive()
     expect run_command(prune_command)
-      == CommandResult { stdout: "{expected_plan}Removed 2 scenes (472 B).\n" }
+      == CommandResult { stdout: "{mixed_plan}Removed 2 scenes (472 B).\n" }
     expect folders_left() == "a c d e f papers"
     expect run_command(prune_command).stdout.ends_with("Removed 0 scenes (0 B).\n")
   })
 }
 
 test "a prune that can't print its plan removes nothing" with scenarios {
-  with_archive(() => {
+  with_machine(() => {
+    add_mixed_archive()
     process = start_command(prune_command)
     process.close_output()
     expect process.wait_for_exit(1m) == 2
@@ -310,11 +254,12 @@ test "a prune that can't print its plan removes nothing" with scenarios {
 }
 
 test "a removal that fails is reported and not counted, and the others go on" with scenarios {
-  with_archive(() => {
+  with_machine(() => {
+    add_mixed_archive()
     FileControl.check_write_access_in.answer_next(:failed(:denied))
     expect run_command(prune_command) == CommandResult {
       exit_code: 1,
-      stdout: "{expected_plan}Removed 1 scene (86 B).\n",
+      stdout: "{mixed_plan}Removed 1 scene (86 B).\n",
       stderr: "clearview: couldn't remove b: archive/b: access is denied\n",
     }
 
@@ -323,14 +268,13 @@ test "a removal that fails is reported and not counted, and the others go on" wi
 }
 
 test "a prune with a bad list of clearings, or none, removes nothing" with scenarios {
-  with_archive(() => {
+  with_machine(() => {
+    add_mixed_archive()
     write_file("clearings.csv", "")
-    expect run_command(prune_command) == CommandResult {
-      exit_code: 2,
-      stderr: "clearview: clearings.csv: the first line must name the columns name, date, row and column\n",
-    }
+    expect run_command(prune_command)
+      == refusal("clearings.csv: the first line must name the columns name, date, row and column")
 
-    write_file("clearings.csv", "name,date,row,column\nx,2024-08-10,0,0\nx,2024-08-10,0")
+    write_file("clearings.csv", "{header}x,2024-08-10,0,0\nx,2024-08-10,0")
     expect run_command(prune_command).exit_code == 2
     expect run_command("prune archive --clearings nowhere.csv").exit_code == 2
     expect folders_left() == "a b c d e f g papers"
@@ -338,47 +282,40 @@ test "a prune with a bad list of clearings, or none, removes nothing" with scena
 }
 
 test "an option that's given twice is refused, and not replaced by the second" with scenarios {
-  with_archive(() => {
-    write_file("none.csv", "name,date,row,column\n")
+  with_machine(() => {
+    add_mixed_archive()
+    write_file("none.csv", header)
     (option, rest) =
       each(("--clearings", "--clearings none.csv"), ("--seasons", "--seasons 6 --seasons 11"))
 
     outcome = run_command("{prune_command} {rest}")
     expect folders_left() == "a b c d e f g papers"
-    expect outcome == CommandResult {
-      exit_code: 2,
-      stderr: "clearview: {option} was given twice (see --help)\n",
-    }
+    expect outcome == refusal("{option} was given twice (see --help)")
   })
 }
 
 test "the next prune finishes an interrupted removal, and leaves other hidden folders"
     with scenarios {
-  with_archive(() => {
+  with_machine(() => {
+    add_mixed_archive()
     write_file("archive/.clearview-removing-999/red.tif", "x")
     write_file("archive/.clearview-removing-notes/mine.txt", "x")
     expect run_command(plan_command).stdout
-      == "remove .clearview-removing-999: left by an interrupted run\n{expected_plan}"
+      == "remove .clearview-removing-999: left by an interrupted run\n{mixed_plan}"
     expect run_command(prune_command).exit_code == 0
     expect folders_left() == ".clearview-removing-notes a c d e f papers"
   })
 }
 
-// A scene whose only listed file is red.tif.
-fn add_view(name: Str, date: Str, grid: Str, bytes: Size, is_complete: Bool = true) {
-  add_download(name, date, grid, "\"files\":\{\"red.tif\":{bytes}}", [])
-  if is_complete { write_file("archive/{name}/red.tif", "x".repeat(bytes)) }
-}
-
 test "scenes wait until the list has passed them, and a late clearing finds its views"
     with scenarios {
-  with_clearings("", () => {
-    add_view("a-may", "2024-05-10", "11", 10)
-    add_view("b-may", "2024-05-25", "11", 20)
-    add_view("c-jun", "2024-06-20", "11", 30)
-    add_view("d-jul", "2024-07-20", "10", 30)
-    add_view("e-aug", "2024-08-20", "11", 30)
-    add_view("f-sep", "2024-09-20", "00", 30)
+  with_machine(() => {
+    add_scene("a-may", folder("2024-05-10", "11", 10))
+    add_scene("b-may", folder("2024-05-25", "11", 20))
+    add_scene("c-jun", folder("2024-06-20", "11", 30))
+    add_scene("d-jul", folder("2024-07-20", "10", 30))
+    add_scene("e-aug", folder("2024-08-20", "11", 30))
+    add_scene("f-sep", folder("2024-09-20", "00", 30))
     first = """
       keep   a-may (2024-05-10, 87 B)
                only view in 2024-05..2024-10: r0c0-1
@@ -420,14 +357,14 @@ test "scenes wait until the list has passed them, and a late clearing finds its 
 }
 
 test "a cell's last views wait, with their ties and from any season" with scenarios {
-  with_clearings("creek,2024-08-15,0,1\n", () => {
-    add_view("dec", "2023-12-01", "001", 10)
-    add_view("feb", "2024-02-01", "001", 20)
-    add_view("jul30", "2024-07-30", "100", 20)
-    add_view("jul31a", "2024-07-31", "100", 20)
-    add_view("jul31b", "2024-07-31", "100", 30)
-    add_view("may", "2024-05-10", "100", 10)
-    add_view("sep", "2024-09-01", "010", 20)
+  with_machine(clearings: "creek,2024-08-15,0,1\n", () => {
+    add_scene("dec", folder("2023-12-01", "001", 10))
+    add_scene("feb", folder("2024-02-01", "001", 20))
+    add_scene("jul30", folder("2024-07-30", "100", 20))
+    add_scene("jul31a", folder("2024-07-31", "100", 20))
+    add_scene("jul31b", folder("2024-07-31", "100", 30))
+    add_scene("may", folder("2024-05-10", "100", 10))
+    add_scene("sep", folder("2024-09-01", "010", 20))
     stdout = """
       keep   dec (2023-12-01, 88 B)
                only view in 2023-11..2024-04: r0c2
@@ -455,13 +392,13 @@ test "a cell's last views wait, with their ties and from any season" with scenar
 
 test "a scene with missing files is held if it may be needed, with it alone repaired"
     with scenarios {
-  with_clearings("", () => {
-    add_view("a-may", "2024-05-10", "110", 10)
-    add_view("b-may", "2024-05-25", "100", 20, is_complete: false)
-    add_view("c-jun", "2024-06-20", "100", 20)
-    add_view("d-jul", "2024-07-10", "100", 20, is_complete: false)
-    add_view("e-jul", "2024-07-20", "100", 20, is_complete: false)
-    add_view("f-aug", "2024-08-20", "011", 20, is_complete: false)
+  with_machine(() => {
+    add_scene("a-may", folder("2024-05-10", "110", 10))
+    add_scene("b-may", folder("2024-05-25", "100", 20, files: []))
+    add_scene("c-jun", folder("2024-06-20", "100", 20))
+    add_scene("d-jul", folder("2024-07-10", "100", 20, files: []))
+    add_scene("e-jul", folder("2024-07-20", "100", 20, files: []))
+    add_scene("f-aug", folder("2024-08-20", "011", 20, files: []))
     stdout = """
       keep   a-may (2024-05-10, 88 B)
                only view in 2024-05..2024-10: r0c0-1
@@ -489,15 +426,16 @@ test "a scene with missing files is held if it may be needed, with it alone repa
 }
 
 test "a range's views wait, and one from its last day leaves a gap after it" with scenarios {
-  with_clearings("km 40,2024-06-01..2024-08-31,0,0\nkm 40,2024-06-01..2024-08-31,0,1\n", () => {
-    add_view("a", "2024-05-05", "11", 10)
-    add_view("b", "2024-05-10", "10", 20)
-    add_view("c", "2024-05-20", "10", 20)
-    add_view("d", "2024-06-01", "10", 20)
-    add_view("e", "2024-07-15", "11", 20)
-    add_view("f", "2024-08-31", "11", 20)
-    add_view("g", "2024-09-10", "10", 20)
-    add_view("h", "2024-10-10", "10", 20)
+  lines = "km 40,2024-06-01..2024-08-31,0,0\nkm 40,2024-06-01..2024-08-31,0,1\n"
+  with_machine(clearings: lines, () => {
+    add_scene("a", folder("2024-05-05", "11", 10))
+    add_scene("b", folder("2024-05-10", "10", 20))
+    add_scene("c", folder("2024-05-20", "10", 20))
+    add_scene("d", folder("2024-06-01", "10", 20))
+    add_scene("e", folder("2024-07-15", "11", 20))
+    add_scene("f", folder("2024-08-31", "11", 20))
+    add_scene("g", folder("2024-09-10", "10", 20))
+    add_scene("h", folder("2024-10-10", "10", 20))
     stdout = """
       keep   a (2024-05-05, 87 B)
                only view in 2024-05..2024-10: r0c0-1
@@ -533,9 +471,9 @@ test "the lines for ranges are sorted, and follow those for plain dates" with sc
     creek,0001-01-01..9999-12-31,0,2
     """
 
-  with_clearings(lines, () => {
-    add_view("jun", "2024-06-20", "1110", 20)
-    add_view("may", "2024-05-10", "1111", 10)
+  with_machine(clearings: lines, () => {
+    add_scene("jun", folder("2024-06-20", "1110", 20))
+    add_scene("may", folder("2024-05-10", "1111", 10))
     stdout = """
       wait   jun (2024-06-20, 99 B)
                may be needed for creek (0001-01-01..9999-12-31): r0c2
@@ -562,18 +500,20 @@ test "the lines for ranges are sorted, and follow those for plain dates" with sc
 }
 
 test "a range that runs backward refuses the run" with scenarios {
-  with_clearings("km 40,2024-08-31..2024-06-01,0,0\n", () => {
-    add_view("jun", "2024-06-20", "1110", 20)
-    add_view("may", "2024-05-10", "1111", 10)
-    outcome = run_command(prune_command)
-    expect (outcome.exit_code, outcome.stdout) == (2, "") and outcome.stderr.contains("line 2")
+  with_machine(clearings: "km 40,2024-08-31..2024-06-01,0,0\n", () => {
+    add_scene("jun", folder("2024-06-20", "1110", 20))
+    add_scene("may", folder("2024-05-10", "1111", 10))
+    expect is_refusal(run_command(prune_command), about: "line 2")
     expect folders_left() == "jun may"
   })
 }
 
 test "a clearing that's known only by a range keeps the views that could date it" with scenarios {
-  with_clearings("km 40,2024-06-25..2024-07-05,0,0\n", () => {
-    for month in 5..=8 { add_view("m{month}", "2024-0{month}-20", "1", 10 + month) }
+  with_machine(clearings: "km 40,2024-06-25..2024-07-05,0,0\n", () => {
+    for month in 5..=8 {
+      add_scene("m{month}", folder("2024-0{month}-20", "1", 10 + month))
+    }
+
     expect run_command(prune_command).stdout.contains(
       "wait   m6 (2024-06-20, 92 B)\n         may be needed for km 40 (2024-06-25..2024-07-05): r0c0\n"
     )
@@ -582,7 +522,8 @@ test "a clearing that's known only by a range keeps the views that could date it
 }
 
 test "a bad day for --listed-through, or a second one, refuses the run" with scenarios {
-  with_archive(() => {
+  with_machine(() => {
+    add_mixed_archive()
     day = each(
       "2024-02-30",
       "2024-07",
@@ -591,26 +532,23 @@ test "a bad day for --listed-through, or a second one, refuses the run" with sce
       "2024-07-31 --listed-through 2024-08-31",
     )
     outcome = run_command("{prune_command} --listed-through {day}")
-    expect (outcome.exit_code, outcome.stdout) == (2, "")
-      and outcome.stderr.contains("--listed-through")
+    expect is_refusal(outcome, about: "--listed-through")
     expect folders_left() == "a b c d e f g papers"
   })
 }
 
-// Runs a test on an archive in which all but a-may can go.
-fn with_cloudy_scenes(steps: fn()) {
-  with_clearings("", () => {
-    add_view("a-may", "2024-05-10", "1111", 21)
-    add_view("b-jun", "2024-06-10", "1110", 320)
-    add_view("c-jul", "2024-07-10", "0100", 71)
-    add_view("d-aug", "2024-08-10", "0011", 120)
-    add_view("e-sep", "2024-09-10", "0000", 31)
-    steps()
-  })
+// All of these but a-may can go.
+fn add_cloudy_scenes() {
+  add_scene("a-may", folder("2024-05-10", "1111", 21))
+  add_scene("b-jun", folder("2024-06-10", "1110", 320))
+  add_scene("c-jul", folder("2024-07-10", "0100", 71))
+  add_scene("d-aug", folder("2024-08-10", "0011", 120))
+  add_scene("e-sep", folder("2024-09-10", "0000", 31))
 }
 
 test "--free removes the cloudiest scenes, up to the one that reaches the size" with scenarios {
-  with_cloudy_scenes(() => {
+  with_machine(() => {
+    add_cloudy_scenes()
     planned = """
       keep   a-may (2024-05-10, 100 B)
                only view in 2024-05..2024-10: r0c0-3
@@ -641,7 +579,8 @@ test "--free removes the cloudiest scenes, up to the one that reaches the size" 
 }
 
 test "a size that's out of reach is reported, and the work is done anyway" with scenarios {
-  with_cloudy_scenes(() => {
+  with_machine(() => {
+    add_cloudy_scenes()
     expect run_command("{prune_command} --free 260B").exit_code == 0
     exact = run_command("{plan_command} --free 600B")
     expect exact == run_command(plan_command) and exact.exit_code == 0
@@ -667,13 +606,13 @@ test "a size that's out of reach is reported, and the work is done anyway" with 
 }
 
 test "a damaged scene is the cloudiest, and ties go by date and then by name" with scenarios {
-  with_clearings("", () => {
-    add_view("all", "2024-05-10", "1111", 21)
-    add_view("a-late", "2024-07-01", "1000", 120)
-    add_view("b", "2024-06-01", "0100", 120)
-    add_view("C", "2024-06-01", "0010", 120)
-    add_view("z-early", "2024-05-20", "0001", 120)
-    add_view("torn", "2024-09-01", "1111", 10, is_complete: false)
+  with_machine(() => {
+    add_scene("all", folder("2024-05-10", "1111", 21))
+    add_scene("a-late", folder("2024-07-01", "1000", 120))
+    add_scene("b", folder("2024-06-01", "0100", 120))
+    add_scene("C", folder("2024-06-01", "0010", 120))
+    add_scene("z-early", folder("2024-05-20", "0001", 120))
+    add_scene("torn", folder("2024-09-01", "1111", 10, files: []))
     stdout = """
       remove C (2024-06-01, 200 B)
       spare  a-late (2024-07-01, 200 B)
@@ -692,13 +631,13 @@ test "a damaged scene is the cloudiest, and ties go by date and then by name" wi
 }
 
 test "--free passes over kept and held scenes, and doesn't count leftovers" with scenarios {
-  with_clearings("km 40,2024-07-01,0,0\n", () => {
-    add_view("a-may", "2024-05-10", "1111", 21)
-    add_view("b-jun", "2024-06-10", "1000", 71)
-    add_view("c-jul", "2024-07-10", "0110", 10, is_complete: false)
-    add_view("d-aug", "2024-08-10", "0010", 10, is_complete: false)
-    add_view("e-sep", "2024-09-10", "1000", 10, is_complete: false)
-    add_view("f-oct", "2024-10-10", "0001", 41)
+  with_machine(clearings: "km 40,2024-07-01,0,0\n", () => {
+    add_scene("a-may", folder("2024-05-10", "1111", 21))
+    add_scene("b-jun", folder("2024-06-10", "1000", 71))
+    add_scene("c-jul", folder("2024-07-10", "0110", 10, files: []))
+    add_scene("d-aug", folder("2024-08-10", "0010", 10, files: []))
+    add_scene("e-sep", folder("2024-09-10", "1000", 10, files: []))
+    add_scene("f-oct", folder("2024-10-10", "0001", 41))
     write_file("archive/.clearview-removing-7/red.tif", "x".repeat(50))
     stdout = """
       remove .clearview-removing-7: left by an interrupted run
@@ -726,11 +665,11 @@ test "--free passes over kept and held scenes, and doesn't count leftovers" with
 }
 
 test "cloudiness goes by the number of visible cells, and not by their share" with scenarios {
-  with_clearings("", () => {
-    add_view("a-may", "2024-05-10", `11","11`, 18)
-    add_view("b-jun", "2024-06-10", "11", 422)
-    add_view("c-jul", "2024-07-10", `11","10`, 217)
-    add_view("d-aug", "2024-08-10", `00","01`, 417)
+  with_machine(() => {
+    add_scene("a-may", folder("2024-05-10", `11","11`, 18))
+    add_scene("b-jun", folder("2024-06-10", "11", 422))
+    add_scene("c-jul", folder("2024-07-10", `11","10`, 217))
+    add_scene("d-aug", folder("2024-08-10", `00","01`, 417))
     stdout = """
       keep   a-may (2024-05-10, 100 B)
                only view in 2024-05..2024-10: r0c0-1 r1c0-1
@@ -746,16 +685,18 @@ test "cloudiness goes by the number of visible cells, and not by their share" wi
 }
 
 test "a bad size for --free, or a second one, refuses the run" with scenarios {
-  with_cloudy_scenes(() => {
+  with_machine(() => {
+    add_cloudy_scenes()
     size = each("200", "0GB", "1000001TB", "-1B", "", "1B --free 2B")
     outcome = run_command("{each(plan_command, prune_command)} --free {size}")
-    expect (outcome.exit_code, outcome.stdout) == (2, "") and outcome.stderr.contains("--free")
+    expect is_refusal(outcome, about: "--free")
     expect folders_left() == "a-may b-jun c-jul d-aug e-sep"
   })
 }
 
 test "--free passes over a waiting scene, however cloudy it is" with scenarios {
-  with_cloudy_scenes(() => {
+  with_machine(() => {
+    add_cloudy_scenes()
     write_file("clearings.csv", "{header}km 40,2024-07-01..2024-07-31,0,1\n")
     outcome = run_command("{prune_command} --free 111B --listed-through 2024-12-31")
     expect outcome.stdout.contains("wait   c-jul") and folders_left() == "a-may b-jun c-jul d-aug"
@@ -763,7 +704,8 @@ test "--free passes over a waiting scene, however cloudy it is" with scenarios {
 }
 
 test "no spare scene takes the place of one that can't be removed" with scenarios {
-  with_cloudy_scenes(() => {
+  with_machine(() => {
+    add_cloudy_scenes()
     FileControl.check_write_access_in.answer_next(:failed(:denied))
     outcome = run_command("{prune_command} --free 260B")
     expect (outcome.exit_code, outcome.stderr)
@@ -775,13 +717,14 @@ test "no spare scene takes the place of one that can't be removed" with scenario
 test "at every moment of a prune with --free, the scenes that have gone are the cloudiest"
     with scenarios {
   set_time_limit(120s)
-  with_cloudy_scenes(() => {
+  with_machine(() => {
+    add_cloudy_scenes()
     operation = each(1..=500)
     (_, seen) = sim.pause_at_file_operation(
       operation,
       1m,
       () => run_command("{prune_command} --free 261B"),
-      _ => folders_left().words().filter(name => not name.starts_with(".")).join(" "),
+      _ => scenes_left(),
     )
 
     if operation == 500 { expect seen is none }  // So no operation was left out.
@@ -794,16 +737,16 @@ test "at every moment of a prune with --free, the scenes that have gone are the 
 // just before the prune's nth file operation. Also returns the scenes that there were at that
 // point.
 fn prune_with_pause(operation: Int, interfere: concurrent fn()) -> (CommandResult, Text?) {
-  add_scene("may", "2024-05-20", "1", 10)
-  add_scene("jun", "2024-06-20", "1", 20)
-  add_scene("jul", "2024-07-20", "1", 30)
+  add_scene("may", folder("2024-05-20", "1", 10, nested))
+  add_scene("jun", folder("2024-06-20", "1", 20, nested))
+  add_scene("jul", folder("2024-07-20", "1", 30, nested))
   sim.pause_at_file_operation(
     operation,
     1m,
     () => run_command(prune_command),
     _ => {
       interfere()
-      folders_left().words().filter(name => not name.starts_with(".")).join(" ")
+      scenes_left()
     },
   )
 }
@@ -821,7 +764,7 @@ const list_complaint = "clearview: the list of clearings has changed\n"
 const first_after_reading = 12  // By this file operation, a prune has read the list.
 
 test "a clearing that's added during a prune doesn't lose its views" with scenarios {
-  with_clearings("", () => {
+  with_machine(() => {
     (outcome, _) = prune_with_pause(first_after_reading, () => {
       write_file("clearings.csv", "{header}km 40,2024-07-01,0,0\n")
     })
@@ -873,7 +816,7 @@ const last_instant = 6
 
 test "however and whenever the list changes, no more scenes are removed" with scenarios {
   set_time_limit(120s)
-  with_clearings("", () => {
+  with_machine(() => {
     operation = each(first_after_reading..=300)
     (_, soon_after) = prune_with_pause(operation + last_instant, () => {})
     if operation == 300 { expect soon_after is none }  // So no operation was left out.
@@ -893,28 +836,6 @@ test "however and whenever the list changes, no more scenes are removed" with sc
   })
 }
 
-// A scene at r7c20, whose only listed file is red.tif, unless `listed` says otherwise.
-fn add_plot(name: Str, date: Str, grid: Str, bytes: Size, listed: Str? = none) {
-  files = listed else "\"files\":\{\"red.tif\":{bytes}}"
-  manifest = "\{\"date\":\"{date}\",\"row\":7,\"column\":20,\"grid\":[\"{grid}\"],{files}}"
-  write_file("archive/{name}/scene.json", manifest)
-  write_file("archive/{name}/red.tif", "x".repeat(bytes))
-}
-
-// Runs a test on an archive in which only a clearing can keep jun or aug.
-fn with_three_plots(steps: fn()) {
-  with_clearings("", () => {
-    add_plot("may", "2024-05-20", "1111", 10)
-    add_plot("jun", "2024-06-20", "0011", 30)
-    add_plot("aug", "2024-08-01", "1100", 20)
-    steps()
-  })
-}
-
-fn refusal(message: Str) -> CommandResult {
-  CommandResult { exit_code: 2, stderr: "clearview: {message}\n" }
-}
-
 // Begins to rewrite the list of clearings in place, and gets as far as its header.
 fn begin_export() -> io.File {
   main_host().run_function(() => {
@@ -929,7 +850,8 @@ fn finish_export(take file: io.File) {
 }
 
 test "a list that's still being written refuses the run" with scenarios {
-  with_three_plots(() => {
+  with_machine(() => {
+    add_three_scenes()
     export = begin_export()
     outcome = run_command(each(prune_command, plan_command))
     expect folders_left() == "aug jun may"
@@ -941,7 +863,8 @@ test "a list that's still being written refuses the run" with scenarios {
 }
 
 test "where Linux can't tell whether the list is being written, the run goes on" with scenarios {
-  with_three_plots(() => {
+  with_machine(() => {
+    add_three_scenes()
     usual = run_command(plan_command)
     _export = begin_export()
     for _ in 0..2 { FileInfo.has_writer_in.answer_next(:unknown) }
@@ -961,7 +884,8 @@ fn OpenList.release(edit self) -> io.File? { @file.take() }
 test "whenever an export opens or closes the list, by any name, no plan is made from half of it"
     with scenarios, Export = OpenList {} {
   set_time_limit(120s)
-  with_three_plots(() => {
+  with_machine(() => {
+    add_three_scenes()
     finish_export(begin_export())
     main_host().run_function(() => {
       file_details.make_symlink("clearings.csv", "latest.csv")
@@ -995,7 +919,8 @@ test "whenever an export opens or closes the list, by any name, no plan is made 
 }
 
 test "ditto marks don't hide a clearing" with scenarios {
-  with_three_plots(() => {
+  with_machine(() => {
+    add_three_scenes()
     (list, line) = each(
       ("name,date,row,column,note\nk,2024-08-10,7,20,\"\nl,2024-08-10,7,23,\"\n", 2),
       ("{header}k,2024-08-10,7,20\n\",2024-08-10,7,23\n\",2024-08-10,7,21\n", 3),
@@ -1009,7 +934,8 @@ test "ditto marks don't hide a clearing" with scenarios {
 }
 
 test "a quoted value on one line may have commas and quotes" with scenarios {
-  with_three_plots(() => {
+  with_machine(() => {
+    add_three_scenes()
     lines = [
       "name,date,row,column,note",
       `k,2024-08-10,7,20,"a 12"" log, burnt"`,
@@ -1040,7 +966,8 @@ test "a quoted value on one line may have commas and quotes" with scenarios {
 const piped_prune = "prune archive --clearings /dev/stdin"
 
 test "a prune takes a piped list when the archive isn't locked" with scenarios {
-  with_three_plots(() => {
+  with_machine(() => {
+    add_three_scenes()
     stdout = """
       remove aug (2024-08-01, 100 B)
       keep   jun (2024-06-20, 110 B)
@@ -1071,7 +998,8 @@ fn run_during_edit(command: Str, shared: Bool, time: Duration) -> CommandResult 
 }
 
 test "a piped list doesn't go stale behind the lock" with scenarios {
-  with_three_plots(() => {
+  with_machine(() => {
+    add_three_scenes()
     write_file("/dev/stdin", header)
     outcome = run_during_edit(piped_prune, shared: each(true, false), 1s)
     expect folders_left() == "aug jun may"
@@ -1080,7 +1008,8 @@ test "a piped list doesn't go stale behind the lock" with scenarios {
 }
 
 test "a run that waits for the lock says just that" with scenarios {
-  with_three_plots(() => {
+  with_machine(() => {
+    add_three_scenes()
     outcome = run_during_edit(prune_command, shared: true, 15s)
     expect (outcome.exit_code, outcome.stderr)
       == (0, "clearview: waiting for the lock on archive\n")
@@ -1091,7 +1020,8 @@ test "a run that waits for the lock says just that" with scenarios {
 test "however long the wait, either command says so once, with the archive's name as given"
     with scenarios {
   set_time_limit(120s)
-  with_three_plots(() => {
+  with_machine(() => {
+    add_three_scenes()
     main_host().run_function(() => file_details.make_symlink("archive", "link"))
     (command, name) = (each("plan", "prune"), each("archive", "./archive/", "link"))
     time = each(100ms, 11s, 3m)
@@ -1102,9 +1032,11 @@ test "however long the wait, either command says so once, with the archive's nam
 }
 
 test "a null grid, files or sha256 is reported as a null date is" with scenarios {
-  with_three_plots(() => {
-    add_plot("jun", "2024-06-20", "0011", 30, `"files":{"red.tif":30},"sha256":null`)
-    add_plot("jul", "2024-07-10", "0010", 20, `"files":null`)
+  with_machine(() => {
+    add_three_scenes()
+    no_sums = `"files":{"red.tif":30},"sha256":null`
+    add_scene("jun", folder("2024-06-20", "0011", 30, corner: r7c20, listed: no_sums))
+    add_scene("jul", folder("2024-07-10", "0010", 20, corner: r7c20, listed: `"files":null`))
     no_grid = `{"date":"2024-08-01","row":7,"column":20,"grid":null,"files":{"red.tif":20}}`
     write_file("archive/aug/scene.json", no_grid)
     stdout = """
@@ -1127,11 +1059,12 @@ const sum_of_10 = "fc11d6f28e59d3cc33c0b14ceb644bf0902ebd63d61218dffe9e7dac7c254
 const sum_of_30 = "666a596df2cf2181e69835c4f812f7c6117ecbe5136a3a6be2a07ef4aaccd343"
 
 test "a file that's listed as find prints it counts" with scenarios {
-  with_clearings("k,2024-07-01,7,22\n", () => {
-    add_plot("may", "2024-05-20", "1111", 10, `"files":{"./red.tif":10}`)
+  with_machine(clearings: "k,2024-07-01,7,22\n", () => {
+    dotted = `"files":{"./red.tif":10}`
+    add_scene("may", folder("2024-05-20", "1111", 10, corner: r7c20, listed: dotted))
     checked = with_sums(`"files":{"./red.tif":30}`, [("red.tif", sum_of_30)])
-    add_plot("jun", "2024-06-20", "0011", 30, checked)
-    add_plot("aug", "2024-08-01", "1100", 40)
+    add_scene("jun", folder("2024-06-20", "0011", 30, corner: r7c20, listed: checked))
+    add_scene("aug", folder("2024-08-01", "1100", 40, corner: r7c20))
     stdout = """
       remove aug (2024-08-01, 120 B)
       keep   jun (2024-06-20, 200 B)
@@ -1149,13 +1082,14 @@ test "a file that's listed as find prints it counts" with scenarios {
 }
 
 test "a leading ./ doesn't hide a checksum, and isn't printed" with scenarios {
-  with_clearings("", () => {
+  with_machine(() => {
     right = with_sums(`"files":{"red.tif":10}`, [("./red.tif", sum_of_10)])
-    add_plot("may", "2024-05-20", "1100", 10, right)
+    add_scene("may", folder("2024-05-20", "1100", 10, corner: r7c20, listed: right))
     other_sum = "1702245ac78581c3218750b9aa8c45403e5ac485bd41b428f79a60f7b11c379b"
     wrong = with_sums(`"files":{"red.tif":30}`, [("./red.tif", other_sum)])
-    add_plot("jun", "2024-06-20", "0010", 30, wrong)
-    add_plot("aug", "2024-08-01", "0001", 20, `"files":{"./red.tif":20,"./nir.tif":5}`)
+    add_scene("jun", folder("2024-06-20", "0010", 30, corner: r7c20, listed: wrong))
+    dotted = `"files":{"./red.tif":20,"./nir.tif":5}`
+    add_scene("aug", folder("2024-08-01", "0001", 20, corner: r7c20, listed: dotted))
     stdout = """
       hold   aug (2024-08-01, 116 B)
                nir.tif is missing
@@ -1176,17 +1110,12 @@ test "a leading ./ doesn't hide a checksum, and isn't printed" with scenarios {
 // Under the first calendar x goes, and under the second x is what lets y go.
 test "two commands at once act as if one ran after the other" with scenarios {
   set_time_limit(120s)
-  scenarios.run(
-    main,
-    autostart: false,
-    files: [("clearings.csv", "name,date,row,column\n")],
-    () => {
-      add_scene("x", "2024-06-01", "1", 20)
-      add_scene("y", "2024-08-01", "1", 30)
-      add_scene("z", "2024-04-01", "1", 10)
-      check_concurrent("{prune_command} --seasons 1,7", each(prune_command, plan_command))
-    },
-  )
+  with_machine(() => {
+    add_scene("x", folder("2024-06-01", "1", 20, nested))
+    add_scene("y", folder("2024-08-01", "1", 30, nested))
+    add_scene("z", folder("2024-04-01", "1", 10, nested))
+    check_concurrent("{prune_command} --seasons 1,7", each(prune_command, plan_command))
+  })
 }
 
 fn files_of(name: Str) -> List<Text?> {
@@ -1195,7 +1124,8 @@ fn files_of(name: Str) -> List<Text?> {
 
 test "whatever fails, each scene is whole or gone, and the next prune finishes" with scenarios {
   set_time_limit(120s)
-  with_archive(() => {
+  with_machine(() => {
+    add_mixed_archive()
     names = ["a", "b", "c", "d", "e", "f", "g"]
     originals = names.map(name => files_of(name))
     outcome = simulate(() => run_command(prune_command))
@@ -1221,11 +1151,9 @@ fn check_against_model(world: World) {
   var options = if world.months == "5,11" { "" } else { " --seasons {world.months}" }
   if world.listed_through is some(day) { options.add(" --listed-through {day}") }
   if world.free is some(bytes) { options.add(" --free {bytes}B") }
-  scenarios.run(main, autostart: false, files: [("clearings.csv", world.clearings_file())], () => {
+  with_machine(clearings: world.clearing_lines(), () => {
     write_file("archive/list.txt", "")
-    for index, scene in drawn {
-      for file, contents in model.files(scene) { write_file("archive/s{index}/{file}", contents) }
-    }
+    for index, scene in drawn { add_scene("s{index}", model.files(scene)) }
 
     planned = run_command(plan_command + options)
     expected =

@@ -73,13 +73,13 @@ pub fn files(scene: SceneSketch) -> Map<Text, Text> {
   contents
 }
 
-pub fn World.clearings_file(self) -> Text {
+pub fn World.clearing_lines(self) -> Text {
   lines = @clearings.map(one => "\"{one.name()}\",{one.date()},{one.row},{one.column}\n")
   ranged = @ranges.map(one => {
     "\"{one.start.name()}\",{one.first()}..{one.last()},{one.start.row},{one.start.column}\n"
   })
 
-  "name,date,row,column\n" + (lines + ranged).join("")
+  (lines + ranged).join("")
 }
 
 // A range with equal ends is just that plain date.

@@ -20,7 +20,43 @@ pub fn scene(date: Str, grid: Str, bytes: Size = 100, is_complete: Bool = true) 
   Scene { name: date, date: day(date), season, clear, bytes, is_complete }
 }
 
-// The manifest of such a scene, whose only listed file is bands/red.tif.
+// The files in a scene's folder, by their paths.
+pub type Folder = Map<Text, Text>
+
+// Makes a folder with a scene.json and one picture of `bytes` x's, which is all that it lists.
+// `listed` replaces the manifest from "files" on, and `files` replaces what's beside it.
+pub fn folder(
+  date: Str,
+  grid: Str,
+  bytes: Size = 0,
+  picture: Str = "red.tif",
+  corner: (Int, Int) = (0, 0),
+  listed: Str? = none,
+  files: [(Str, Str)]? = none,
+) -> Folder {
+  place = "\"row\":{corner.0},\"column\":{corner.1},\"grid\":[\"{grid}\"]"
+  listing = listed else "\"files\":\{\"{picture}\":{bytes}}"
+  var made = Folder()
+  made["scene.json"] = "\{\"date\":\"{date}\",{place},{listing}}"
+  if files is some(given) {
+    for (path, contents) in given { made[path] = contents }
+  } else {
+    made[picture] = "x".repeat(bytes)
+  }
+
+  made
+}
+
+// A picture that's below the top of its scene's folder.
+pub const nested = "bands/red.tif"
+
+// Adds a "sha256" field to a manifest's "files".
+pub fn with_sums(listed: Str, sums: [(Str, Str)]) -> Text {
+  members = sums.map(((file, sum)) => "\"{file}\":\"{sum}\"").join(",")
+  "{listed},\"sha256\":\{{members}}"
+}
+
+// The manifest of a scene whose only listed file is bands/red.tif.
 pub fn manifest_text(date: Str, grid: Str, bytes: Int) -> Text {
   place = `"row":0,"column":0`
   "\{\"date\":\"{date}\",{place},\"grid\":[\"{grid}\"],\"files\":\{\"bands/red.tif\":{bytes}}}"
