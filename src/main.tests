@@ -1,18 +1,17 @@
 // These tests run the real main on a simulated machine.
 import file_details
-import sim
-import unix { FileControl, FileInfo }
+import unix { FileControl }
 import server/scenarios {
-  CommandResult, check_concurrent, main_host, power_loss, read_file, remove_file, run_command,
-  start_command, write_file,
+  CommandResult, check_concurrent, main_host, power_loss, read_file, run_command, start_command,
+  write_file,
 }
 import ./model { World }
 import ./samples { folder, nested }
 import ./scenes { positions }
 import ./sketches { CalendarChoice, ClearingSketch, HorizonSketch, RangeSketch, SceneSketch }
 import ./runs/setup {
-  add_mixed_archive, add_scene, add_three_scenes, folders_left, header, is_refusal, mixed_plan,
-  plan_command, prune_command, r7c20, refusal, scenes_left, with_machine,
+  add_mixed_archive, add_scene, add_three_scenes, begin_export, finish_export, folders_left, header,
+  is_refusal, mixed_plan, plan_command, prune_command, r7c20, refusal, with_machine,
 }
 
 test "the plan explains each survivor, and removes nothing" with scenarios {
@@ -85,20 +84,6 @@ test "a removal that fails is reported and not counted, and the others go on" wi
   })
 }
 
-test "a prune with a bad list of clearings, or none, removes nothing" with scenarios {
-  with_machine(() => {
-    add_mixed_archive()
-    write_file("clearings.csv", "")
-    expect run_command(prune_command)
-      == refusal("clearings.csv: the first line must name the columns name, date, row and column")
-
-    write_file("clearings.csv", "{header}x,2024-08-10,0,0\nx,2024-08-10,0")
-    expect run_command(prune_command).exit_code == 2
-    expect run_command("prune archive --clearings nowhere.csv").exit_code == 2
-    expect folders_left() == "a b c d e f g papers"
-  })
-}
-
 test "an option that's given twice is refused, and not replaced by the second" with scenarios {
   with_machine(() => {
     add_mixed_archive()
@@ -122,234 +107,6 @@ test "the next prune finishes an interrupted removal, and leaves other hidden fo
       == "remove .clearview-removing-999: left by an interrupted run\n{mixed_plan}"
     expect run_command(prune_command).exit_code == 0
     expect folders_left() == ".clearview-removing-notes a c d e f papers"
-  })
-}
-
-// Prunes three views of one cell, of which the plan removes jul and then jun, and calls `interfere`
-// just before the prune's nth file operation. Also returns the scenes that there were at that
-// point.
-fn prune_with_pause(operation: Int, interfere: concurrent fn()) -> (CommandResult, Text?) {
-  add_scene("may", folder("2024-05-20", "1", 10, nested))
-  add_scene("jun", folder("2024-06-20", "1", 20, nested))
-  add_scene("jul", folder("2024-07-20", "1", 30, nested))
-  sim.pause_at_file_operation(
-    operation,
-    1m,
-    () => run_command(prune_command),
-    _ => {
-      interfere()
-      scenes_left()
-    },
-  )
-}
-
-const plan_of_three = """
-  remove jul (2024-07-20, 112 B)
-  remove jun (2024-06-20, 102 B)
-  keep   may (2024-05-20, 92 B)
-           only view in 2024-05..2024-10: r0c0
-  Plan: keep 1 scene (92 B), hold 0 scenes (0 B), remove 2 scenes (214 B), skip 0.
-
-  """
-
-const list_complaint = "clearview: the list of clearings has changed\n"
-const first_after_reading = 12  // By this file operation, a prune has read the list.
-
-test "a clearing that's added during a prune doesn't lose its views" with scenarios {
-  with_machine(() => {
-    (outcome, _) = prune_with_pause(first_after_reading, () => {
-      write_file("clearings.csv", "{header}km 40,2024-07-01,0,0\n")
-    })
-
-    expect folders_left() == "jul jun may"
-    expect outcome == CommandResult {
-      exit_code: 1,
-      stdout: "{plan_of_three}Removed 0 scenes (0 B).\n",
-      stderr: list_complaint,
-    }
-
-    expect run_command(prune_command).exit_code == 0
-    expect folders_left() == "jul jun"
-  })
-}
-
-type ListChange = added | emptied | corrected | corrected_quietly | replaced | relinked | deleted
-
-fn change_list(change: ListChange) {
-  path: Path = "clearings.csv"
-  before = main_host().edit_disk(disk => {
-    with Fs, Disk, FileInfo, FileControl = edit disk { io.stat(path) else panic("it's there") }
-  })
-
-  if change is :replaced | :relinked | :deleted { remove_file("clearings.csv") }
-  match change {
-    :added => write_file("clearings.csv", "{header}km 40,2024-07-01,0,0\n")
-    :emptied => write_file("clearings.csv", "")
-    :corrected | :corrected_quietly => write_file("clearings.csv", "date,name,row,column\n")
-    :replaced => write_file("clearings.csv", header)
-    :relinked => write_file("copy.csv", header)
-    :deleted => return
-  }
-
-  main_host().edit_disk(disk => {
-    with Fs, Disk, FileInfo, FileControl = edit disk {
-      if change is :relinked { file_details.make_symlink("copy.csv", path) }
-      if change is :corrected_quietly | :replaced | :relinked {
-        file_details.set_times(path, before.modified, before.modified)
-      }
-
-      if change is :corrected_quietly { expect io.stat(path) == before }
-    }
-  })
-}
-
-// How many file operations a rename takes before it moves anything. It syncs the folder first.
-const last_instant = 6
-
-test "however and whenever the list changes, no more scenes are removed" with scenarios {
-  set_time_limit(120s)
-  with_machine(() => {
-    operation = each(first_after_reading..=300)
-    (_, soon_after) = prune_with_pause(operation + last_instant, () => {})
-    if operation == 300 { expect soon_after is none }  // So no operation was left out.
-
-    change = each(ListChange.all)
-    (outcome, _) = prune_with_pause(operation, () => change_list(change))
-    left = folders_left()
-    expect left.ends_with(soon_after else "may")
-    (removed, exit_code, stderr): (Str, u8, Str) = match left {
-      "jul jun may" => ("0 scenes (0 B)", 1, list_complaint)
-      "jun may" => ("1 scene (112 B)", 1, list_complaint)
-      else => ("2 scenes (214 B)", 0, "")
-    }
-
-    expect outcome
-      == CommandResult { exit_code, stdout: "{plan_of_three}Removed {removed}.\n", stderr }
-  })
-}
-
-// Begins to rewrite the list of clearings in place, and gets as far as its header.
-fn begin_export() -> io.File {
-  main_host().run_function(() => {
-    file = io.open_to_write("clearings.csv")
-    file.resize(header.size)
-    file
-  })
-}
-
-fn finish_export(take file: io.File) {
-  main_host().run_function(() => file.add("k,2024-07-01,7,22\n"))
-}
-
-test "a list that's still being written refuses the run" with scenarios {
-  with_machine(() => {
-    add_three_scenes()
-    export = begin_export()
-    outcome = run_command(each(prune_command, plan_command))
-    expect folders_left() == "aug jun may"
-    expect outcome == refusal("the list of clearings is being written")
-
-    finish_export(export)
-    expect run_command(prune_command).exit_code == 0 and folders_left() == "jun may"
-  })
-}
-
-test "where Linux can't tell whether the list is being written, the run goes on" with scenarios {
-  with_machine(() => {
-    add_three_scenes()
-    usual = run_command(plan_command)
-    _export = begin_export()
-    for _ in 0..2 { FileInfo.has_writer_in.answer_next(:unknown) }
-    expect run_command(plan_command) == usual
-  })
-}
-
-// Holds an export's file while a command runs.
-shared port Export = OpenList { hold, release }
-type OpenList { file: io.File? = none }
-
-fn OpenList.hold(edit self, take file: io.File) { @file = file }
-
-fn OpenList.release(edit self) -> io.File? { @file.take() }
-
-// The export's list has a clearing just while it's closed, and a bare header while it's open.
-test "whenever an export opens or closes the list, by any name, no plan is made from half of it"
-    with scenarios, Export = OpenList {} {
-  set_time_limit(120s)
-  with_machine(() => {
-    add_three_scenes()
-    finish_export(begin_export())
-    main_host().run_function(() => {
-      file_details.make_symlink("clearings.csv", "latest.csv")
-      file_details.make_symlink("latest.csv", "current.csv")
-    })
-
-    command = "plan archive --clearings {each("clearings.csv", "current.csv")}"
-    whole = run_command(command)
-    expect whole.stdout.contains("keep   jun")
-
-    was_open = each(false, true)
-    if was_open { Export.hold(begin_export()) }
-    operation = each(1..=40)
-    (outcome, _) = sim.pause_at_file_operation(
-      operation,
-      1m,
-      () => run_command(command),
-      _ => if Export.release() is some(file) {
-        finish_export(file)
-      } else {
-        Export.hold(begin_export())
-      },
-    )
-
-    being_written = refusal("the list of clearings is being written")
-    expect outcome == whole or outcome == being_written
-
-    // So the operations run from before the list is looked at until after it has been read.
-    if operation is 1 | 40 { expect (outcome == whole) == (was_open == (operation == 1)) }
-  })
-}
-
-test "ditto marks don't hide a clearing" with scenarios {
-  with_machine(() => {
-    add_three_scenes()
-    (list, line) = each(
-      ("name,date,row,column,note\nk,2024-08-10,7,20,\"\nl,2024-08-10,7,23,\"\n", 2),
-      ("{header}k,2024-08-10,7,20\n\",2024-08-10,7,23\n\",2024-08-10,7,21\n", 3),
-    )
-
-    write_file("clearings.csv", list)
-    outcome = run_command(each(prune_command, plan_command))
-    expect folders_left() == "aug jun may"
-    expect outcome == refusal("clearings.csv: a value spans lines, on line {line}")
-  })
-}
-
-test "a quoted value on one line may have commas and quotes" with scenarios {
-  with_machine(() => {
-    add_three_scenes()
-    lines = [
-      "name,date,row,column,note",
-      `k,2024-08-10,7,20,"a 12"" log, burnt"`,
-      `"l, east",2024-08-10,7,23,""""`,
-    ]
-
-    write_file("clearings.csv", lines.map(line => "{line}\r\n").join(""))
-    stdout = """
-      keep   aug (2024-08-01, 100 B)
-               only view in 2024-05..2024-10: r7c20-21
-               last view before k (2024-08-10): r7c20
-      keep   jun (2024-06-20, 110 B)
-               only view in 2024-05..2024-10: r7c22-23
-               last view before l, east (2024-08-10): r7c23
-      remove may (2024-05-20, 90 B)
-      gap    no view after k (2024-08-10): r7c20
-      gap    no view after l, east (2024-08-10): r7c23
-      Plan: keep 2 scenes (210 B), hold 0 scenes (0 B), remove 1 scene (90 B), skip 0.
-
-      """
-
-    expect run_command(plan_command) == CommandResult { stdout }
   })
 }
 

@@ -1,4 +1,5 @@
 // The tests in this folder run the real main on a simulated machine. This is what they share.
+import io
 import server/scenarios { CommandResult, main_host, write_file }
 import ../main
 import ../samples { Folder, folder, nested }
@@ -80,4 +81,18 @@ pub fn add_three_scenes() {
   add_scene("may", folder("2024-05-20", "1111", 10, corner: r7c20))
   add_scene("jun", folder("2024-06-20", "0011", 30, corner: r7c20))
   add_scene("aug", folder("2024-08-01", "1100", 20, corner: r7c20))
+}
+
+// Begins to rewrite the list of clearings in place, and gets as far as its header.
+pub fn begin_export() -> io.File {
+  main_host().run_function(() => {
+    file = io.open_to_write("clearings.csv")
+    file.resize(header.size)
+    file
+  })
+}
+
+// Adds a clearing that needs jun, and closes the list.
+pub fn finish_export(take file: io.File) {
+  main_host().run_function(() => file.add("k,2024-07-01,7,22\n"))
 }
