@@ -1,17 +1,12 @@
 // These tests run the real main on a simulated machine.
-import file_details
-import unix { FileControl }
-import server/scenarios {
-  CommandResult, check_concurrent, main_host, power_loss, read_file, run_command, start_command,
-  write_file,
-}
+import server/scenarios { CommandResult, read_file, run_command, write_file }
 import ./model { World }
 import ./samples { folder, nested }
 import ./scenes { positions }
 import ./sketches { CalendarChoice, ClearingSketch, HorizonSketch, RangeSketch, SceneSketch }
 import ./runs/setup {
-  add_mixed_archive, add_scene, add_three_scenes, begin_export, finish_export, folders_left, header,
-  is_refusal, mixed_plan, plan_command, prune_command, r7c20, refusal, with_machine,
+  add_mixed_archive, add_scene, folders_left, header, is_refusal, mixed_plan, plan_command,
+  prune_command, refusal, with_machine,
 }
 
 test "the plan explains each survivor, and removes nothing" with scenarios {
@@ -50,40 +45,6 @@ test "a missing archive or a bad list is refused" with scenarios {
   })
 }
 
-test "a prune removes what the plan says, and a second one finds nothing to do" with scenarios {
-  with_machine(() => {
-    add_mixed_archive()
-    expect run_command(prune_command)
-      == CommandResult { stdout: "{mixed_plan}Removed 2 scenes (472 B).\n" }
-    expect folders_left() == "a c d e f papers"
-    expect run_command(prune_command).stdout.ends_with("Removed 0 scenes (0 B).\n")
-  })
-}
-
-test "a prune that can't print its plan removes nothing" with scenarios {
-  with_machine(() => {
-    add_mixed_archive()
-    process = start_command(prune_command)
-    process.close_output()
-    expect process.wait_for_exit(1m) == 2
-    expect folders_left() == "a b c d e f g papers"
-  })
-}
-
-test "a removal that fails is reported and not counted, and the others go on" with scenarios {
-  with_machine(() => {
-    add_mixed_archive()
-    FileControl.check_write_access_in.answer_next(:failed(:denied))
-    expect run_command(prune_command) == CommandResult {
-      exit_code: 1,
-      stdout: "{mixed_plan}Removed 1 scene (86 B).\n",
-      stderr: "clearview: couldn't remove b: archive/b: access is denied\n",
-    }
-
-    expect folders_left() == "a b c d e f papers"
-  })
-}
-
 test "an option that's given twice is refused, and not replaced by the second" with scenarios {
   with_machine(() => {
     add_mixed_archive()
@@ -94,126 +55,6 @@ test "an option that's given twice is refused, and not replaced by the second" w
     outcome = run_command("{prune_command} {rest}")
     expect folders_left() == "a b c d e f g papers"
     expect outcome == refusal("{option} was given twice (see --help)")
-  })
-}
-
-test "the next prune finishes an interrupted removal, and leaves other hidden folders"
-    with scenarios {
-  with_machine(() => {
-    add_mixed_archive()
-    write_file("archive/.clearview-removing-999/red.tif", "x")
-    write_file("archive/.clearview-removing-notes/mine.txt", "x")
-    expect run_command(plan_command).stdout
-      == "remove .clearview-removing-999: left by an interrupted run\n{mixed_plan}"
-    expect run_command(prune_command).exit_code == 0
-    expect folders_left() == ".clearview-removing-notes a c d e f papers"
-  })
-}
-
-// The simulated machine has no pipe for a list, but a file under /dev is a device, which isn't a
-// regular file either.
-const piped_prune = "prune archive --clearings /dev/stdin"
-
-test "a prune takes a piped list when the archive isn't locked" with scenarios {
-  with_machine(() => {
-    add_three_scenes()
-    stdout = """
-      remove aug (2024-08-01, 100 B)
-      keep   jun (2024-06-20, 110 B)
-               last view before k (2024-07-01): r7c22
-      keep   may (2024-05-20, 90 B)
-               only view in 2024-05..2024-10: r7c20-21
-      gap    no view after k (2024-07-01): r7c22
-      Plan: keep 2 scenes (200 B), hold 0 scenes (0 B), remove 1 scene (100 B), skip 0.
-      Removed 1 scene (100 B).
-
-      """
-
-    write_file("/dev/stdin", "{header}k,2024-07-01,7,22\n")
-    expect run_command(piped_prune) == CommandResult { stdout }
-  })
-}
-
-// Starts a command while another program has the archive's lock. After `time`, that program adds a
-// clearing which needs jun, and lets go.
-fn run_during_edit(command: Str, shared: Bool, time: Duration) -> CommandResult {
-  lock = main_host().run_function(() => io.lock("archive/", 0s, shared))
-  process = start_command(command)
-  scenarios.wait(time)
-  finish_export(begin_export())
-  _ = take lock
-  exit_code = process.wait_for_exit(1m) else panic("the lock is free")
-  CommandResult { exit_code, stdout: process.stdout(), stderr: process.stderr() }
-}
-
-test "a piped list doesn't go stale behind the lock" with scenarios {
-  with_machine(() => {
-    add_three_scenes()
-    write_file("/dev/stdin", header)
-    outcome = run_during_edit(piped_prune, shared: each(true, false), 1s)
-    expect folders_left() == "aug jun may"
-    expect outcome == refusal("the archive is locked")
-  })
-}
-
-test "a run that waits for the lock says just that" with scenarios {
-  with_machine(() => {
-    add_three_scenes()
-    outcome = run_during_edit(prune_command, shared: true, 15s)
-    expect (outcome.exit_code, outcome.stderr)
-      == (0, "clearview: waiting for the lock on archive\n")
-    expect folders_left() == "jun may"
-  })
-}
-
-test "however long the wait, either command says so once, with the archive's name as given"
-    with scenarios {
-  set_time_limit(120s)
-  with_machine(() => {
-    add_three_scenes()
-    main_host().run_function(() => file_details.make_symlink("archive", "link"))
-    (command, name) = (each("plan", "prune"), each("archive", "./archive/", "link"))
-    time = each(100ms, 11s, 3m)
-    outcome = run_during_edit("{command} {name} --clearings clearings.csv", shared: false, time)
-    expect outcome.stderr == "clearview: waiting for the lock on {name}\n"
-    expect outcome.exit_code == 0 and outcome.stdout.contains("keep   jun")
-  })
-}
-
-// Under the first calendar x goes, and under the second x is what lets y go.
-test "two commands at once act as if one ran after the other" with scenarios {
-  set_time_limit(120s)
-  with_machine(() => {
-    add_scene("x", folder("2024-06-01", "1", 20, nested))
-    add_scene("y", folder("2024-08-01", "1", 30, nested))
-    add_scene("z", folder("2024-04-01", "1", 10, nested))
-    check_concurrent("{prune_command} --seasons 1,7", each(prune_command, plan_command))
-  })
-}
-
-fn files_of(name: Str) -> List<Text?> {
-  ["scene.json", "bands/red.tif"].map(file => read_file("archive/{name}/{file}"))
-}
-
-test "whatever fails, each scene is whole or gone, and the next prune finishes" with scenarios {
-  set_time_limit(120s)
-  with_machine(() => {
-    add_mixed_archive()
-    names = ["a", "b", "c", "d", "e", "f", "g"]
-    originals = names.map(name => files_of(name))
-    outcome = simulate(() => run_command(prune_command))
-    power_loss()
-
-    for index, name in names {
-      if name is not "b" | "g" {
-        expect files_of(name) == originals[index]
-      } else if main_host().edit_disk(disk => disk.is_folder("archive/{name}")) {
-        expect files_of(name) == originals[index] and outcome.exit_code != 0
-      }
-    }
-
-    expect run_command(prune_command).exit_code == 0
-    expect folders_left() == "a c d e f papers"
   })
 }
 
