@@ -3,8 +3,10 @@ import unix { FileControl }
 import server/scenarios {
   CommandResult, main_host, power_loss, read_file, run_command, start_command, write_file,
 }
+import ../samples { folder }
 import ./setup {
-  add_mixed_archive, folders_left, mixed_plan, plan_command, prune_command, with_machine,
+  add_mixed_archive, add_scene, folders_left, mixed_plan, plan_command, prune_command, r7c20,
+  with_machine,
 }
 
 fn files_of(name: Str) -> List<Text?> {
@@ -18,6 +20,32 @@ test "a prune removes what the plan says, and a second one finds nothing to do" 
       == CommandResult { stdout: "{mixed_plan}Removed 2 scenes (472 B).\n" }
     expect folders_left() == "a c d e f papers"
     expect run_command(prune_command).stdout.ends_with("Removed 0 scenes (0 B).\n")
+  })
+}
+
+test "whatever isn't plainly one scene is left alone" with scenarios {
+  with_machine(() => {
+    add_scene("may", folder("2024-05-20", "11", 20, corner: r7c20))
+    add_scene("jun", folder("2024-06-20", "11", 30, corner: r7c20))
+    for name in ["outer", "outer/inner", ".hidden"] {
+      add_scene(name, folder("2024-07-01", "11", 1, corner: r7c20))
+    }
+
+    write_file("archive/notes.txt", "plain")
+    write_file("archive/photos/a.jpg", "x")
+    stdout = """
+      remove jun (2024-06-20, 108 B)
+      keep   may (2024-05-20, 98 B)
+               only view in 2024-05..2024-10: r7c20-21
+      skip   outer: it holds another scene, at inner/scene.json
+      skip   photos: it has no scene.json
+      Plan: keep 1 scene (98 B), hold 0 scenes (0 B), remove 1 scene (108 B), skip 2.
+      Removed 1 scene (108 B).
+
+      """
+
+    expect run_command(prune_command) == CommandResult { stdout }
+    expect folders_left() == ".hidden may notes.txt outer photos"
   })
 }
 

@@ -65,6 +65,31 @@ test "a null grid, files or sha256 is reported as a null date is" with scenarios
   })
 }
 
+test "a picture that's too short or too long counts as missing" with scenarios {
+  with_machine(() => {
+    add_scene("may", folder("2024-05-20", "1100", 20, corner: r7c20))
+    add_scene("jun", folder("2024-06-20", "0110", 25, corner: r7c20))
+    write_file("archive/jun/red.tif", "x".repeat(10))
+    add_scene("aug", folder("2024-08-01", "1100", 5, corner: r7c20))
+    write_file("archive/aug/red.tif", "x".repeat(6))
+    stdout = """
+      remove aug (2024-08-01, 85 B)
+               red.tif has 6 bytes, and should have 5
+      hold   jun (2024-06-20, 90 B)
+               red.tif has 10 bytes, and should have 25
+               if repaired, only view in 2024-05..2024-10: r7c22
+      keep   may (2024-05-20, 100 B)
+               only view in 2024-05..2024-10: r7c20-21
+      Plan: keep 1 scene (100 B), hold 1 scene (90 B), remove 1 scene (85 B), skip 0.
+      Removed 1 scene (85 B).
+
+      """
+
+    expect run_command(prune_command) == CommandResult { stdout }
+    expect folders_left() == "jun may"
+  })
+}
+
 test "a scene with no picture doesn't replace one that has a picture" with scenarios {
   with_machine(() => {
     add_mixed_archive()
