@@ -16,10 +16,12 @@ pub data World {
 }
 
 // Whether its manifest lists only pictures of no bytes, which makes it no scene at all.
-pub fn is_blank(scene: SceneSketch) -> Bool { scene.luck == 8 and scene.extra is not :band }
+pub fn is_blank(scene: SceneSketch) -> Bool {
+  scene.red_band() is :empty and scene.extra is not :band
+}
 
 fn listed_size(scene: SceneSketch) -> Int {
-  if scene.luck == 8 { 0 } else { scene.bytes + 1 }
+  if scene.red_band() is :empty { 0 } else { scene.bytes + 1 }
 }
 
 // The pictures that a scene's manifest describes, by their paths.
@@ -47,13 +49,13 @@ fn checksums_field(scene: SceneSketch) -> Text {
   `,"sha256":{` + "{members.join(",")}}"
 }
 
-// A scene's files, by their paths. With bad luck, the red band is too long, absent or empty.
+// A scene's files, by their paths.
 pub fn files(scene: SceneSketch) -> Map<Text, Text> {
   var contents = bands(scene)
   if scene.sums is :bad_red { contents["bands/red.tif"] = "\0".repeat(listed_size(scene)) }
   if scene.sums is :bad_nir and scene.extra is :band { contents["nir.tif"] = "\0\0\0" }
-  if scene.luck == 6 { contents["bands/red.tif"].add("x") }
-  if scene.luck == 7 { contents.swap_remove("bands/red.tif") }
+  if scene.red_band() is :too_long { contents["bands/red.tif"].add("x") }
+  if scene.red_band() is :absent { contents.swap_remove("bands/red.tif") }
   if scene.extra is :marker { contents["done"] = "" }
 
   listed =
@@ -289,15 +291,15 @@ pub fn World.expected(self, kept: [Size]) -> Expected {
     expect kept.has(index) == (scene.is_complete() and not reasons.is_empty())
 
     var action = "keep  ", details = List<Text>()
-    if scene.luck == 6 {
+    if scene.red_band() is :too_long {
       size = listed_size(scene)
       details.push("bands/red.tif has {size + 1} bytes, and should have {size}")
     }
 
-    if scene.luck == 7 { details.push("bands/red.tif is missing") }
-    if scene.luck == 8 { details.push("bands/red.tif is empty") }
+    if scene.red_band() is :absent { details.push("bands/red.tif is missing") }
+    if scene.red_band() is :empty { details.push("bands/red.tif is empty") }
     if scene.extra is :empty_band { details.push("nir.tif is empty") }
-    if scene.sums is :bad_red and scene.luck is not 6..=8 {
+    if scene.sums is :bad_red and scene.red_band() is :whole {
       details.push("bands/red.tif doesn't match its checksum")
     }
 

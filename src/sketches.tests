@@ -24,9 +24,20 @@ type Nudge = Int where 0 <= it <= 1
 type Row = Int where 0 <= it < 3
 type Column = Int where 0 <= it < 5
 type Bytes = Int where 0 <= it <= 5
-type Luck = Int where 0 <= it < 24  // Only 6, 7 and 8 are bad.
+type Luck = Int where 0 <= it < 24
 type NameChoice = Int where 0 <= it < 3
 pub type CalendarChoice = Int where 0 <= it < 5
+
+// What has become of a scene's red band. If it's empty, it's listed as empty too.
+pub type RedBand = whole | too_long | absent | empty
+
+// Luck is drawn as a number so that most bands are whole. Draws favor the ends of its range.
+table red_band_for(luck: Luck) -> RedBand {
+  6    => :too_long
+  7    => :absent
+  8    => :empty
+  else => :whole
+}
 
 // What a scene has besides its red band. A marker is an empty file that isn't listed.
 pub type Extra = nothing | marker | band | empty_band
@@ -60,8 +71,10 @@ pub fn months(choice: CalendarChoice) -> Str { calendars[choice] }
 
 pub fn SceneSketch.date(self) -> time.Date { day(dates[@when]) }
 
+pub fn SceneSketch.red_band(self) -> RedBand { red_band_for(@luck) }
+
 pub fn SceneSketch.is_complete(self) -> Bool {
-  @luck is not 6..=8
+  @red_band() is :whole
     and @extra is not :empty_band
     and @sums is not :bad_red
     and not (@extra is :band and @sums is :bad_nir)
