@@ -3,8 +3,9 @@ import file_details
 import system { FakeDisk }
 import unix { FileInfo }
 import ./brackets { Clearing }
+import ./fake_archive { add_scene, look }
 import ./report
-import ./samples { cell, day, manifest_text, manifest_with_checksum }
+import ./samples { Folder, cell, checksummed, day, folder, nested }
 import ./seasons
 import ./waiting { Alert, Range, Unknowns }
 
@@ -16,28 +17,43 @@ fn disk_with_list() -> FakeDisk {
 
 with Fs, Disk, FileInfo, FileControl = disk_with_list()
 
-fn add_scene(name: Str, date: Str, grid: Str, picture: Str) {
-  Fs.write_file("archive/{name}/scene.json", manifest_text(date, grid, picture.size))
-  Fs.write_file("archive/{name}/bands/red.tif", picture)
+// Of these, b can go, because a is smaller.
+fn add_a_and_b() {
+  add_scene("a", folder("2024-05-01", "1", 1, nested))
+  add_scene("b", folder("2024-06-01", "1", 5, nested))
 }
 
-// A list of clearings that stays as it is.
-fn list() -> Source { Source.read("clearings.csv") }
+// Saves a scene as a program would, so that a power cut can lose it if it isn't durable.
+fn download(name: Str, files: Folder, durable: Bool) {
+  io.make_folders("archive/{name}/bands", durable: durable)
+  archive = io.Folder.open_to_edit("archive")
+  for path, contents in files { archive.save("{name}/{path}", contents, durable: durable) }
+}
+
+// A prune that has made its plan, and has yet to remove anything.
+data Prune { archive: io.Folder, found: Survey, plan: Plan, list: Source }
+
+// The list's file is only watched for changes. The plan is for the clearings that are given here.
+fn Prune.new(clearings: [Clearing] = [], unknowns: Unknowns = Unknowns {}) -> Prune {
+  archive = io.Folder.open_to_edit("archive")
+  found = survey.survey(archive, seasons.amazon)
+  plan = planner.plan(found.scenes, clearings, unknowns)
+  Prune { archive, found, plan, list: Source.read("clearings.csv") }
+}
+
+fn Prune.finish(self) -> Outcome { carry_out(@archive, @found, @plan, @list) }
 
 // Plans to remove `spare`, for which `cheap` covers the season and `last` brackets the clearing,
 // and `cloudy`, which needs nothing in its place. Returns what stood in the way.
 fn prune_after<E>(interfere: fn() fails E) -> List<Setback> {
-  add_scene("cheap", "2024-05-01", "11", "1")
-  add_scene("spare", "2024-06-01", "11", "12345")
-  add_scene("last", "2024-12-01", "10", "123")
-  add_scene("cloudy", "2024-07-01", "00", "12345")
-  archive = io.Folder.open_to_edit("archive")
-  found = survey.survey(archive, seasons.amazon)
-  plan =
-    planner.plan(found.scenes, [Clearing { name: "x", date: day("2025-01-01"), cell: cell(0) }])
+  add_scene("cheap", folder("2024-05-01", "11", 1, nested))
+  add_scene("spare", folder("2024-06-01", "11", 5, nested))
+  add_scene("last", folder("2024-12-01", "10", 3, nested))
+  add_scene("cloudy", folder("2024-07-01", "00", 5, nested))
+  prune = Prune([Clearing { name: "x", date: day("2025-01-01"), cell: cell(0) }])
 
   interfere()
-  setbacks = carry_out(archive, found, plan, list()).setbacks
+  setbacks = prune.finish().setbacks
   expect not io.exists("archive/cloudy")
   expect io.exists("archive/spare/bands/red.tif") == not setbacks.is_empty()
   setbacks
@@ -88,13 +104,11 @@ test "a scene stays if its manifest or a stand-in's is corrected, whatever the f
 }
 
 // Gives b and c a stand-in, a, whose checksum begins with 6b86. The picture of c is damaged.
-fn survey_with_checksums() -> Survey {
+fn add_checksummed_scenes() {
   for (name, listed, picture) in [("a", "1", "1"), ("b", "123", "123"), ("c", "123", "000")] {
-    Fs.write_file("archive/{name}/scene.json", manifest_with_checksum("2024-06-01", "1", listed))
-    Fs.write_file("archive/{name}/bands/red.tif", picture)
+    files = [(nested, picture)]
+    add_scene(name, folder("2024-06-01", "1", listed: checksummed(listed), files: files))
   }
-
-  survey.survey(io.Folder.open_to_read("archive"), seasons.amazon)
 }
 
 // Those pictures have 1 or 3 bytes, and the manifests have far more.
@@ -103,19 +117,18 @@ fn picture_reads() -> Int {
 }
 
 test "the check before a removal doesn't read a picture again" {
-  found = survey_with_checksums()
+  add_checksummed_scenes()
+  prune = Prune()
   expect picture_reads() == 3
-  archive = io.Folder.open_to_edit("archive")
-  expect carry_out(archive, found, planner.plan(found.scenes, []), list())
-    == Outcome { removed: [1, 2] }
+  expect prune.finish() == Outcome { removed: [1, 2] }
   expect picture_reads() == 3
 }
 
 test "a scene stays if its stand-in's checksum is corrected, whatever the file's time says" {
-  found = survey_with_checksums()
+  add_checksummed_scenes()
+  prune = Prune()
   correct_quietly("archive/a/scene.json", "6b86", "7b86")
-  archive = io.Folder.open_to_edit("archive")
-  expect carry_out(archive, found, planner.plan(found.scenes, []), list())
+  expect prune.finish()
     == Outcome { setbacks: ["b", "c"].map(name => Setback { name, why: :stand_in_changed("a") }) }
 }
 
@@ -127,29 +140,24 @@ test "a scene stays if a program has begun to write to a survivor that replaces 
 }
 
 test "nothing is removed if the list is edited too soon for its times to show it" {
-  add_scene("a", "2024-05-01", "1", "1")
-  add_scene("b", "2024-06-01", "1", "12345")
-  add_scene("c", "2024-07-01", "1", "12345")
-  archive = io.Folder.open_to_edit("archive")
-  found = survey.survey(archive, seasons.amazon)
+  add_a_and_b()
+  add_scene("c", folder("2024-07-01", "1", 5, nested))
+  var prune = Prune()
   io.open_to_write("clearings.csv").write_at(0, "NAME")
-  source = list()
+  prune.list = Source.read("clearings.csv")
   io.open_to_write("clearings.csv").write_at(0, "name")
-  expect source.is_unchanged(compare_text: false)
-  expect carry_out(archive, found, planner.plan(found.scenes, []), source)
-    == Outcome { setbacks: [Setback { name: "b", why: :list_changed }] }
+  expect prune.list.is_unchanged(compare_text: false)
+  expect prune.finish() == Outcome { setbacks: [Setback { name: "b", why: :list_changed }] }
   expect io.list_names("archive") == ["a", "b", "c"]
 }
 
 test "scenes go in the plan's order" {
-  add_scene("a", "2024-05-01", "1", "1")
-  for name in ["b", "c", "d"] { add_scene(name, "2024-06-01", "1", "12345") }
-  archive = io.Folder.open_to_edit("archive")
-  found = survey.survey(archive, seasons.amazon)
-  plan = planner.plan(found.scenes, [])
-  expect plan.removals == [1, 2, 3]
-  expect carry_out(archive, found, Plan { ..plan, removals: [3, 1, 2] }, list())
-    == Outcome { removed: [3, 1, 2] }
+  add_scene("a", folder("2024-05-01", "1", 1, nested))
+  for name in ["b", "c", "d"] { add_scene(name, folder("2024-06-01", "1", 5, nested)) }
+  var prune = Prune()
+  expect prune.plan.removals == [1, 2, 3]
+  prune.plan.removals = [3, 1, 2]
+  expect prune.finish() == Outcome { removed: [3, 1, 2] }
 }
 
 test "a write-protected scene stays whole, even for root" {
@@ -160,13 +168,6 @@ test "a write-protected scene stays whole, even for root" {
   })
 
   expect setbacks is [Setback { name: "spare", why: :failed(io.Error { reason: :denied, .. }) }]
-}
-
-// Prunes with no dated clearings, and returns the scenes that were removed.
-fn prune(unknowns: Unknowns = Unknowns {}) -> List<Size> {
-  archive = io.Folder.open_to_edit("archive")
-  found = survey.survey(archive, seasons.amazon)
-  carry_out(archive, found, planner.plan(found.scenes, [], unknowns), list()).removed
 }
 
 // Who may write to a file or a folder.
@@ -182,8 +183,7 @@ test "whoever prunes, a spare scene goes just when its owner may write to all of
   picture: Writers,
   is_root: Bool,
 ) {
-  add_scene("a", "2024-05-01", "1", "1")
-  add_scene("b", "2024-06-01", "1", "12345")
+  add_a_and_b()
   Fs.write_file("archive/b/bands/previews/red.png", "x")
   files = Fs.files
   paths: [Path; 3] = ["archive/b", "archive/b/bands", "archive/b/bands/previews"]
@@ -192,35 +192,29 @@ test "whoever prunes, a spare scene goes just when its owner may write to all of
   Fs.ignores_modes = is_root
 
   if folders.all(writers => writers is :owner | :all) {
-    expect prune() == [1] and io.list_names("archive") == ["a"]
+    expect Prune().finish().removed == [1] and io.list_names("archive") == ["a"]
   } else {
-    expect prune() == [] and Fs.files == files
+    expect Prune().finish().removed == [] and Fs.files == files
   }
 }
 
 test "a link in a scene is removed, and not what it leads to" {
-  add_scene("a", "2024-05-01", "1", "1")
-  add_scene("b", "2024-06-01", "1", "12345")
+  add_a_and_b()
   file_details.make_symlink("../a", "archive/b/neighbor")
-  expect prune() == [1]
-  expect io.list_names("archive") == ["a"] and io.read_text("archive/a/bands/red.tif") == "1"
+  expect Prune().finish().removed == [1]
+  expect io.list_names("archive") == ["a"] and io.read_text("archive/a/bands/red.tif") == "x"
 }
 
 test "a power cut can't lose both a fresh download and the scene that it replaces" {
-  for (name, picture, is_durable) in [("old", "12345", true), ("new", "1", false)] {
-    io.make_folders("archive/{name}/bands", durable: is_durable)
-    listed = manifest_text("2024-06-01", "1", picture.size)
-    io.save("archive/{name}/scene.json", listed, durable: is_durable)
-    io.save("archive/{name}/bands/red.tif", picture, durable: is_durable)
-  }
-
+  download("old", folder("2024-06-01", "1", 5, nested), durable: true)
+  download("new", folder("2024-06-01", "1", 1, nested), durable: false)
   changes = each(0..20)
   Disk.power_loss_after = changes
-  removed = prune() catch _ { [] }
+  removed = (Prune().finish().removed) catch _ { [] }
   if changes == 19 { expect removed == [1] }  // So no moment was left out.
 
   Disk.restart(each(0..10))
-  left = survey.survey(io.Folder.open_to_read("archive"), seasons.amazon).scenes
+  left = look().scenes
   expect left.any(each_scene => each_scene.is_complete)
   expect left.all(each_scene => each_scene.is_complete or each_scene.name == "new")
 }
@@ -239,64 +233,54 @@ fn each_date_and_unknowns() -> (Str, Unknowns) {
 
 test "a scene stays if one that's nearer to the possible days is lost, whether kept or waiting" {
   (date, unknowns) = each_date_and_unknowns()
-  add_scene("cheap", "2024-07-01", "11", "1")  // This one stands in for the season.
-  add_scene("kept", "2024-07-01", "101", "1")
-  add_scene("spare", date, "1", "12345")
-  add_scene("waiting", "2024-07-01", "1", "123")
-  archive = io.Folder.open_to_edit("archive")
-  found = survey.survey(archive, seasons.amazon)
-  plan = planner.plan(found.scenes, [], unknowns)
-  expect plan.verdicts is [:keep(_), :keep(_), :remove(_), :wait(_)]
+  add_scene("cheap", folder("2024-07-01", "11", 1, nested))  // This one stands in for the season.
+  add_scene("kept", folder("2024-07-01", "101", 1, nested))
+  add_scene("spare", folder(date, "1", 5, nested))
+  add_scene("waiting", folder("2024-07-01", "1", 3, nested))
+  prune = Prune([], unknowns)
+  expect prune.plan.verdicts is [:keep(_), :keep(_), :remove(_), :wait(_)]
 
   name = each("kept", "waiting")
   match each(0..3) {
     0 => io.remove_tree("archive/{name}")
     1 => io.save("archive/{name}/bands/red.tif", "")
     else => {
-      expect carry_out(archive, found, plan, list()) == Outcome { removed: [2] }
+      expect prune.finish() == Outcome { removed: [2] }
       return
     }
   }
 
-  expect carry_out(archive, found, plan, list())
+  expect prune.finish()
     == Outcome { setbacks: [Setback { name: "spare", why: :stand_in_changed(name) }] }
   expect io.exists("archive/spare/bands/red.tif")
 }
 
 test "a power cut can't lose both a fresh download that waits and the scene that it replaces" {
-  for (name, date, picture) in [
-    ("cheap", "2024-05-01", "1"),
-    ("old", "2024-06-01", "123"),
-    ("new", "2024-07-01", "123"),
-  ] {
-    io.make_folders("archive/{name}/bands", durable: name != "new")
-    listed = manifest_text(date, "1", picture.size)
-    io.save("archive/{name}/scene.json", listed, durable: name != "new")
-    io.save("archive/{name}/bands/red.tif", picture, durable: name != "new")
-  }
-
-  expect prune(Unknowns { listed_through: day("2024-07-31") }) == [2]
+  download("cheap", folder("2024-05-01", "1", 1, nested), durable: true)
+  download("old", folder("2024-06-01", "1", 3, nested), durable: true)
+  download("new", folder("2024-07-01", "1", 3, nested), durable: false)
+  expect Prune([], Unknowns { listed_through: day("2024-07-31") }).finish().removed == [2]
   Disk.restart(each(0..10))
-  left = survey.survey(io.Folder.open_to_read("archive"), seasons.amazon).scenes
+  left = look().scenes
   expect left.map(one => "{one.name} {one.is_complete}") == ["cheap true", "new true"]
 }
 
 // Linux may list a name twice if the folder changes meanwhile.
 test "a scene that's listed twice doesn't replace itself" {
-  add_scene("a", "2024-05-01", "1", "1")
+  add_scene("a", folder("2024-05-01", "1", 1, nested))
   listing = io.Folder.open_to_read("archive").list()
   Fs.list_with_stat.answer_next(:ok(listing + listing))
-  expect prune() == []
+  expect Prune().finish().removed == []
   expect io.list_names("archive") == ["a"]
 }
 
 test "what's mounted on a leftover, or inside one, isn't deleted" {
-  add_scene("a", "2024-05-01", "1", "1")
+  add_scene("a", folder("2024-05-01", "1", 1, nested))
   path = each("archive/.clearview-removing-7", "archive/.clearview-removing-7/bands")
   Fs.write_file("{path}/red.tif", "precious")
   Fs.folders[path] = true
   Fs.mount(path)
-  expect prune() == []
+  expect Prune().finish().removed == []
   expect Fs.files.has("{path}/red.tif")
 }
 
@@ -332,34 +316,30 @@ Swapper is FileInfo {
 }
 
 test "a scene that's replaced during the survey isn't judged by its old manifest" {
-  add_scene("a", "2024-05-01", "1", "1")
-  add_scene(".incoming", "2024-05-01", "0", "1")
-  add_scene("b", "2024-06-01", "1", "12345")
-  with FileInfo = Swapper {} { expect prune() == [] }
-  expect io.read_text("archive/a/scene.json") == manifest_text("2024-05-01", "0", 1)
+  add_scene("a", folder("2024-05-01", "1", 1, nested))
+  incoming = folder("2024-05-01", "0", 1, nested)
+  add_scene(".incoming", incoming)
+  add_scene("b", folder("2024-06-01", "1", 5, nested))
+  with FileInfo = Swapper {} { expect Prune().finish().removed == [] }
+  expect io.read_text("archive/a/scene.json") == incoming["scene.json"]
 }
 
 test "a leftover that can't be deleted is reported, and the removals go on" {
   Fs.write_file("archive/.clearview-removing-7/bands/red.tif", "x")
   file_details.chmod("archive/.clearview-removing-7/bands", 0o555)
-  add_scene("a", "2024-05-01", "1", "1")
-  add_scene("b", "2024-06-01", "1", "12345")
-  archive = io.Folder.open_to_edit("archive")
-  found = survey.survey(archive, seasons.amazon)
-  outcome = carry_out(archive, found, planner.plan(found.scenes, []), list())
+  add_a_and_b()
+  outcome = Prune().finish()
   expect outcome.removed == [1]
   expect outcome.setbacks
     is [Setback { name: ".clearview-removing-7", why: :failed(io.Error { reason: :denied, .. }) }]
 }
 
 test "a scene that's partly deleted isn't reported as if it were still there" {
-  add_scene("a", "2024-05-01", "1", "1")
-  add_scene("b", "2024-06-01", "1", "12345")
-  archive = io.Folder.open_to_edit("archive")
-  found = survey.survey(archive, seasons.amazon)
-  leftover = survey.leftover_name(found.inventories[1])
+  add_a_and_b()
+  prune = Prune()
+  leftover = survey.leftover_name(prune.found.inventories[1])
   Fs.denied = ["archive/{leftover}/bands/red.tif"]
-  outcome = carry_out(archive, found, planner.plan(found.scenes, []), list())
+  outcome = prune.finish()
   expect io.list_names("archive") == [leftover, "a"] and outcome.removed == []
   expect outcome.setbacks.map(report.setback_text) == [
     "couldn't finish removing b, and what's left of it may be in {leftover}: "
@@ -368,22 +348,17 @@ test "a scene that's partly deleted isn't reported as if it were still there" {
 }
 
 test "whichever call fails, what's said of a scene is true" {
-  add_scene("a", "2024-05-01", "1", "1")
-  add_scene("b", "2024-06-01", "1", "12345")
-  archive = io.Folder.open_to_edit("archive")
-  found = survey.survey(archive, seasons.amazon)
+  add_a_and_b()
+  prune = Prune()
   files = Fs.files
-  source = list()
   calls = each(0..120)
   Fs.failing_calls = [calls]
-  outcome: Outcome? = carry_out(archive, found, planner.plan(found.scenes, []), source) catch _ {
-    none
-  }
+  outcome: Outcome? = prune.finish() catch _ { none }
 
   if calls == 119 { expect not Fs.failing_calls.is_empty() }  // So no call was left out.
 
   Fs.failing_calls = []
-  leftover = survey.leftover_name(found.inventories[1])
+  leftover = survey.leftover_name(prune.found.inventories[1])
   match outcome {
     none => expect Fs.files == files
     some(Outcome { removed: [1], setbacks: [] }) => expect io.list_names("archive") == ["a"]

@@ -56,14 +56,8 @@ pub fn with_sums(listed: Str, sums: [(Str, Str)]) -> Text {
   "{listed},\"sha256\":\{{members}}"
 }
 
-// The manifest of a scene whose only listed file is bands/red.tif.
-pub fn manifest_text(date: Str, grid: Str, bytes: Int) -> Text {
-  place = `"row":0,"column":0`
-  "\{\"date\":\"{date}\",{place},\"grid\":[\"{grid}\"],\"files\":\{\"bands/red.tif\":{bytes}}}"
-}
-
-// The same, with the size and the checksum of a picture.
-pub fn manifest_with_checksum(date: Str, grid: Str, picture: [u8]) -> Text {
-  field = `,"sha256":{"bands/red.tif":"` + codec.hex(sha256.sha256(picture)) + `"}}`
-  manifest_text(date, grid, picture.size).trim_suffix("}") + field
+// The manifest from "files" on, for a nested picture with the size and checksum of this one.
+pub fn checksummed(picture: [u8]) -> Text {
+  sum = codec.hex(sha256.sha256(picture))
+  with_sums("\"files\":\{\"{nested}\":{picture.size}}", [(nested, sum)])
 }

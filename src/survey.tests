@@ -1,30 +1,26 @@
 import file_details
 import system { FakeDisk }
 import unix { FileIdentity }
-import ./samples { cell, manifest_text, manifest_with_checksum }
+import ./fake_archive { add_scene, look }
+import ./samples { cell, checksummed, folder, nested }
 
 with Fs, Disk, FileInfo, FileControl = FakeDisk.new()
 
-fn add_scene(name: Str, picture: Str? = "12345") {
-  Fs.write_file("archive/{name}/scene.json", manifest_text("2024-06-01", "01", 5))
-  if picture is some(bytes) { Fs.write_file("archive/{name}/bands/red.tif", bytes) }
-}
-
-fn look() -> Survey { survey(io.Folder.open_to_read("archive"), seasons.amazon) }
+const sound = folder("2024-06-01", "01", 5, nested)
 
 test "a scene's size includes the files that it doesn't list" {
-  add_scene("a")
+  add_scene("a", sound)
   Fs.write_file("archive/a/notes.txt", "abc")
   [found] = look().scenes else panic("there's one scene")
   expect found.name == "a" and found.is_complete and found.clear == [cell(1)]
-  expect found.bytes == manifest_text("2024-06-01", "01", 5).size + 5 + 3
+  expect found.bytes == sound["scene.json"].size + 5 + 3
 }
 
 test "a file that's absent, cut short, too long or a link makes a scene incomplete" {
-  add_scene("a", none)
-  add_scene("b", "123")
-  add_scene("c", "123456")
-  add_scene("d", none)
+  add_scene("a", folder("2024-06-01", "01", 5, nested, files: []))
+  add_scene("b", folder("2024-06-01", "01", 5, nested, files: [(nested, "123")]))
+  add_scene("c", folder("2024-06-01", "01", 5, nested, files: [(nested, "123456")]))
+  add_scene("d", folder("2024-06-01", "01", 5, nested, files: []))
   io.make_folders("archive/d/bands")
   file_details.make_symlink("xxxxx", "archive/d/bands/red.tif")
   found = look()
@@ -41,16 +37,15 @@ const path_parts: [Str; 7] = ["", ".", "..", "...", "bands", "link", "red.tif"]
 
 // There's a red.tif of the right size wherever one of these paths could lead.
 test "however a path is spelled, only a regular file in the scene's own folder counts" {
-  for folder in ["archive", "archive/.b", "archive/a", "archive/a/bands"] {
-    Fs.write_file("{folder}/red.tif", "12345")
+  for place in ["archive", "archive/.b", "archive/a", "archive/a/bands"] {
+    Fs.write_file("{place}/red.tif", "12345")
   }
 
   file_details.make_symlink("../.b", "archive/a/link")
   parts = List.filled_by(each(1..=3), _ => each(path_parts))
   path = parts.join("/")
   if path.starts_with("./") { return }  // The next line adds that.
-  listed = manifest_text("2024-06-01", "1", 5).replace("bands/red.tif", each(path, "./{path}"))
-  Fs.write_file("archive/a/scene.json", listed)
+  add_scene("a", folder("2024-06-01", "1", 5, each(path, "./{path}"), files: []))
 
   found = look()
   if parts.any(part => part is "" | "." | "..") {
@@ -70,7 +65,7 @@ test "however a path is spelled, only a regular file in the scene's own folder c
 test "with a checksum, a scene counts just when every byte of its picture is right" {
   size = (1 << each(1..=19)) + each(-1, 0, 1)
   var picture = List.filled_by(size, at => u8(at % 251))
-  Fs.write_file("archive/a/scene.json", manifest_with_checksum("2024-06-01", "1", picture))
+  add_scene("a", folder("2024-06-01", "1", listed: checksummed(picture), files: []))
   damaged: Int? = each(none, 0, size / 2, size - 1)
   if damaged is some(at) { picture[at] ^= 1 }
   Fs.write_file("archive/a/bands/red.tif", picture)
@@ -79,8 +74,8 @@ test "with a checksum, a scene counts just when every byte of its picture is rig
 
 test "whichever call fails, a sound picture isn't taken for a damaged one" {
   picture = "x".repeat(200_000)
-  Fs.write_file("archive/a/scene.json", manifest_with_checksum("2024-06-01", "1", picture))
-  Fs.write_file("archive/a/bands/red.tif", picture)
+  files = [(nested, picture[..])]
+  add_scene("a", folder("2024-06-01", "1", listed: checksummed(picture), files: files))
   calls = each(0..60)
   Fs.failing_calls = [calls]
   found = look() catch _ { return }
@@ -91,22 +86,21 @@ test "whichever call fails, a sound picture isn't taken for a damaged one" {
 }
 
 test "a picture isn't read if it has no checksum, or has the wrong size" {
-  add_scene("a")
-  add_scene("b", "123456")
-  Fs.write_file("archive/b/scene.json", manifest_with_checksum("2024-06-01", "1", "12345"))
+  add_scene("a", sound)
+  add_scene("b", folder("2024-06-01", "1", 6, nested, listed: checksummed("12345")))
   for name in ["a", "b"] { file_details.chmod("archive/{name}/bands/red.tif", 0o200) }
   expect look().inventories.map(inventory => inventory.flaws)
     == [[], [:wrong_size("bands/red.tif", 6, 5)]]
 }
 
 test "whatever isn't plainly one scene is skipped, and the rest are still read" {
-  for name in ["a", "b", "b/inner", "c", "d", ".hidden"] { add_scene(name) }
+  for name in ["a", "b", "b/inner", "c", "d", ".hidden"] { add_scene(name, sound) }
   Fs.write_file("archive/c/scene.json", "\{")
   Fs.denied = ["archive/d/scene.json"]
   Fs.write_file("archive/e/picture.tif", "")
   file_details.make_symlink("a", "archive/f")
-  add_scene("g")
-  add_scene("h")
+  add_scene("g", sound)
+  add_scene("h", sound)
   for path in ["archive/g", "archive/h/bands"] {
     Fs.folders[path] = true
     Fs.mount(path)
@@ -129,18 +123,16 @@ test "whatever isn't plainly one scene is skipped, and the rest are still read" 
 
 test "a scene's folder is read all the way down" {
   deep = ".a/b/c/d/e/f"
-  listed = manifest_text("2024-06-01", "01", 5).replace("bands", deep)
-  Fs.write_file("archive/a/scene.json", listed)
-  Fs.write_file("archive/a/{deep}/red.tif", "12345")
+  add_scene("a", folder("2024-06-01", "01", 5, "{deep}/red.tif"))
   expect look().scenes is [Scene { is_complete: true, .. }]
-  add_scene("a/{deep}")
+  add_scene("a/{deep}", sound)
   expect look().skipped.map(skipped => skipped.why) == [:holds_another_scene("{deep}/scene.json")]
 }
 
 test "only a folder with just the right name is a leftover" {
   names = ["7", "clearview-removing-7", ".7", ".clearview-removing-", ".clearview-removing-7.bak"]
-  for name in names { add_scene(name) }
-  add_scene(".clearview-removing-7")
+  for name in names { add_scene(name, sound) }
+  add_scene(".clearview-removing-7", sound)
   Fs.write_file("archive/.clearview-removing-8", "")
   file_details.make_symlink("7", "archive/.clearview-removing-9")
   found = look()
@@ -149,7 +141,7 @@ test "only a folder with just the right name is a leftover" {
 }
 
 test "a scene is skipped while one of its files is open for writing" {
-  add_scene("a")
+  add_scene("a", sound)
   file = io.open_to_write("archive/a/bands/red.tif")
   expect look().skipped is [Skipped { why: :being_written("bands/red.tif"), .. }]
   _ = take file
@@ -158,7 +150,7 @@ test "a scene is skipped while one of its files is open for writing" {
 
 // It could be a second name for another scene, which would then be removed as its duplicate.
 test "a bind mount from the same disk is skipped" {
-  add_scene("a")
+  add_scene("a", sound)
   for mount in [1, 2] {
     FileInfo.id_of.answer_next(:ok(FileIdentity { mount, created: none }))
   }
@@ -168,12 +160,13 @@ test "a bind mount from the same disk is skipped" {
 
 // It's the time limit that this tests. Searching the listing for each file takes minutes.
 test "a scene may be cut into a great many tiles" {
-  add_scene("a")
+  add_scene("a", sound)
   archive = io.Folder.open_to_read("archive")
   stat = archive.stat("a/bands/red.tif") else panic("that was just written")
   entries = List.filled_by(200_000, number => io.Entry { name: "tiles/{number}.png", stat })
   files = entries.map(entry => "\"{entry.name}\":5").join(",")
-  listed = manifest.parse(manifest_text("2024-06-01", "1", 5).replace(`"bands/red.tif":5`, files))
+  tiled = folder("2024-06-01", "1", listed: "\"files\":\{{files}}")
+  listed = manifest.parse(tiled["scene.json"])
   (scene, _) = describe(archive.list()[0], listed, entries, Map(), seasons.amazon)
   expect scene.is_complete and scene.bytes == 1_000_000
 }
