@@ -1,9 +1,10 @@
 #!/usr/bin/env python3
 """Changes the list of clearings on a real disk, while a prune is waiting to print its plan."""
-import json
 import os
 import socket
 import subprocess
+
+from scenes import make_scene
 
 COMMAND = [os.environ["PROGRAM"], "prune", "archive", "--clearings", "list.csv"]
 CHANGES = [
@@ -33,14 +34,8 @@ def prune_after(change):
         return prune.wait(), last_line, prune.stderr.read()
 
 
-for name, size in [("small", 10), ("large", 20)]:
-    os.makedirs(f"archive/{name}")
-    with open(f"archive/{name}/red.tif", "w") as out:
-        out.truncate(size)
-    with open(f"archive/{name}/scene.json", "w") as out:
-        place = {"date": "2024-06-01", "row": 0, "column": 0, "grid": ["1"]}
-        json.dump({**place, "files": {"red.tif": size}}, out)
-
+make_scene("small", "2024-06-01", ["1"], {"red.tif": 10})
+make_scene("large", "2024-06-01", ["1"], {"red.tif": 20})
 for number in range(500):  # These are skipped, and make the plan long.
     os.mkdir(f"archive/{number:0250}")
 

@@ -1,14 +1,7 @@
 #!/bin/sh
 # Tests that a scene with anything immutable in it stays whole. The fake disk has no such files.
 set -eu
-
-# scene NAME BYTES
-scene() {
-  mkdir -p "archive/$1/bands"
-  truncate -s "$2" "archive/$1/bands/red.tif"
-  printf '{"date":"2024-06-01","row":0,"column":0,"grid":["1"],"files":{"bands/red.tif":%s}}' "$2" \
-    > "archive/$1/scene.json"
-}
+. "$(dirname "$0")/scenes.sh"
 
 echo name,date,row,column > clearings.csv
 if ! { chattr +i clearings.csv && chattr -i clearings.csv; } 2> /dev/null; then
@@ -19,8 +12,8 @@ fi
 thaw() { find archive \( -type f -o -type d \) -exec chattr -i {} +; }
 trap thaw EXIT
 
-scene small 1000
-scene large 2000
+scene small 2024-06-01 1 1000 bands/red.tif
+scene large 2024-06-01 1 2000 bands/red.tif
 mkdir archive/large/empty
 echo unlisted > archive/large/notes.txt
 chmod a-w archive/large/notes.txt

@@ -7,7 +7,6 @@ The number of scenes is the optional argument. The pictures are sparse files, so
 """
 import collections
 import datetime
-import json
 import os
 import random
 import shutil
@@ -15,6 +14,8 @@ import signal
 import subprocess
 import sys
 import time
+
+from scenes import make_scene
 
 COUNT = int(sys.argv[1]) if len(sys.argv) > 1 else 3000
 SIDE, STEP = 32, 28  # Neighboring footprints overlap by four cells.
@@ -41,20 +42,16 @@ def cloudy_grid():
     return rows
 
 
-def make_scene(name, footprint, date):
+def make_cloudy_scene(name, footprint, date):
     """Returns the scene, with a bit mask of the visible columns for each row of the map."""
     top, left = corner(footprint)
     grid = cloudy_grid()
     files = {band: rng.randrange(100_000_000, 300_000_000) for band in ["red.tif", "nir.tif"]}
     marks = [format(row, f"0{SIDE}b")[::-1] for row in grid]
-    os.makedirs(f"archive/{name}")
-    with open(f"archive/{name}/scene.json", "w") as out:
-        json.dump({"date": str(date), "row": top, "column": left, "grid": marks, "files": files}, out)
-
+    make_scene(name, date, marks, files, corner=(top, left))
     is_complete = rng.random() > 0.05
-    for band in files if is_complete else ["red.tif"]:
-        with open(f"archive/{name}/{band}", "w") as out:
-            out.truncate(files[band])
+    if not is_complete:
+        os.remove(f"archive/{name}/nir.tif")
     rows = {top + down: row << left for down, row in enumerate(grid)}
     return Scene(date, rows, sorted(os.listdir(f"archive/{name}")), is_complete)
 
@@ -105,7 +102,7 @@ scenes, clearings = {}, []
 for number in range(COUNT):
     footprint, visit = divmod(number, PER_FOOTPRINT)
     name = f"tile{footprint}-{day(visit * 5)}"
-    scenes[name] = make_scene(name, footprint, day(visit * 5))
+    scenes[name] = make_cloudy_scene(name, footprint, day(visit * 5))
     if visit % 20 == 0:
         top, left = corner(footprint)
         date = day(rng.randrange(PER_FOOTPRINT * 5))
@@ -153,7 +150,7 @@ assert len(staying) < COUNT / 2
 # The same clearings, each known only to within 90 days, in a list that has reached day 1200.
 shutil.rmtree("archive")
 for number, (name, scene) in enumerate(scenes.items()):
-    scenes[name] = make_scene(name, number // PER_FOOTPRINT, scene.date)
+    scenes[name] = make_cloudy_scene(name, number // PER_FOOTPRINT, scene.date)
 with open("clearings.csv", "w") as out:
     out.write("name,date,row,column\n")
     for at, (first, row, column) in enumerate(clearings):

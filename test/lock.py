@@ -1,10 +1,11 @@
 #!/usr/bin/env python3
 """Gives each kind of list to a run on a real disk, while an edit holds the archive's lock."""
 import fcntl
-import json
 import os
 import subprocess
 import time
+
+from scenes import make_scene
 
 HEADER = "name,date,row,column\n"
 
@@ -24,13 +25,8 @@ def finish(process):
     return process.returncode, out, err
 
 
-for name, date, size in [("may", "2024-05-20", 10), ("jun", "2024-06-20", 20)]:
-    os.makedirs(f"archive/{name}")
-    with open(f"archive/{name}/red.tif", "w") as out:
-        out.truncate(size)
-    with open(f"archive/{name}/scene.json", "w") as out:
-        json.dump({"date": date, "row": 0, "column": 0, "grid": ["1"], "files": {"red.tif": size}}, out)
-
+make_scene("may", "2024-05-20", ["1"], {"red.tif": 10})
+make_scene("jun", "2024-06-20", ["1"], {"red.tif": 20})
 with open("list.csv", "w") as out:
     out.write(HEADER)
 os.symlink("list.csv", "link.csv")

@@ -1,14 +1,10 @@
 #!/bin/sh
 # Names a list of clearings in each way that a shell can, while an export has it open on a real disk.
 set -eu
+. "$(dirname "$0")/scenes.sh"
 
-for scene in small:10 large:20; do
-  name=${scene%:*} bytes=${scene#*:}
-  mkdir -p "archive/$name"
-  truncate -s "$bytes" "archive/$name/red.tif"
-  printf '{"date":"2024-06-01","row":0,"column":0,"grid":["1"],"files":{"red.tif":%s}}' "$bytes" \
-    > "archive/$name/scene.json"
-done
+scene small 2024-06-01 1 10
+scene large 2024-06-01 1 20
 
 exports=$(printf 'S\343o F\351lix')
 mkdir "$exports"

@@ -4,11 +4,12 @@
 The size of a picture is the optional argument. They're sparse files, so they take no space.
 """
 import hashlib
-import json
 import os
 import resource
 import subprocess
 import sys
+
+from scenes import make_scene
 
 SIZE = int(sys.argv[1]) if len(sys.argv) > 1 else 500_000_000
 COMMAND = [os.environ["PROGRAM"], "prune", "archive", "--clearings", "clearings.csv"]
@@ -23,14 +24,11 @@ def checksum(ending):
     return digest.hexdigest()
 
 
-def make_scene(name, ending, sums):
-    os.makedirs(f"archive/{name}")
-    with open(f"archive/{name}/red.tif", "wb") as out:
+def make_scene_ending_in(name, ending, sums):
+    make_scene(name, "2024-06-01", ["1"], {"red.tif": SIZE + len(ending)}, sha256=sums)
+    with open(f"archive/{name}/red.tif", "r+b") as out:
         out.seek(SIZE)
         out.write(ending)
-    with open(f"archive/{name}/scene.json", "w") as out:
-        place = {"date": "2024-06-01", "row": 0, "column": 0, "grid": ["1"]}
-        json.dump({**place, "files": {"red.tif": SIZE + len(ending)}, "sha256": sums}, out)
 
 
 def bytes_read():
@@ -40,9 +38,9 @@ def bytes_read():
 
 
 sums = {"red.tif": checksum(b"end")}
-make_scene("abandoned", b"\0\0\0", sums)
-make_scene("good", b"end", sums)
-make_scene("unchecked", b"long" * 100, {})
+make_scene_ending_in("abandoned", b"\0\0\0", sums)
+make_scene_ending_in("good", b"end", sums)
+make_scene_ending_in("unchecked", b"long" * 100, {})
 with open("clearings.csv", "w") as out:
     out.write("name,date,row,column\n")
 

@@ -1,6 +1,7 @@
 #!/bin/sh
 # Tests the output and exit codes of the built program, $PROGRAM. It runs in an empty folder.
 set -eu
+. "$(dirname "$0")/scenes.sh"
 
 # Runs a command, saves what it prints in the files out and err, and checks its exit code.
 expect_exit() {
@@ -16,14 +17,6 @@ expect_exit() {
 
 expect_text() {
   grep -qF -- "$2" "$1" || { echo "expected '$2' in $1, but got: $(cat "$1")"; exit 1; }
-}
-
-# scene NAME DATE GRID BYTES
-scene() {
-  mkdir -p "archive/$1"
-  truncate -s "$4" "archive/$1/red.tif"
-  printf '{"date":"%s","row":0,"column":0,"grid":["%s"],"files":{"red.tif":%s}}' "$2" "$3" "$4" \
-    > "archive/$1/scene.json"
 }
 
 echo name,date,row,column > clearings.csv
