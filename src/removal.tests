@@ -43,11 +43,11 @@ fn Prune.new(clearings: [Clearing] = [], unknowns: Unknowns = Unknowns {}) -> Pr
 
 fn Prune.finish(self) -> Outcome { carry_out(@archive, @found, @plan, @list) }
 
-// Plans to remove `spare`, for which `cheap` covers the season and `last` brackets the clearing,
+// Plans to remove `surplus`, for which `cheap` covers the season and `last` brackets the clearing,
 // and `cloudy`, which needs nothing in its place. Returns what stood in the way.
 fn prune_after<E>(interfere: fn() fails E) -> List<Setback> {
   add_scene("cheap", folder("2024-05-01", "11", 1, nested))
-  add_scene("spare", folder("2024-06-01", "11", 5, nested))
+  add_scene("surplus", folder("2024-06-01", "11", 5, nested))
   add_scene("last", folder("2024-12-01", "10", 3, nested))
   add_scene("cloudy", folder("2024-07-01", "00", 5, nested))
   prune = Prune([Clearing { name: "x", date: day("2025-01-01"), cell: cell(0) }])
@@ -55,7 +55,7 @@ fn prune_after<E>(interfere: fn() fails E) -> List<Setback> {
   interfere()
   setbacks = prune.finish().setbacks
   expect not io.exists("archive/cloudy")
-  expect io.exists("archive/spare/bands/red.tif") == not setbacks.is_empty()
+  expect io.exists("archive/surplus/bands/red.tif") == not setbacks.is_empty()
   setbacks
 }
 
@@ -73,19 +73,19 @@ test "a scene stays if a survivor that replaces it is lost or damaged" {
     else => io.save("archive/{name}/scene.json", io.read("archive/cloudy/scene.json"))
   })
 
-  expect setbacks == [Setback { name: "spare", why: :stand_in_changed(name) }]
+  expect setbacks == [Setback { name: "surplus", why: :stand_in_changed(name) }]
 }
 
 test "a scene stays if it has changed" {
   path = each("scene.json", "bands/nir.tif")
-  expect prune_after(() => Fs.write_file("archive/spare/{path}", "new"))
-    == [Setback { name: "spare", why: :changed }]
+  expect prune_after(() => Fs.write_file("archive/surplus/{path}", "new"))
+    == [Setback { name: "surplus", why: :changed }]
 }
 
 test "a scene stays if a program has begun to write to it" {
   var files = List<io.File>()
-  expect prune_after(() => files.push(io.open_to_write("archive/spare/bands/red.tif")))
-    == [Setback { name: "spare", why: :being_written("spare/bands/red.tif") }]
+  expect prune_after(() => files.push(io.open_to_write("archive/surplus/bands/red.tif")))
+    == [Setback { name: "surplus", why: :being_written("surplus/bands/red.tif") }]
 }
 
 // A corrected grid or date has the size of the old one, and `cp -p` or `tar` may put the time back.
@@ -97,10 +97,10 @@ fn correct_quietly(path: Path, from: Str, to: Str) {
 }
 
 test "a scene stays if its manifest or a stand-in's is corrected, whatever the file's time says" {
-  (name, why) = each(("cheap", Obstacle.stand_in_changed("cheap")), ("spare", Obstacle.changed))
+  (name, why) = each(("cheap", Obstacle.stand_in_changed("cheap")), ("surplus", Obstacle.changed))
   (from, to) = each((`"11"`, `"10"`), ("2024", "2023"), (`"row":0`, `"row":1`), ("red", "nir"))
   expect prune_after(() => correct_quietly("archive/{name}/scene.json", from, to))
-    == [Setback { name: "spare", why }]
+    == [Setback { name: "surplus", why }]
 }
 
 // Gives b and c a stand-in, a, whose checksum begins with 6b86. The picture of c is damaged.
@@ -136,7 +136,7 @@ test "a scene stays if a program has begun to write to a survivor that replaces 
   path = each("cheap/bands/red.tif", "last/scene.json")
   var files = List<io.File>()
   expect prune_after(() => files.push(io.Folder.open_to_edit("archive").open_to_write(path)))
-    == [Setback { name: "spare", why: :being_written(path) }]
+    == [Setback { name: "surplus", why: :being_written(path) }]
 }
 
 test "nothing is removed if the list is edited too soon for its times to show it" {
@@ -164,10 +164,10 @@ test "a write-protected scene stays whole, even for root" {
   is_top = each(true, false)
   Fs.ignores_modes = each(false, true)
   setbacks = prune_after(() => {
-    file_details.chmod(if is_top { "archive/spare" } else { "archive/spare/bands" }, 0o555)
+    file_details.chmod(if is_top { "archive/surplus" } else { "archive/surplus/bands" }, 0o555)
   })
 
-  expect setbacks is [Setback { name: "spare", why: :failed(io.Error { reason: :denied, .. }) }]
+  expect setbacks is [Setback { name: "surplus", why: :failed(io.Error { reason: :denied, .. }) }]
 }
 
 // Who may write to a file or a folder.
@@ -178,7 +178,7 @@ table Writers | bits: u8 {
   nobody      | 0
 }
 
-test "whoever prunes, a spare scene goes just when its owner may write to all of its folders" (
+test "whoever prunes, a scene goes just when its owner may write to all of its folders" (
   folders: [Writers; 3],
   picture: Writers,
   is_root: Bool,
@@ -235,7 +235,7 @@ test "a scene stays if one that's nearer to the possible days is lost, whether k
   (date, unknowns) = each_date_and_unknowns()
   add_scene("cheap", folder("2024-07-01", "11", 1, nested))  // This one stands in for the season.
   add_scene("kept", folder("2024-07-01", "101", 1, nested))
-  add_scene("spare", folder(date, "1", 5, nested))
+  add_scene("surplus", folder(date, "1", 5, nested))
   add_scene("waiting", folder("2024-07-01", "1", 3, nested))
   prune = Prune([], unknowns)
   expect prune.plan.verdicts is [:keep(_), :keep(_), :remove(_), :wait(_)]
@@ -251,8 +251,8 @@ test "a scene stays if one that's nearer to the possible days is lost, whether k
   }
 
   expect prune.finish()
-    == Outcome { setbacks: [Setback { name: "spare", why: :stand_in_changed(name) }] }
-  expect io.exists("archive/spare/bands/red.tif")
+    == Outcome { setbacks: [Setback { name: "surplus", why: :stand_in_changed(name) }] }
+  expect io.exists("archive/surplus/bands/red.tif")
 }
 
 test "a power cut can't lose both a fresh download that waits and the scene that it replaces" {

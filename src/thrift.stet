@@ -73,7 +73,7 @@ fn Cover.fill(edit self) {
 }
 
 // Unpicks as many of these picks as the rest can do without, largest first, and returns those.
-fn Cover.drop_spare(edit self, picks: [Size]) -> List<Size> {
+fn Cover.drop_redundant(edit self, picks: [Size]) -> List<Size> {
   var dropped = List<Size>()
   for at in picks.sorted_by(at => -@candidates[at].bytes) {
     if not @candidates[at].is_pinned and @candidates[at].cells.all(cell => @views[cell].count > 1) {
@@ -85,7 +85,7 @@ fn Cover.drop_spare(edit self, picks: [Size]) -> List<Size> {
   dropped
 }
 
-// Picks a candidate if the picks that it makes spare are larger, or as large and more numerous.
+// Picks a candidate if the picks that it makes redundant are larger, or as large and more numerous.
 fn Cover.try_exchange(edit self, at: Size) -> Bool {
   var rivals = List<Size>()
   for cell in @candidates[at].cells {
@@ -93,7 +93,7 @@ fn Cover.try_exchange(edit self, at: Size) -> Bool {
   }
 
   @set_picked(at, true)
-  dropped = @drop_spare(rivals)
+  dropped = @drop_redundant(rivals)
   freed = dropped.sum(rival => i128(@candidates[rival].bytes))
   if (freed, dropped.size) > (i128(@candidates[at].bytes), 1) { return true }
 
@@ -107,7 +107,7 @@ fn Cover.improve(edit self) {
   var has_improved = true
   while has_improved {
     has_improved = false
-    _ = @drop_spare(positions(@candidates).filter(at => @candidates[at].is_picked))
+    _ = @drop_redundant(positions(@candidates).filter(at => @candidates[at].is_picked))
     for at in 0..@candidates.size {
       if not @candidates[at].is_picked and @try_exchange(at) { has_improved = true }
     }
