@@ -6,5 +6,5 @@ limits src/main.stet
   // may be anywhere, and it takes that file's own name to ask whether it's being written.
   may read anything
   may edit $1
-  only src/clearings, src/main, src/removal, src/survey may use files
-  only src/clearings may use system.any_path
+  only src/list_file, src/main, src/removal, src/survey may use files
+  only src/list_file may use system.any_path

@@ -5,7 +5,8 @@ import io
 import printf
 import system
 import time
-import ./clearings { Source }
+import ./clearings
+import ./list_file { ListFile }
 import ./planner { Plan }
 import ./quota { Quota }
 import ./removal
@@ -48,7 +49,7 @@ spec fn was_announced(
   options: Options,
   found: Survey,
   plan: Plan,
-  list: Source,
+  list: ListFile,
 ) -> Bool {
   (any survey.survey(folder, calendar) returned surveyed {
     folder == archive and calendar == options.seasons and surveyed == found
@@ -80,7 +81,7 @@ claim before removal.carry_out(archive, found, plan, list) {
       and (any io.Folder.open_to_edit(path) returned opened {
         path == named.path() and opened == archive
       })
-      and Source.read(options.clearings.path()) returned list
+      and ListFile.read(options.clearings.path()) returned list
       and was_announced(archive, options, found, plan, list)
   }
 }
@@ -99,12 +100,12 @@ fn complain(exit_code: u8, message: Str) -> u8 {
 }
 
 // Surveys the archive, and prints the plan for it.
-fn announce(archive: io.Folder, options: Options) -> (Survey, Plan, Source) {
+fn announce(archive: io.Folder, options: Options) -> (Survey, Plan, ListFile) {
   claim if succeeds {
     was_announced(archive, options, result.0, result.1, result.2)
   }
 
-  list = Source.read(options.clearings.path())
+  list = ListFile.read(options.clearings.path())
   listed = clearings.parse(list.text) catch e { fail Refusal { message: "{list.path}: {e}" } }
   found = survey.survey(archive, options.seasons)
   unknowns = Unknowns { alerts: listed.alerts, listed_through: options.listed_through }
@@ -203,7 +204,7 @@ fn main() -> u8 {
   run(command) catch e {
     match e {
       Refusal(refusal) => complain(refused, refusal.message)
-      clearings.BeingWritten(_) => complain(refused, "the list of clearings is being written")
+      list_file.BeingWritten(_) => complain(refused, "the list of clearings is being written")
       io.Error(cause) => complain(refused, cause.unquoted())
     }
   }

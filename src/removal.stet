@@ -5,7 +5,7 @@ import io
 import json
 import system
 import unix { FileControl, FileInfo }
-import ./clearings { Source }
+import ./list_file { ListFile }
 import ./planner { Plan }
 import ./scenes { Scene }
 import ./survey { Skip, Survey }
@@ -162,13 +162,13 @@ fn remove_scene(
   found: Survey,
   index: Size,
   stand_ins: [Size],
-  list: Source,
+  list: ListFile,
   is_first: Bool,
 ) {
   // A scene leaves the archive by a rename to a name that the next run knows for a leftover.
   claim before io.Folder.rename_new(_, _, hidden) { survey.has_leftover_form(hidden) }
   claim if succeeds { was_removed(found, index) }
-  claim (fails Obstacle.list_changed) == Source.is_unchanged returned false
+  claim (fails Obstacle.list_changed) == ListFile.is_unchanged returned false
 
   check_removable(archive, found, index, stand_ins)
 
@@ -211,7 +211,7 @@ spec fn is_redundant(archive: io.Folder, found: Survey, scene: Scene) -> Bool {
 }
 
 // One scene's trouble doesn't stop the others, but a change to the list of clearings does.
-pub fn carry_out(archive: io.Folder, found: Survey, plan: Plan, list: Source) -> Outcome {
+pub fn carry_out(archive: io.Folder, found: Survey, plan: Plan, list: ListFile) -> Outcome {
   proved require plan.is_safe_for(found.scenes), plan.lists_its_removals()
 
   // The folder that's taken out never has the last view of a cell in its season.
@@ -261,15 +261,15 @@ pub fn carry_out(archive: io.Folder, found: Survey, plan: Plan, list: Source) ->
 
   // Since that check, the list of clearings has been found unchanged. It was never found otherwise.
   claim before io.Folder.rename_new {
-    after check_removable returned _ { Source.is_unchanged(list) returned true }
+    after check_removable returned _ { ListFile.is_unchanged(list) returned true }
   }
 
-  claim before io.Folder.rename_new { Source.is_unchanged never returned false }
+  claim before io.Folder.rename_new { ListFile.is_unchanged never returned false }
 
   // A changed list is reported once, and only if it was found to have changed.
   claim if succeeds {
     result.setbacks.count(setback => setback.why is :list_changed)
-      == if Source.is_unchanged returned false { 1 } else { 0 }
+      == if ListFile.is_unchanged returned false { 1 } else { 0 }
   }
 
   // Those checks read no picture.
@@ -323,7 +323,7 @@ pub fn carry_out(archive: io.Folder, found: Survey, plan: Plan, list: Source) ->
     }
 
     // The loop ends as soon as the list is found to have changed.
-    invariant Source.is_unchanged never returned false
+    invariant ListFile.is_unchanged never returned false
     invariant outcome.setbacks.count(setback => setback.why is :list_changed) == 0
 
     // Each removal so far has been accounted for.

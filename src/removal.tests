@@ -31,14 +31,14 @@ fn download(name: Str, files: Folder, durable: Bool) {
 }
 
 // A prune that has made its plan, and has yet to remove anything.
-data Prune { archive: io.Folder, found: Survey, plan: Plan, list: Source }
+data Prune { archive: io.Folder, found: Survey, plan: Plan, list: ListFile }
 
 // The list's file is only watched for changes. The plan is for the clearings that are given here.
 fn Prune.new(clearings: [Clearing] = [], unknowns: Unknowns = Unknowns {}) -> Prune {
   archive = io.Folder.open_to_edit("archive")
   found = survey.survey(archive, seasons.amazon)
   plan = planner.plan(found.scenes, clearings, unknowns)
-  Prune { archive, found, plan, list: Source.read("clearings.csv") }
+  Prune { archive, found, plan, list: ListFile.read("clearings.csv") }
 }
 
 fn Prune.finish(self) -> Outcome { carry_out(@archive, @found, @plan, @list) }
@@ -144,7 +144,7 @@ test "nothing is removed if the list is edited too soon for its times to show it
   add_scene("c", folder("2024-07-01", "1", 5, nested))
   var prune = Prune()
   io.open_to_write("clearings.csv").write_at(0, "NAME")
-  prune.list = Source.read("clearings.csv")
+  prune.list = ListFile.read("clearings.csv")
   io.open_to_write("clearings.csv").write_at(0, "name")
   expect prune.list.is_unchanged(compare_text: false)
   expect prune.finish() == Outcome { setbacks: [Setback { name: "b", why: :list_changed }] }
