@@ -3,12 +3,12 @@ import csv
 import system
 import ./brackets { Clearing }
 import ./scenes { Cell }
-import ./waiting { Alert, Range }
+import ./waiting { Days, Range }
 
-data Line { name: Text, date: Range, row: u32, column: u32 }
+data Line { name: Text, date: Days, row: u32, column: u32 }
 Line is csv.Csv
 
-spec fn Line.lists(self, clearing: Clearing) -> Bool {
+spec fn Line.lists_dated(self, clearing: Clearing) -> Bool {
   clearing.name == @name
     and clearing.date == @date.first
     and clearing.date == @date.last
@@ -16,16 +16,16 @@ spec fn Line.lists(self, clearing: Clearing) -> Bool {
     and clearing.cell.column == @column
 }
 
-spec fn Line.raises(self, alert: Alert) -> Bool {
-  alert.name == @name
-    and alert.range == @date
+spec fn Line.lists_range(self, range: Range) -> Bool {
+  range.name == @name
+    and range.days == @date
     and @date.first != @date.last
-    and alert.cell.row == @row
-    and alert.cell.column == @column
+    and range.cell.row == @row
+    and range.cell.column == @column
 }
 
 // The clearings whose day is known, and those that have only a range.
-pub data Listed { dated: List<Clearing> = [], alerts: List<Alert> = [] }
+pub data Listed { dated: List<Clearing> = [], ranges: List<Range> = [] }
 
 // An empty file is more likely a failed export than a forest with no clearings.
 pub data NoHeader {}
@@ -86,13 +86,13 @@ pub fn parse(text: Str) -> Listed {
   // Each line is a clearing, and there are no others. A line that can't be read refuses the list.
   claim if succeeds {
     csv.decode<Line>(text, ',') returns lines and every clearing: Clearing {
-      result.dated.has(clearing) == any line in lines { line.lists(clearing) }
+      result.dated.has(clearing) == any line in lines { line.lists_dated(clearing) }
     }
   }
 
   claim if succeeds {
-    csv.decode<Line>(text, ',') returns lines and every alert: Alert {
-      result.alerts.has(alert) == any line in lines { line.raises(alert) }
+    csv.decode<Line>(text, ',') returns lines and every range: Range {
+      result.ranges.has(range) == any line in lines { line.lists_range(range) }
     }
   }
 
@@ -100,24 +100,24 @@ pub fn parse(text: Str) -> Listed {
   header = csv.named_reader(text, ',').names
   if not ["name", "date", "row", "column"].all(name => header.has(name)) { fail NoHeader {} }
 
-  var dated = Set<Clearing>(), alerts = Set<Alert>()
+  var dated = Set<Clearing>(), ranges = Set<Range>()
   decoded = csv.decode<Line>(text, ',')
   for done, line in decoded {
     invariant every clearing: Clearing {
-      dated.has(clearing) == any one in decoded[..done] { one.lists(clearing) }
+      dated.has(clearing) == any one in decoded[..done] { one.lists_dated(clearing) }
     }
 
-    invariant every alert: Alert {
-      alerts.has(alert) == any one in decoded[..done] { one.raises(alert) }
+    invariant every range: Range {
+      ranges.has(range) == any one in decoded[..done] { one.lists_range(range) }
     }
 
     cell = Cell { row: line.row, column: line.column }
     if line.date.first == line.date.last {
       dated.add(Clearing { name: line.name, date: line.date.first, cell })
     } else {
-      alerts.add(Alert { name: line.name, range: line.date, cell })
+      ranges.add(Range { name: line.name, days: line.date, cell })
     }
   }
 
-  Listed { dated: dated.keys(), alerts: alerts.keys() }
+  Listed { dated: dated.keys(), ranges: ranges.keys() }
 }

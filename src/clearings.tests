@@ -26,14 +26,14 @@ test "lines that differ in any one column are different clearings" {
     == ["a,2024-06-10,1,3", other]
 }
 
-test "a range is an alert, unless its ends are equal, and a repeated line counts once" {
+test "a range with equal ends is a plain date, and a repeated line counts once" {
   dates = [
     "2024-06-10..2024-06-11", "2024-06-10..2024-06-10", "2024-06-10", "2024-06-10..2024-06-11",
   ]
-  range = Range { first: day("2024-06-10"), last: day("2024-06-11") }
+  days = Days { first: day("2024-06-10"), last: day("2024-06-11") }
   expect parse("name,date,row,column\n" + dates.map(date => "a,{date},0,3\n").join("")) == Listed {
-    dated: [Clearing { name: "a", date: range.first, cell: cell(3) }],
-    alerts: [Alert { name: "a", range, cell: cell(3) }],
+    dated: [Clearing { name: "a", date: days.first, cell: cell(3) }],
+    ranges: [Range { name: "a", days, cell: cell(3) }],
   }
 }
 

@@ -38,7 +38,7 @@ Options is cli.Cli {
 }
 
 spec fn is_plan_for(plan: Plan, found: Survey, listed: clearings.Listed, options: Options) -> Bool {
-  unknowns = Unknowns { alerts: listed.alerts, listed_through: options.listed_through }
+  unknowns = Unknowns { ranges: listed.ranges, listed_through: options.listed_through }
   full = planner.plan(found.scenes, listed.dated, unknowns)
   plan == if options.free is some(wanted) { wanted.limit(full, found.scenes) } else { full }
 }
@@ -108,7 +108,7 @@ fn announce(archive: io.Folder, options: Options) -> (Survey, Plan, ListFile) {
   list = ListFile.read(options.clearings.path())
   listed = clearings.parse(list.text) catch e { fail Refusal { message: "{list.path}: {e}" } }
   found = survey.survey(archive, options.seasons)
-  unknowns = Unknowns { alerts: listed.alerts, listed_through: options.listed_through }
+  unknowns = Unknowns { ranges: listed.ranges, listed_through: options.listed_through }
   var plan = planner.plan(found.scenes, listed.dated, unknowns)
   if options.free is some(wanted) { plan = wanted.limit(plan, found.scenes) }
   io.write_stdout(report.render(found, plan, options.seasons))

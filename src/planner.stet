@@ -276,10 +276,10 @@ fn find_gaps(scenes: [Scene], clearings: [Clearing], bracketing: [List<Size>]) -
   gaps
 }
 
-// Whether a clearing may yet be reported, or is what an alert may turn out to be.
+// Whether a clearing may yet be reported, or is what a range may turn out to be.
 spec fn is_possible(clearing: Clearing, unknowns: Unknowns) -> Bool {
-  (unknowns.listed_through is some(day) and clearing.date > day) or any alert in unknowns.alerts {
-    alert.cell == clearing.cell and alert.range.first <= clearing.date <= alert.range.last
+  (unknowns.listed_through is some(day) and clearing.date > day) or any range in unknowns.ranges {
+    range.cell == clearing.cell and range.days.first <= clearing.date <= range.days.last
   }
 }
 
@@ -289,10 +289,10 @@ proof fn possible_views_may_be_needed(scenes: [Scene], unknowns: Unknowns, clear
     if brackets.is_nearest_view(scenes, scene, clearing) { unknowns.may_need(scenes, scene) }
   }
 
-  event: Event = match unknowns.alerts.first_where(
-    alert => alert.cell == clearing.cell and alert.range.first <= clearing.date <= alert.range.last
+  event: Event = match unknowns.ranges.first_where(
+    range => range.cell == clearing.cell and range.days.first <= clearing.date <= range.days.last
   ) {
-    some(alert) => :ranged(alert.name, alert.range)
+    some(range) => :range(range.name, range.days)
     none => :unlisted(unknowns.listed_through else clearing.date)
   }
 
@@ -444,6 +444,6 @@ pub fn plan(scenes: [Scene], clearings: [Clearing], unknowns: Unknowns = Unknown
     removals: positions(scenes).filter(index => verdicts[index] is :remove(_)),
     verdicts,
     gaps: find_gaps(scenes, clearings, bracketing),
-    range_gaps: outlook.gaps(scenes, unknowns.alerts),
+    range_gaps: outlook.gaps(scenes, unknowns.ranges),
   }
 }

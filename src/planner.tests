@@ -5,7 +5,7 @@ import ./seasons { Calendar }
 import ./sketches {
   CalendarChoice, ClearingSketch, HorizonSketch, RangeSketch, SceneSketch, months,
 }
-import ./waiting { Alert, Range }
+import ./waiting { Days, Range }
 
 fn scene_of(sketch: SceneSketch, calendar: Calendar) -> Scene {
   Scene {
@@ -104,17 +104,17 @@ fn views_for(clearing: Clearing, scenes: [Scene], among: [Size]) -> List<Size> {
 
 test "a clearing that's dated later has just the views that it would have had without the prune" (
   drawn: List<SceneSketch>,
-  ranges: List<RangeSketch>,
+  undated: List<RangeSketch>,
   horizon: HorizonSketch?,
 ) {
   set_time_limit(120s)
   scenes = drawn.map(sketch => scene_of(sketch, seasons.amazon))
-  alerts = ranges.map(one => {
-    range = Range { first: one.first(), last: one.last() }
-    Alert { name: one.start.name(), range, cell: clearing_of(one.start).cell }
+  ranges = undated.map(one => {
+    days = Days { first: one.first(), last: one.last() }
+    Range { name: one.start.name(), days, cell: clearing_of(one.start).cell }
   })
 
-  verdicts = plan(scenes, [], Unknowns { alerts, listed_through: horizon?.date() }).verdicts
+  verdicts = plan(scenes, [], Unknowns { ranges, listed_through: horizon?.date() }).verdicts
   all = List.filled_by(scenes.size, index => Size(index))
   left = all.filter(index => verdicts[index] is not :remove(_))
   expect verdicts.map(verdict => verdict is :keep(_))
@@ -123,9 +123,7 @@ test "a clearing that's dated later has just the views that it would have had wi
   for place in Set.of(scenes.flat_map(one => one.clear)) {
     for date in sketches.telling_days() {
       is_possible = (horizon is some(through) and date > through.date())
-        or alerts.any(
-          alert => alert.cell == place and alert.range.first <= date <= alert.range.last
-        )
+        or ranges.any(range => range.cell == place and range.days.first <= date <= range.days.last)
       if not is_possible { continue }
       clearing = Clearing { name: "late", date, cell: place }
       expect views_for(clearing, scenes, left) == views_for(clearing, scenes, all)
@@ -165,8 +163,8 @@ test "a season may have a great many views of one place" {
 // It's the time limit that this tests too. There are over three million possible days.
 test "a range of centuries is planned without going through its days" {
   scenes = List.filled_by(20_000, number => scene("2024-06-01", "1".repeat(32), 100_000 - number))
-  range = Range { first: day("0000-01-01"), last: day("9999-12-31") }
-  alerts = List.filled_by(32, column => Alert { name: "x", range, cell: cell(column) })
-  verdicts = plan(scenes, [], Unknowns { alerts, listed_through: range.first }).verdicts
+  days = Days { first: day("0000-01-01"), last: day("9999-12-31") }
+  ranges = List.filled_by(32, column => Range { name: "x", days, cell: cell(column) })
+  verdicts = plan(scenes, [], Unknowns { ranges, listed_through: days.first }).verdicts
   expect verdicts[..19_999].all(verdict => verdict is :wait(_))
 }

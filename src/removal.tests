@@ -7,7 +7,7 @@ import ./fake_archive { add_scene, look }
 import ./report
 import ./samples { Folder, cell, checksummed, day, folder, nested }
 import ./seasons
-import ./waiting { Alert, Range, Unknowns }
+import ./waiting { Days, Range, Unknowns }
 
 fn disk_with_list() -> FakeDisk {
   var disk = FakeDisk.new()
@@ -227,8 +227,8 @@ fn each_date_and_unknowns() -> (Str, Unknowns) {
     return (date, Unknowns { listed_through: day("2024-07-31") })
   }
 
-  range = Range { first: day(first), last: day(last) }
-  (date, Unknowns { alerts: [Alert { name: "x", range, cell: cell(0) }] })
+  days = Days { first: day(first), last: day(last) }
+  (date, Unknowns { ranges: [Range { name: "x", days, cell: cell(0) }] })
 }
 
 test "a scene stays if one that's nearer to the possible days is lost, whether kept or waiting" {

@@ -49,7 +49,7 @@ table view_text(side: Side) -> Str {
 
 fn event_text(event: Event) -> Text {
   match event {
-    :ranged(name, range) => "{name} ({range})"
+    :range(name, days) => "{name} ({days})"
     :unlisted(day) => "a clearing after {day}"
   }
 }
@@ -57,7 +57,7 @@ fn event_text(event: Event) -> Text {
 // Ranges come first, by name and then by their days.
 fn event_order(event: Event) -> (Bool, Str, time.Date, time.Date) {
   match event {
-    :ranged(name, range) => (false, name, range.first, range.last)
+    :range(name, days) => (false, name, days.first, days.last)
     :unlisted(day) => (true, "", day, day)
   }
 }
@@ -127,13 +127,13 @@ fn gap_lines(gaps: [Gap]) -> List<Text> {
 
 fn range_gap_lines(gaps: [RangeGap]) -> List<Text> {
   in_order = gaps.sorted_by(gap => {
-    (gap.alert.name[..], gap.alert.range.first, gap.alert.range.last, gap.side is :after)
+    (gap.range.name[..], gap.range.days.first, gap.range.days.last, gap.side is :after)
   })
 
-  in_order.group_by(gap => (copy gap.alert.name, gap.alert.range, gap.side)).map((key, parts) => {
-    (name, range, side) = key
-    cells = cells_text(parts.map(part => part.alert.cell))
-    "gap    no view {side.name} {name} ({range}): {cells}"
+  in_order.group_by(gap => (copy gap.range.name, gap.range.days, gap.side)).map((key, parts) => {
+    (name, days, side) = key
+    cells = cells_text(parts.map(part => part.range.cell))
+    "gap    no view {side.name} {name} ({days}): {cells}"
   })
 }
 

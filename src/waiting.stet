@@ -5,40 +5,40 @@ import ./brackets { Histories, Side }
 import ./scenes { Cell, Scene }
 
 // Some days in a row, ends included.
-pub data Range { first: time.Date, last: time.Date } where first <= last
+pub data Days { first: time.Date, last: time.Date } where first <= last
 
-pub Range is Shown {
+pub Days is Shown {
   fn text(self) -> Text {
     if @first == @last { "{@first}" } else { "{@first}..{@last}" }
   }
 }
 
-// A plain date is a range with equal ends.
-pub Range is FromText {
+// A plain date is read as one day, which is both the first and the last.
+pub Days is FromText {
   misfit = "must be a date, such as 2026-01-02, or a range, such as 2026-01-02..2026-03-31"
 
-  fn read(text: Str) -> Range? {
+  fn read(text: Str) -> Days? {
     (start, end) = text.cut_text("..")
     first = try time.Date.parse(start)
     last = try time.Date.parse(end else start)
-    if first <= last { Range { first, last } } else { none }
+    if first <= last { Days { first, last } } else { none }
   }
 }
 
-// One cell that was cleared on one of a range's days.
-pub data Alert { name: Text, range: Range, cell: Cell }
+// A line of the list that has a range for its date. Its cell was cleared on one of those days.
+pub data Range { name: Text, days: Days, cell: Cell }
 
 // What the list of clearings leaves open.
-pub data Unknowns { alerts: List<Alert> = [], listed_through: time.Date? = none }
+pub data Unknowns { ranges: List<Range> = [], listed_through: time.Date? = none }
 
 // A clearing whose day isn't known.
 pub type Event =
-  | ranged(name: Text, Range)
+  | range(name: Text, Days)
   | unlisted(after: time.Date)  // It may yet be reported, on any cell.
 
 pub spec fn Event.can_be_on(self, day: time.Date) -> Bool {
   match self {
-    :ranged(_, range) => range.first <= day <= range.last
+    :range(_, days) => days.first <= day <= days.last
     :unlisted(through) => day > through
   }
 }
@@ -46,8 +46,8 @@ pub spec fn Event.can_be_on(self, day: time.Date) -> Bool {
 // Whether the list leaves open that an event is on a cell.
 pub spec fn Unknowns.has(self, event: Event, cell: Cell) -> Bool {
   match event {
-    :ranged(name, range) => any alert in @alerts {
-      alert.name == name and alert.range == range and alert.cell == cell
+    :range(name, days) => any range in @ranges {
+      range.name == name and range.days == days and range.cell == cell
     }
     :unlisted(through) => @listed_through == through
   }
@@ -56,7 +56,7 @@ pub spec fn Unknowns.has(self, event: Event, cell: Cell) -> Bool {
 // Whether a view lies strictly between a date and each of the possible days.
 pub spec fn Event.is_nearer(self, view: time.Date, than: time.Date) -> Bool {
   match self {
-    :ranged(_, range) => than < view < range.first or range.last < view < than
+    :range(_, days) => than < view < days.first or days.last < view < than
     :unlisted(through) => than < view <= through
   }
 }
@@ -81,10 +81,10 @@ pub proof fn ends_decide(event: Event, scenes: [Scene], scene: Scene, cell: Cell
 
   // This is the possible day that's nearest to the scene.
   nearest = match event {
-    :ranged(_, range) => if scene.date < range.first {
-      range.first
-    } else if scene.date > range.last {
-      range.last
+    :range(_, days) => if scene.date < days.first {
+      days.first
+    } else if scene.date > days.last {
+      days.last
     } else {
       scene.date
     }
@@ -119,8 +119,8 @@ pub spec fn Event.prefers(self, scenes: [Scene], view: Int, date: time.Date, cel
 // Where a view stands in relation to all of the possible days.
 fn Event.side_of(self, view: time.Date) -> Side {
   match self {
-    :ranged(_, range) => {
-      if view < range.first { :before } else if view > range.last { :after } else { :same_day }
+    :range(_, days) => {
+      if view < days.first { :before } else if view > days.last { :after } else { :same_day }
     }
     :unlisted(day) => if view <= day { :before } else { :same_day }
   }
@@ -174,7 +174,7 @@ pub data Prospects { needs: Needs = Map(), nearer: Set<Size> = Set() }
 
 // The events, and the complete scenes that show their cells.
 pub type Outlook {
-  ranged_at: Map<Cell, List<Event>>,
+  ranges_at: Map<Cell, List<Event>>,
   unlisted: Event?,
   histories: Histories,
   pub readonly unknowns: ProofOnly<Unknowns>,
@@ -183,7 +183,7 @@ pub type Outlook {
 pub spec fn Outlook.describes(self, scenes: [Scene]) -> Bool {
   (every event: Event, cell: Cell {
     @unknowns.has(event, cell)
-      == (@unlisted == event or (@ranged_at.get(cell) is some(here) and here.has(event)))
+      == (@unlisted == event or (@ranges_at.get(cell) is some(here) and here.has(event)))
   })
     and every scene in scenes {
       every event: Event, cell: Cell {
@@ -197,22 +197,22 @@ pub spec fn Outlook.describes(self, scenes: [Scene]) -> Bool {
 pub fn Outlook.new(scenes: [Scene], unknowns: Unknowns) -> Outlook {
   claim result.unknowns == unknowns and result.describes(scenes)
 
-  var ranged_at = Map<Cell, List<Event>>()
-  for done, alert in unknowns.alerts {
+  var ranges_at = Map<Cell, List<Event>>()
+  for done, range in unknowns.ranges {
     invariant every event: Event, cell: Cell {
-      (ranged_at.get(cell) is some(here) and here.has(event))
-        == (event is :ranged(name, range) and any one in unknowns.alerts[..done] {
-          one.name == name and one.range == range and one.cell == cell
+      (ranges_at.get(cell) is some(here) and here.has(event))
+        == (event is :range(name, days) and any one in unknowns.ranges[..done] {
+          one.name == name and one.days == days and one.cell == cell
         })
     }
 
-    ranged_at.get_or_insert(alert.cell, []).push(:ranged(alert.name, alert.range))
+    ranges_at.get_or_insert(range.cell, []).push(:range(range.name, range.days))
   }
 
-  var cells = Set.of(unknowns.alerts.map(alert => alert.cell))
+  var cells = Set.of(unknowns.ranges.map(range => range.cell))
   if unknowns.listed_through is not none {
     for done, scene in scenes {
-      invariant every alert in unknowns.alerts { cells.has(alert.cell) }
+      invariant every range in unknowns.ranges { cells.has(range.cell) }
       invariant every earlier in scenes[..done] {
         every cell in earlier.clear { cells.has(cell) }
       }
@@ -222,7 +222,7 @@ pub fn Outlook.new(scenes: [Scene], unknowns: Unknowns) -> Outlook {
   }
 
   Outlook {
-    ranged_at,
+    ranges_at,
     unlisted: unknowns.listed_through.map(day => Event.unlisted(day)),
     histories: Histories.among(scenes, scenes.map(scene => scene.is_complete), cells),
     unknowns: proof_only(unknowns),
@@ -353,7 +353,7 @@ pub fn Outlook.prospects(self, scenes: [Scene], index: Size) -> Prospects {
       }
     }
 
-    here = @ranged_at.get(cell) else continue
+    here = @ranges_at.get(cell) else continue
     spec earlier = prospects
     for next, event in here {
       invariant prospects.are_sound(scenes, scene, @unknowns)
@@ -391,18 +391,18 @@ pub proof fn more_stand_ins(
 }
 
 // A side of a range from which the archive has no clear view.
-pub data RangeGap { alert: Alert, side: Side }
+pub data RangeGap { range: Range, side: Side }
 
-pub fn Outlook.gaps(self, scenes: [Scene], alerts: [Alert]) -> List<RangeGap> {
+pub fn Outlook.gaps(self, scenes: [Scene], ranges: [Range]) -> List<RangeGap> {
   var gaps = List<RangeGap>()
-  for alert in alerts {
-    views = @histories.of(alert.cell)
-    if not (views.first() is some(oldest) and scenes[oldest].date < alert.range.first) {
-      gaps.push(RangeGap { alert, side: :before })
+  for range in ranges {
+    views = @histories.of(range.cell)
+    if not (views.first() is some(oldest) and scenes[oldest].date < range.days.first) {
+      gaps.push(RangeGap { range, side: :before })
     }
 
-    if not (views.last() is some(newest) and scenes[newest].date > alert.range.last) {
-      gaps.push(RangeGap { alert, side: :after })
+    if not (views.last() is some(newest) and scenes[newest].date > range.days.last) {
+      gaps.push(RangeGap { range, side: :after })
     }
   }
 

@@ -1,8 +1,8 @@
 import ./samples { cell, day, scene }
 
-fn ranged(first: Str, last: Str) -> Unknowns {
-  range = Range { first: day(first), last: day(last) }
-  Unknowns { alerts: [Alert { name: "x", range, cell: cell(0) }] }
+fn within(first: Str, last: Str) -> Unknowns {
+  days = Days { first: day(first), last: day(last) }
+  Unknowns { ranges: [Range { name: "x", days, cell: cell(0) }] }
 }
 
 fn through(date: Str) -> Unknowns { Unknowns { listed_through: day(date) } }
@@ -24,12 +24,12 @@ fn june(days: [Int]) -> List<Scene> {
 }
 
 test "a range may need its own views, and the nearest on either side of it" {
-  expect judge(june([1, 2, 3, 4, 5, 6, 7]), ranged("2024-06-03", "2024-06-05"))
+  expect judge(june([1, 2, 3, 4, 5, 6, 7]), within("2024-06-03", "2024-06-05"))
     == "[1] needed needed needed needed needed [5]"
 }
 
 test "views that tie all count, in any order" {
-  expect judge(june([20, 9, 1, 30, 9, 20]), ranged("2024-06-10", "2024-06-11"))
+  expect judge(june([20, 9, 1, 30, 9, 20]), within("2024-06-10", "2024-06-11"))
     == "needed needed [1, 4] [0, 5] needed needed"
 }
 
@@ -39,18 +39,18 @@ test "a view from the day that the list has reached is the last one before the n
 
 test "a scene with missing files is judged as if it were repaired, and hides no other" {
   scenes = [1, 2, 3, 4].map(number => scene("2024-06-0{number}", "1", is_complete: number == 2))
-  unknowns = each(through("2024-06-10"), ranged("2024-06-10", "2024-06-11"))
+  unknowns = each(through("2024-06-10"), within("2024-06-10", "2024-06-11"))
   expect judge(scenes, unknowns) == "[1] needed needed needed"
 }
 
 test "the calendar's ends are days like any other" {
   scenes = ["0000-01-01", "2024-06-01", "9999-12-31"].map(date => scene(date, "1"))
-  expect judge(scenes, ranged("0000-01-01", "9999-12-31")) == "needed needed needed"
+  expect judge(scenes, within("0000-01-01", "9999-12-31")) == "needed needed needed"
   expect judge(scenes, through("0000-01-01")) == "needed needed needed"
   expect judge(scenes, through("9999-12-31")) == "[2] [2] needed"
 }
 
 test "a range is about its own cell, and nothing is needed if nothing is unknown" {
-  expect judge([scene("2024-06-01", "01")], ranged("2024-01-01", "2025-01-01")) == "[]"
+  expect judge([scene("2024-06-01", "01")], within("2024-01-01", "2025-01-01")) == "[]"
   expect judge(june([1, 2]), Unknowns {}) == "[] []"
 }
