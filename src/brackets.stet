@@ -194,7 +194,7 @@ fn Histories.bracket(self, scenes: [Scene], clearing: Clearing) -> List<Size> {
 }
 
 // Returns, for each clearing, the complete scenes that bracket it: the last clear views before it,
-// any from its own day, and the first ones after it.
+// any from its own day, and the first ones after it, in that order.
 pub fn find(scenes: [Scene], clearings: [Clearing]) -> List<List<Size>> {
   claim result.size == clearings.size
   claim every at, clearing in clearings {

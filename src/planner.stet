@@ -1,9 +1,10 @@
 // Decides what happens to each scene, and why. It uses no ports.
-import ./brackets { Clearing, Histories, Side }
+import ./brackets { Clearing, Histories }
 import ./coverage { Look, Viewers }
+import ./gaps { Gap }
 import ./scenes { Cell, Scene, positions }
 import ./thrift
-import ./waiting { Event, Needs, Outlook, RangeGap, Unknowns }
+import ./waiting { Event, Needs, Outlook, Unknowns }
 
 // What a scene shows that no other survivor does.
 pub data Reasons {
@@ -19,14 +20,10 @@ pub type Verdict =
   | remove(stand_ins: List<Size>)  // these survivors make it unnecessary
   | spare                          // it could go, but its room isn't wanted
 
-// A side of a clearing from which the archive has no clear view.
-pub data Gap { clearing: Clearing, side: Side }
-
 pub data Plan {
   verdicts: List<Verdict>,  // one for each scene, in the same order
   removals: List<Size>,     // the scenes to remove, in the order in which they go
   gaps: List<Gap>,
-  range_gaps: List<RangeGap> = [],
 }
 
 // Whether the removals are just the scenes with that verdict, once each.
@@ -264,18 +261,6 @@ fn pin(scenes: [Scene], bracketing: [List<Size>]) -> List<Bool> {
   pinned
 }
 
-fn find_gaps(scenes: [Scene], clearings: [Clearing], bracketing: [List<Size>]) -> List<Gap> {
-  var gaps = List<Gap>()
-  for at, clearing in clearings {
-    sides = bracketing[at].map(index => brackets.side_of(scenes[index].date, clearing.date))
-    for side in [Side.before, Side.after] {
-      if not sides.has(side) { gaps.push(Gap { clearing, side }) }
-    }
-  }
-
-  gaps
-}
-
 // Whether a clearing may yet be reported, or is what a range may turn out to be.
 spec fn is_possible(clearing: Clearing, unknowns: Unknowns) -> Bool {
   (unknowns.listed_through is some(day) and clearing.date > day) or any range in unknowns.ranges {
@@ -443,7 +428,6 @@ pub fn plan(scenes: [Scene], clearings: [Clearing], unknowns: Unknowns = Unknown
   Plan {
     removals: positions(scenes).filter(index => verdicts[index] is :remove(_)),
     verdicts,
-    gaps: find_gaps(scenes, clearings, bracketing),
-    range_gaps: outlook.gaps(scenes, unknowns.ranges),
+    gaps: gaps.find(scenes, clearings, bracketing, unknowns.ranges, outlook),
   }
 }

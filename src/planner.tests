@@ -1,5 +1,6 @@
 // Checks plans against the words of SPEC.md and NOTES.md.
 import time
+import ./brackets { Side }
 import ./samples { cell, day, scene }
 import ./seasons { Calendar }
 import ./sketches {
@@ -21,6 +22,11 @@ fn scene_of(sketch: SceneSketch, calendar: Calendar) -> Scene {
 fn clearing_of(sketch: ClearingSketch) -> Clearing {
   place = Cell { row: u32(sketch.row), column: u32(sketch.column) }
   Clearing { name: sketch.name(), date: sketch.date(), cell: place }
+}
+
+fn gap_of(clearing: Clearing, side: Side) -> Gap {
+  days = Days { first: clearing.date, last: clearing.date }
+  Gap { name: clearing.name, days, cell: clearing.cell, side }
 }
 
 fn views_of(scenes: [Scene], place: Cell) -> List<Scene> {
@@ -80,15 +86,15 @@ test "a plan follows the rules" (
     }
   }
 
-  var gaps = List<Gap>()
+  var missing = List<Gap>()
   for clearing in clearings {
     (last, first) = bracket_dates(scenes, clearing)
     expect bracket_dates(kept.map(index => scenes[index]), clearing) == (last, first)
-    if last is none { gaps.push(Gap { clearing, side: :before }) }
-    if first is none { gaps.push(Gap { clearing, side: :after }) }
+    if last is none { missing.push(gap_of(clearing, :before)) }
+    if first is none { missing.push(gap_of(clearing, :after)) }
   }
 
-  expect made.gaps == gaps
+  expect made.gaps == missing
 }
 
 // The positions of the views that a clearing has among some of the scenes.
@@ -149,7 +155,7 @@ test "an empty archive has gaps on both sides of a clearing" {
   expect plan([], [clearing]) == Plan {
     verdicts: [],
     removals: [],
-    gaps: [Gap { clearing, side: :before }, Gap { clearing, side: :after }],
+    gaps: [gap_of(clearing, :before), gap_of(clearing, :after)],
   }
 }
 

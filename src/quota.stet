@@ -79,7 +79,7 @@ pub fn Quota.limit(self, take plan: Plan, scenes: [Scene]) -> Plan {
   claim result.is_safe_for(scenes) and result.lists_its_removals()
 
   // All that changes is that some removals become spare. So no scene goes that would have stayed.
-  claim result.gaps == (old plan).gaps and result.range_gaps == (old plan).range_gaps
+  claim result.gaps == (old plan).gaps
   claim every index, verdict in (old plan).verdicts {
     identical(result.verdicts[index], verdict)
       or (verdict is :remove(_) and result.verdicts[index] is :spare)
@@ -107,7 +107,7 @@ pub fn Quota.limit(self, take plan: Plan, scenes: [Scene]) -> Plan {
   needed = @scenes_needed(scenes, in_order)
   var verdicts = take plan.verdicts
   for index in in_order[needed..] { verdicts[index] = :spare }
-  Plan { verdicts, removals: in_order[..needed], gaps: plan.gaps, range_gaps: plan.range_gaps }
+  Plan { verdicts, removals: in_order[..needed], gaps: plan.gaps }
 }
 
 // Returns the total of a plan's removals, if that's less than the quota.

@@ -2,12 +2,13 @@
 import printf
 import time
 import ./brackets { Side }
-import ./planner { Gap, Plan, Reasons, Verdict }
+import ./gaps { Gap }
+import ./planner { Plan, Reasons, Verdict }
 import ./removal { Setback }
 import ./scenes { Cell, Scene }
 import ./seasons { Calendar }
 import ./survey { Flaw, Skip, Survey }
-import ./waiting { Event, RangeGap }
+import ./waiting { Event }
 
 // Writes neighbors in a row as one run, as in "r7c20-23 r8c20".
 fn cells_text(cells: [Cell]) -> Text {
@@ -118,22 +119,9 @@ fn scene_lines(scene: Scene, flaws: [Flaw], verdict: Verdict, calendar: Calendar
 }
 
 fn gap_lines(gaps: [Gap]) -> List<Text> {
-  gaps.group_by(gap => (copy gap.clearing.name, gap.clearing.date, gap.side)).map((key, parts) => {
-    (name, date, side) = key
-    cells = cells_text(parts.map(part => part.clearing.cell))
-    "gap    no view {side.name} {name} ({date}): {cells}"
-  })
-}
-
-fn range_gap_lines(gaps: [RangeGap]) -> List<Text> {
-  in_order = gaps.sorted_by(gap => {
-    (gap.range.name[..], gap.range.days.first, gap.range.days.last, gap.side is :after)
-  })
-
-  in_order.group_by(gap => (copy gap.range.name, gap.range.days, gap.side)).map((key, parts) => {
+  gaps.group_by(gap => (copy gap.name, gap.days, gap.side)).map((key, parts) => {
     (name, days, side) = key
-    cells = cells_text(parts.map(part => part.range.cell))
-    "gap    no view {side.name} {name} ({days}): {cells}"
+    "gap    no view {side.name} {name} ({days}): {cells_text(parts.map(part => part.cell))}"
   })
 }
 
@@ -162,7 +150,6 @@ pub fn render(found: Survey, plan: Plan, calendar: Calendar) -> Text {
   }
 
   lines.append(gap_lines(plan.gaps))
-  lines.append(range_gap_lines(plan.range_gaps))
   lines.push(summary(found, plan))
   lines.map(line => "{printf.replace_control_chars(line)}\n").join("")
 }

@@ -229,6 +229,9 @@ pub fn Outlook.new(scenes: [Scene], unknowns: Unknowns) -> Outlook {
   }
 }
 
+// Returns the complete scenes that show an event's cell, oldest first.
+pub fn Outlook.views_of(self, cell: Cell) -> [Size] { @histories.of(cell) }
+
 // Whether they say all that there is to say of one event and one of a scene's cells.
 spec fn Prospects.settle(self, scenes: [Scene], scene: Scene, event: Event, cell: Cell) -> Bool {
   (if event.may_need(scenes, scene, cell) {
@@ -388,23 +391,4 @@ pub proof fn more_stand_ins(
 ) {
   require has_nearer_views(few, scenes, scene, unknowns), every view in few { many.has(view) }
   claim has_nearer_views(many, scenes, scene, unknowns)
-}
-
-// A side of a range from which the archive has no clear view.
-pub data RangeGap { range: Range, side: Side }
-
-pub fn Outlook.gaps(self, scenes: [Scene], ranges: [Range]) -> List<RangeGap> {
-  var gaps = List<RangeGap>()
-  for range in ranges {
-    views = @histories.of(range.cell)
-    if not (views.first() is some(oldest) and scenes[oldest].date < range.days.first) {
-      gaps.push(RangeGap { range, side: :before })
-    }
-
-    if not (views.last() is some(newest) and scenes[newest].date > range.days.last) {
-      gaps.push(RangeGap { range, side: :after })
-    }
-  }
-
-  gaps
 }
