@@ -5,12 +5,12 @@ import ./scenes { Cell, Scene, positions }
 // One cell of a clearing. A larger clearing has one of these for each of its cells.
 pub data Clearing { name: Text, date: time.Date, cell: Cell }
 
-// Where a view stands in relation to a clearing. Dates have no time of day, so a view from the
-// same day can't be trusted as either of the other two.
-pub type Side = before | same_day | after
+// Where a view stands in relation to a clearing's day, or to all of its possible days. Dates have
+// no time of day, so a view from within them can't be trusted as either of the other two.
+pub type Side = before | within | after
 
 pub fn side_of(view: time.Date, clearing: time.Date) -> Side {
-  if view < clearing { :before } else if view > clearing { :after } else { :same_day }
+  if view < clearing { :before } else if view > clearing { :after } else { :within }
 }
 
 pub spec fn is_between(one_end: time.Date, date: time.Date, other_end: time.Date) -> Bool {

@@ -286,6 +286,9 @@ proof fn possible_views_may_be_needed(scenes: [Scene], unknowns: Unknowns, clear
     if brackets.is_nearest_view(scenes, scene, clearing) {
       event.may_need(scenes, scene, clearing.cell)
     }
+  } by {
+    // The clearing's day is one of those that the lemma speaks of.
+    waiting.may_need_matches_every_day(event, scenes, scene, clearing.cell)
   }
 }
 

@@ -43,9 +43,9 @@ pub fn amount(scenes: [Scene], which: [Size]) -> Text {
 }
 
 table view_text(side: Side) -> Str {
-  :before   => "last view before"
-  :same_day => "view on the day of"
-  :after    => "first view after"
+  :before => "last view before"
+  :within => "view on the day of"
+  :after  => "first view after"
 }
 
 fn event_text(event: Event) -> Text {

@@ -68,9 +68,10 @@ pub spec fn Event.may_need(self, scenes: [Scene], scene: Scene, cell: Cell) -> B
   }
 }
 
-// That's just when a clearing on one of those days would have the scene, if it's complete, as a
+// `may_need` looks only at the ends of the possible days. This proves that it still means what
+// README.md says: a clearing on one of those days would have the scene, if it's complete, as a
 // view.
-pub proof fn ends_decide(event: Event, scenes: [Scene], scene: Scene, cell: Cell) {
+pub proof fn may_need_matches_every_day(event: Event, scenes: [Scene], scene: Scene, cell: Cell) {
   require event != :unlisted(time.Date { year: 9999, month: 12, day: 31 })
   claim event.may_need(scenes, scene, cell)
     == (scene.clear.has(cell) and any day: time.Date {
@@ -120,9 +121,9 @@ pub spec fn Event.prefers(self, scenes: [Scene], view: Int, date: time.Date, cel
 fn Event.side_of(self, view: time.Date) -> Side {
   match self {
     :range(_, days) => {
-      if view < days.first { :before } else if view > days.last { :after } else { :same_day }
+      if view < days.first { :before } else if view > days.last { :after } else { :within }
     }
-    :unlisted(day) => if view <= day { :before } else { :same_day }
+    :unlisted(day) => if view <= day { :before } else { :within }
   }
 }
 
@@ -139,7 +140,7 @@ fn Event.nearer_views(self, scenes: [Scene], views: [Size], date: time.Date) -> 
   }
 
   match @side_of(date) {
-    :same_day => []
+    :within => []
     :before => {
       end = views.partition_point(view => @side_of(scenes[view].date) is :before)
       last = scenes[views.get(end - 1) else return []].date
@@ -279,12 +280,19 @@ fn Outlook.weigh(
     }
   }
 
-  nearer = @nearer_views(scenes, scene, event, cell)
+  nearer = @preferred_views(scenes, scene, event, cell)
   if nearer.is_empty() { prospects.needs.get_or_insert(event, []).push(cell) }
   prospects.nearer.extend(nearer)
 }
 
-fn Outlook.nearer_views(self, scenes: [Scene], scene: Scene, event: Event, cell: Cell) -> [Size] {
+// Returns the views of a cell that an event may need in place of a scene.
+fn Outlook.preferred_views(
+  self,
+  scenes: [Scene],
+  scene: Scene,
+  event: Event,
+  cell: Cell,
+) -> [Size] {
   proved require @histories.are_complete(scenes, cell), scene.clear.has(cell)
   claim result.is_empty() == event.may_need(scenes, scene, cell)
   claim every view in result { event.prefers(scenes, view, scene.date, cell) }
