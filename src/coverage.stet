@@ -9,8 +9,13 @@ pub spec fn shows(scene: Scene, look: Look) -> Bool {
   scene.season == look.season and scene.clear.has(look.cell)
 }
 
+// Whether a chosen scene shows the look.
+pub spec fn is_shown(scenes: [Scene], chosen: [Bool], look: Look) -> Bool {
+  any index in 0..min(scenes.size, chosen.size) { chosen[index] and shows(scenes[index], look) }
+}
+
 // Whether a scene other than `except` is chosen and shows the look.
-pub spec fn is_shown_by_another(scenes: [Scene], chosen: [Bool], look: Look, except: Int) -> Bool {
+spec fn is_shown_by_another(scenes: [Scene], chosen: [Bool], look: Look, except: Int) -> Bool {
   any other in 0..min(scenes.size, chosen.size) {
     other != except and chosen[other] and shows(scenes[other], look)
   }
@@ -30,9 +35,7 @@ pub spec fn has_sole_view(scenes: [Scene], chosen: [Bool], index: Int) -> Bool {
 // Whether the chosen scenes show every look that a complete scene does.
 pub spec fn covers(scenes: [Scene], chosen: [Bool]) -> Bool {
   every index in 0..scenes.size, look: Look {
-    if scenes[index].is_complete and shows(scenes[index], look) {
-      is_shown_by_another(scenes, chosen, look, -1)
-    }
+    if scenes[index].is_complete and shows(scenes[index], look) { is_shown(scenes, chosen, look) }
   }
 }
 

@@ -13,6 +13,10 @@ pub data Reasons {
   needs: Needs = Map(),       // the cells for which it may be needed, once more days are known
 }
 
+fn Reasons.is_empty(self) -> Bool {
+  @sole_cells.is_empty() and @clearings.is_empty() and @needs.is_empty()
+}
+
 pub type Verdict =
   | keep(Reasons)
   | wait(Reasons)                  // it isn't kept, but may be needed
@@ -136,6 +140,118 @@ fn Survivors.new(scenes: [Scene], take kept: List<Bool>, clearings: [Clearing]) 
   }
 }
 
+// How a scene stands with the dated clearings on its cells.
+type Standing {
+  clearings: List<Clearing>,  // the ones that it brackets
+  closer: Set<Size>,          // for each of the others, a survivor that's closer to it
+}
+
+fn Survivors.weigh_clearings(self, scenes: [Scene], index: Size) -> Standing {
+  proved require @describes(scenes)
+  claim every other in result.closer { @kept.get(other) == true }
+  claim every clearing: Clearing {
+    result.clearings.has(clearing)
+      == (@listed.has(clearing) and is_bracket(scenes, @kept, index, clearing))
+  }
+
+  claim every clearing in @listed {
+    if scenes[index].clear.has(clearing.cell) {
+      result.clearings.has(clearing) or any other in result.closer {
+        brackets.is_closer(scenes[other], scenes[index].date, clearing)
+      }
+    }
+  }
+
+  scene = scenes[index]
+  var closer = Set<Size>(), clearings = List<Clearing>()
+  for at, cell in scene.clear {
+    invariant every other in closer { @kept.get(other) == true }
+    invariant every clearing: Clearing {
+      clearings.has(clearing)
+        == (@listed.has(clearing)
+          and scene.clear[..at].has(clearing.cell)
+          and is_bracket(scenes, @kept, index, clearing))
+    }
+
+    invariant every clearing in @listed {
+      if scene.clear[..at].has(clearing.cell) {
+        clearings.has(clearing)
+          or any other in closer { brackets.is_closer(scenes[other], scene.date, clearing) }
+      }
+    }
+
+    here = @clearings_at.get(cell) else continue
+    spec earlier = closer
+    for next, clearing in here {
+      invariant every other in earlier { closer.has(other) }
+      invariant every other in closer { @kept.get(other) == true }
+      invariant every one: Clearing {
+        clearings.has(one)
+          == (@listed.has(one)
+            and (scene.clear[..at].has(one.cell) or here[..next].has(one))
+            and is_bracket(scenes, @kept, index, one))
+      }
+
+      invariant every one in here[..next] {
+        clearings.has(one)
+          or any other in closer { brackets.is_closer(scenes[other], scene.date, one) }
+      }
+
+      match @histories.closer_view(scenes, scene.date, clearing) {
+        some(view) => closer.add(view)
+        none => clearings.push(clearing)
+      }
+    }
+  }
+
+  Standing { clearings, closer }
+}
+
+// Returns, in order, the scenes that replace one. They're a survivor for each of its cells in its
+// season, those that are closer to its dated clearings, and those that are nearer to the possible
+// days of the others.
+fn Survivors.stand_ins(
+  self,
+  scenes: [Scene],
+  scene: Scene,
+  closer: Set<Size>,
+  nearer: Set<Size>,
+) -> List<Size> {
+  proved require @viewers.describes(scenes, @kept)
+  claim every other in closer { result.has(other) }
+  claim every other in nearer { result.has(other) }
+  claim every other in result {
+    @kept.get(other) == true or closer.has(other) or nearer.has(other)
+  }
+
+  claim every cell in scene.clear {
+    look = Look { season: scene.season, cell }
+    if coverage.is_shown(scenes, @kept, look) {
+      any other in result {
+        @kept.get(other) == true and coverage.shows(scenes[other], look)
+      }
+    }
+  }
+
+  var all = Set<Size>()
+  for at, cell in scene.clear {
+    invariant every other in all { @kept.get(other) == true }
+    invariant every done in scene.clear[..at] {
+      if coverage.is_shown(scenes, @kept, Look { season: scene.season, cell: done }) {
+        any other in all {
+          coverage.shows(scenes[other], Look { season: scene.season, cell: done })
+        }
+      }
+    }
+
+    if @viewers.of(Look { season: scene.season, cell }).first() is some(viewer) { all.add(viewer) }
+  }
+
+  all.add_all(closer)
+  all.add_all(nearer)
+  all.keys().sorted()
+}
+
 fn Survivors.verdict(self, scenes: [Scene], outlook: Outlook, index: Size) -> Verdict {
   proved require @describes(scenes), outlook.describes(scenes)
   claim (result is :keep(_)) == @kept[index] and result is not :spare
@@ -161,69 +277,12 @@ fn Survivors.verdict(self, scenes: [Scene], outlook: Outlook, index: Size) -> Ve
   }
 
   scene = scenes[index]
-  var stand_ins = Set<Size>(), clearings = List<Clearing>()
-  for at, cell in scene.clear {
-    invariant every other in stand_ins { @kept.get(other) == true }
-    invariant every done in scene.clear[..at] {
-      if coverage.is_shown_by_another(
-        scenes,
-        @kept,
-        Look { season: scene.season, cell: done },
-        -1,
-      ) {
-        any other in stand_ins {
-          coverage.shows(scenes[other], Look { season: scene.season, cell: done })
-        }
-      }
-    }
-
-    invariant every clearing: Clearing {
-      clearings.has(clearing)
-        == (@listed.has(clearing)
-          and scene.clear[..at].has(clearing.cell)
-          and is_bracket(scenes, @kept, index, clearing))
-    }
-
-    invariant every clearing in @listed {
-      if scene.clear[..at].has(clearing.cell) {
-        clearings.has(clearing)
-          or any other in stand_ins { brackets.is_closer(scenes[other], scene.date, clearing) }
-      }
-    }
-
-    if @viewers.of(Look { season: scene.season, cell }).first() is some(viewer) {
-      stand_ins.add(viewer)
-    }
-
-    here = @clearings_at.get(cell) else continue
-    spec earlier = stand_ins
-    for next, clearing in here {
-      invariant every other in earlier { stand_ins.has(other) }
-      invariant every other in stand_ins { @kept.get(other) == true }
-      invariant every one: Clearing {
-        clearings.has(one)
-          == (@listed.has(one)
-            and (scene.clear[..at].has(one.cell) or here[..next].has(one))
-            and is_bracket(scenes, @kept, index, one))
-      }
-
-      invariant every one in here[..next] {
-        clearings.has(one)
-          or any other in stand_ins { brackets.is_closer(scenes[other], scene.date, one) }
-      }
-
-      match @histories.closer_view(scenes, scene.date, clearing) {
-        some(closer) => stand_ins.add(closer)
-        none => clearings.push(clearing)
-      }
-    }
-  }
-
+  standing = @weigh_clearings(scenes, index)
   prospects = outlook.prospects(scenes, index)
   spec nearer = prospects.nearer.keys()
   reasons = Reasons {
     sole_cells: @viewers.sole_cells(scene, index, @kept),
-    clearings,
+    clearings: standing.clearings,
     needs: prospects.needs,
   }
 
@@ -237,14 +296,13 @@ fn Survivors.verdict(self, scenes: [Scene], outlook: Outlook, index: Size) -> Ve
   }
 
   if @kept[index] { return :keep(reasons) }
-  if reasons.sole_cells.is_empty() and reasons.clearings.is_empty() and reasons.needs.is_empty() {
-    stand_ins.add_all(prospects.nearer)
-    in_order = stand_ins.keys().sorted()
-    proof waiting.more_stand_ins(nearer, in_order, scenes, scene, outlook.unknowns)
-    return :remove(in_order)
+  if not reasons.is_empty() {
+    return if scene.is_complete { :wait(reasons) } else { :hold(reasons) }
   }
 
-  if scene.is_complete { :wait(reasons) } else { :hold(reasons) }
+  stand_ins = @stand_ins(scenes, scene, standing.closer, prospects.nearer)
+  proof waiting.more_stand_ins(nearer, stand_ins, scenes, scene, outlook.unknowns)
+  :remove(stand_ins)
 }
 
 fn pin(scenes: [Scene], bracketing: [List<Size>]) -> List<Bool> {
@@ -395,12 +453,7 @@ pub fn plan(scenes: [Scene], clearings: [Clearing], unknowns: Unknowns = Unknown
   prove every scene in scenes {
     every cell in scene.clear {
       if scene.is_complete {
-        coverage.is_shown_by_another(
-          scenes,
-          survivors.kept,
-          Look { season: scene.season, cell },
-          -1,
-        )
+        coverage.is_shown(scenes, survivors.kept, Look { season: scene.season, cell })
       }
     }
   }
@@ -409,6 +462,13 @@ pub fn plan(scenes: [Scene], clearings: [Clearing], unknowns: Unknowns = Unknown
     if survivors.kept[index] { is_needed(scenes, clearings, survivors.kept, index) }
   } by {
     cases pinned[index]
+  }
+
+  // A clearing's views are all kept, so they come between it and any complete scene that isn't.
+  prove every views in bracketing {
+    every index in 0..scenes.size {
+      if views.has(index) { survivors.kept[index] }
+    }
   }
 
   prove every index in 0..scenes.size {
