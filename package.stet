@@ -6,5 +6,6 @@ limits src/main.stet
   // may be anywhere, and it takes that file's own name to ask whether it's being written.
   may read anything
   may edit $1
-  only src/list_file, src/main, src/removal, src/survey may use files
+  only src/main, src/removal may use files except files.read
+  only src/list_file, src/main, src/mounts, src/removal, src/survey may use files.read
   only src/list_file may use system.any_path

@@ -5,6 +5,7 @@ import io
 import json
 import system
 import unix { FileControl, FileInfo }
+import ./leftovers
 import ./list_file { ListFile }
 import ./planner { Plan }
 import ./scenes { Scene }
@@ -166,7 +167,7 @@ fn remove_scene(
   is_first: Bool,
 ) {
   // A scene leaves the archive by a rename to a name that the next run knows for a leftover.
-  claim before io.Folder.rename_new(_, _, hidden) { survey.has_leftover_form(hidden) }
+  claim before io.Folder.rename_new(_, _, hidden) { leftovers.is_leftover_name(hidden) }
   claim if succeeds { was_removed(found, index) }
   claim (fails Obstacle.list_changed) == ListFile.is_unchanged returned false
 
@@ -176,7 +177,7 @@ fn remove_scene(
   // disk's clock, which its times wouldn't show.
   if not list.is_unchanged(compare_text: is_first) { fail Obstacle.list_changed }
 
-  hidden = survey.leftover_name(found.inventories[index])
+  hidden = leftovers.name_for(found.inventories[index].inode)
   name = found.scenes[index].name
   archive.rename_new(name, hidden) catch cause {
     // A rename also fails if it was made, and then couldn't be synced.
@@ -241,7 +242,7 @@ pub fn carry_out(archive: io.Folder, found: Survey, plan: Plan, list: ListFile) 
 
   // A scene is never deleted where it stands.
   claim before io.Folder.remove_tree(_, name, _) {
-    survey.is_hidden(name) and every scene in found.scenes { scene.name != name }
+    leftovers.is_hidden(name) and every scene in found.scenes { scene.name != name }
   }
 
   // Nothing goes until the survivors are synced. That's slow, so it comes before the checks too.

@@ -337,7 +337,7 @@ test "a leftover that can't be deleted is reported, and the removals go on" {
 test "a scene that's partly deleted isn't reported as if it were still there" {
   add_a_and_b()
   prune = Prune()
-  leftover = survey.leftover_name(prune.found.inventories[1])
+  leftover = leftovers.name_for(prune.found.inventories[1].inode)
   Fs.denied = ["archive/{leftover}/bands/red.tif"]
   outcome = prune.finish()
   expect io.list_names("archive") == [leftover, "a"] and outcome.removed == []
@@ -358,7 +358,7 @@ test "whichever call fails, what's said of a scene is true" {
   if calls == 119 { expect not Fs.failing_calls.is_empty() }  // So no call was left out.
 
   Fs.failing_calls = []
-  leftover = survey.leftover_name(prune.found.inventories[1])
+  leftover = leftovers.name_for(prune.found.inventories[1].inode)
   match outcome {
     none => expect Fs.files == files
     some(Outcome { removed: [1], setbacks: [] }) => expect io.list_names("archive") == ["a"]

@@ -1,12 +1,12 @@
 // Reads an archive: a folder with a folder for each scene. It changes nothing, and follows no link.
 import codec
-import file_details
 import io
 import json
 import sha256 { Sha256 }
 import system
-import unix { FileInfo }
+import ./leftovers { is_hidden, is_leftover, is_leftover_name }
 import ./manifest { FilePath, Manifest }
+import ./mounts { Mount, mount_of }
 import ./scenes { Cell, Scene }
 import ./seasons { Calendar }
 
@@ -58,7 +58,7 @@ pub type Survey {
 
   // A leftover is never a scene, or anything else that the archive's users can see.
   claim every scene in @scenes { not is_hidden(scene.name) }
-  claim every name in @leftovers { is_hidden(name) and has_leftover_form(name) }
+  claim every name in @leftovers { is_hidden(name) and is_leftover_name(name) }
 
 // Only a name's first entry counts, if it's listed twice.
 spec fn Survey.accounts_for_all(self, listing: [io.Entry]) -> Bool {
@@ -75,26 +75,6 @@ spec fn has_contents(entries: [io.Entry]) -> Bool {
   any entry in entries {
     entry.stat.kind is :file and entry.stat.size > 0 and entry.name != manifest.file_name
   }
-}
-
-pub spec fn is_hidden(name: Str) -> Bool { name.bytes.first() == '.' }
-
-pub spec fn has_leftover_form(name: Str) -> Bool {
-  name.strip_prefix(".clearview-removing-") is some(number) and number.to_int() is not none
-}
-
-const leftover_prefix = ".clearview-removing-"
-
-// A scene's name while its files are deleted. The inode makes it unique, and never too long.
-pub fn leftover_name(inventory: Inventory) -> Text {
-  // If the deletion is interrupted, the next run takes it for a leftover, and not for a scene.
-  claim is_hidden(result) and has_leftover_form(result)
-
-  "{leftover_prefix}{inventory.inode}"
-}
-
-fn is_leftover(entry: io.Entry) -> Bool {
-  entry.stat.kind is :folder and entry.name.strip_prefix(leftover_prefix)?.to_int() is not none
 }
 
 // Returns everything in and below a scene's folder, with its size, time and inode.
@@ -304,20 +284,6 @@ fn describe(
   }
 
   (scene, Inventory { inode: top.stat.inode, entries, digests, flaws })
-}
-
-// A bind mount has the same device as its source, and only the mount's id tells it apart. Linux
-// gives that from 5.8 on.
-data Mount { device: Int, id: Int? }
-
-fn mount_of(folder: io.Folder) -> Mount {
-  id: Int? = match FileInfo.id_of(folder.handle) {
-    :ok(identity) => identity.mount
-    :unsupported => none
-    :failed(reason) => fail folder.error("", reason)
-  }
-
-  Mount { device: file_details.metadata_of(folder).device, id }
 }
 
 // Opens a folder of the archive, unless its files are really somewhere else.

@@ -1,6 +1,6 @@
 import file_details
 import system { FakeDisk }
-import unix { FileIdentity }
+import unix { FileControl, FileIdentity, FileInfo }
 import ./fake_archive { add_scene, look }
 import ./samples { cell, checksummed, folder, nested }
 
