@@ -5,6 +5,7 @@ import io
 import json
 import system
 import unix { FileControl, FileInfo }
+import ./checksums
 import ./leftovers
 import ./list_file { ListFile }
 import ./planner { Plan }
@@ -274,7 +275,7 @@ pub fn carry_out(archive: io.Folder, found: Survey, plan: Plan, list: ListFile) 
   }
 
   // Those checks read no picture.
-  claim survey.digest_of never called
+  claim checksums.digest_of never called
 
   // It fails only if it has removed nothing.
   claim if fails {

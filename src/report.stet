@@ -2,12 +2,13 @@
 import printf
 import time
 import ./brackets { Side }
+import ./flaws { Flaw }
 import ./gaps { Gap }
 import ./planner { Plan, Reasons, Verdict }
 import ./removal { Setback }
 import ./scenes { Cell, Scene }
 import ./seasons { Calendar }
-import ./survey { Flaw, Skip, Survey }
+import ./survey { Skip, Survey }
 import ./waiting { Event }
 
 // Writes neighbors in a row as one run, as in "r7c20-23 r8c20".

@@ -1,22 +1,14 @@
 // Reads an archive: a folder with a folder for each scene. It changes nothing, and follows no link.
-import codec
 import io
 import json
-import sha256 { Sha256 }
 import system
+import ./checksums { are_digests_of, digests_of }
+import ./flaws { Digests, Flaw, flaws_of, has_every_file }
 import ./leftovers { is_hidden, is_leftover, is_leftover_name }
-import ./manifest { FilePath, Manifest }
+import ./manifest { Manifest }
 import ./mounts { Mount, mount_of }
 import ./scenes { Cell, Scene }
 import ./seasons { Calendar }
-
-// A file that a scene's manifest lists, and that isn't there in full.
-pub type Flaw =
-  | missing(file: Text)
-  | not_a_file(file: Text)
-  | wrong_size(file: Text, Int, Size)
-  | empty(file: Text)
-  | wrong_checksum(file: Text)
 
 // Why a folder is neither counted nor removed.
 pub type Skip =
@@ -29,9 +21,6 @@ pub type Skip =
   | bad_manifest(json.Error)
 
 pub data Skipped { name: Text, why: Skip }
-
-// The SHA-256 of each picture that was read, by its path in the scene's folder.
-pub type Digests = Map<FilePath, [u8; 32]>
 
 // What a scene's folder held when it was surveyed.
 pub data Inventory { inode: Int, entries: List<io.Entry>, digests: Digests, flaws: List<Flaw> }
@@ -90,127 +79,6 @@ fn file_being_written(folder: io.Folder, entries: [io.Entry]) -> Text? {
   }
 
   none
-}
-
-// Only a regular file counts, since a link may lead into a scene that's about to be removed.
-spec fn has_in_full(entries: [io.Entry], file: FilePath, size: Size) -> Bool {
-  entries.first_where(entry => entry.name == Str(file)) is some(entry)
-    and entry.stat.kind is :file
-    and entry.stat.size == size
-    and entry.stat.size > 0
-}
-
-fn stats_by_name(entries: [io.Entry]) -> Map<Text, io.Stat> {
-  claim every name: Text {
-    result.get(name) == entries.first_where(entry => entry.name == name)?.stat
-  }
-
-  var stats = Map<Text, io.Stat>()
-  for next in entries {
-    if not stats.has(next.name) { stats[next.name] = next.stat }
-  }
-
-  stats
-}
-
-// Whether each listed file is there at its full size, isn't empty, and matches any checksum it has.
-spec fn has_every_file(listed: Manifest, entries: [io.Entry], digests: Digests) -> Bool {
-  every file, size in listed.files {
-    has_in_full(entries, file, size)
-      and if listed.checksum_of(file) is some(checksum) {
-        digests.get(file) is some(digest) and codec.hex_decoded(checksum) == some(digest[..])
-      }
-  }
-}
-
-fn flaws_of(listed: Manifest, entries: [io.Entry], digests: Digests) -> List<Flaw> {
-  claim result.is_empty() == has_every_file(listed, entries, digests)
-
-  stats = stats_by_name(entries)
-  listed.files.filter_map((file, size) => {
-    flaw_in(stats.get(Str(file)), Str(file), size) else checksum_flaw(listed, digests, file)
-  })
-}
-
-fn flaw_in(found: io.Stat?, file: Str, size: Size) -> Flaw? {
-  stat = found else return :missing(file)
-  if stat.kind is not :file { return :not_a_file(file) }
-  if stat.size != size { return :wrong_size(file, stat.size, size) }
-  if size == 0 { return :empty(file) }
-  none
-}
-
-fn checksum_flaw(listed: Manifest, digests: Digests, file: FilePath) -> Flaw? {
-  checksum = try listed.checksum_of(file)
-  if digests.get(file) is some(digest) and codec.from_hex(checksum) == some(digest[..]) {
-    return none
-  }
-
-  :wrong_checksum(Text(file))
-}
-
-// Reads a picture in pieces, since it may run to gigabytes.
-fn digest_of(folder: io.Folder, file: FilePath) -> [u8; 32] {
-  claim never uses files except [files.read]
-  claim every contents: List<u8> {
-    if succeeds and io.holds(folder.name_of(Str(file)), contents) {
-      result[..] == sha256.sha256_of(contents)
-    }
-  }
-
-  picture = folder.open(Str(file))
-  var hash = Sha256.new(), piece = List.filled(1 << 16, u8(0)), at = 0
-  loop {
-    // The hash has had just the bytes before `at`.
-    invariant every contents: List<u8> {
-      if io.holds(folder.name_of(Str(file)), contents) {
-        at <= contents.size and hash.has_input(contents[..at])
-      }
-    }
-
-    size = picture.read_at(at, edit piece)
-    hash.add(piece[..size])
-    if size < piece.size { return hash.digest() }
-    at += size
-  }
-}
-
-spec fn is_to_be_read(listed: Manifest, entries: [io.Entry], file: FilePath) -> Bool {
-  listed.checksum_of(file) is not none
-    and listed.files.get(file) is some(size)
-    and has_in_full(entries, file, size)
-}
-
-// Whether each picture that's to be read has a digest, and each digest is what reading it gave.
-spec fn are_digests_of(
-  digests: Digests,
-  folder: io.Folder,
-  listed: Manifest,
-  entries: [io.Entry],
-) -> Bool {
-  (every file, _ in listed.files {
-    if is_to_be_read(listed, entries, file) { digests.has(file) }
-  }) and every file, digest in digests { digest_of(folder, file) returned digest }
-}
-
-// Reads the pictures that have a checksum, and nothing else wrong with them.
-fn digests_of(folder: io.Folder, listed: Manifest, entries: [io.Entry]) -> Digests {
-  claim before digest_of(_, file) {
-    is_to_be_read(listed, entries, file) and digest_of(file: file) never called
-  }
-
-  claim if succeeds { are_digests_of(result, folder, listed, entries) }
-
-  stats = stats_by_name(entries)
-  var digests = Digests()
-  for file, size in listed.files {
-    if listed.checksum_of(file) is not none
-        and flaw_in(stats.get(Str(file)), Str(file), size) is none {
-      digests[file] = digest_of(folder, file)
-    }
-  }
-
-  digests
 }
 
 // Whether a scene says what its manifest, its folder's listing and its pictures' digests do.
@@ -307,7 +175,7 @@ fn read_scene(
     was_read(archive, calendar, result.0, result.1, (old known) is none)
   }
 
-  claim if (old known) is not none { digest_of never called }
+  claim if (old known) is not none { checksums.digest_of never called }
   claim digests_of.calls.size <= 1
   claim if succeeds and result.0.is_complete { has_contents(result.1.entries) }
 
