@@ -7,5 +7,5 @@ limits src/main.stet
   may read anything
   may edit $1
   only src/main, src/removal may use files except files.read
-  only src/checksums, src/list_file, src/main, src/mounts, src/removal, src/survey may use files.read
+  only src/checksums, src/list_file, src/main, src/mounts, src/removal, src/scene_folder, src/survey may use files.read
   only src/list_file may use system.any_path

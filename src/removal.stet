@@ -9,8 +9,9 @@ import ./checksums
 import ./leftovers
 import ./list_file { ListFile }
 import ./planner { Plan }
+import ./scene_folder { Skip }
 import ./scenes { Scene }
-import ./survey { Skip, Survey }
+import ./survey { Survey }
 
 // Why a removal that was planned didn't happen, or didn't finish.
 pub type Obstacle =
@@ -74,7 +75,7 @@ fn sync_survivors(archive: io.Folder, found: Survey, plan: Plan) {
 // Whether a scene has been read again, and is still all that the survey took it for.
 spec fn was_seen_unchanged(archive: io.Folder, found: Survey, index: Size) -> Bool {
   index < found.scenes.size
-    and survey.was_read(
+    and scene_folder.was_read(
       archive,
       found.calendar,
       found.scenes[index],
@@ -88,7 +89,7 @@ fn is_as_surveyed(archive: io.Folder, found: Survey, index: Size) -> Bool {
 
   name = found.scenes[index].name
   digests = found.inventories[index].digests
-  now = survey.read_again(archive, name, found.calendar, digests) catch e {
+  now = scene_folder.read_again(archive, name, found.calendar, digests) catch e {
     match e {
       Skip(:being_written(file)) => fail Obstacle.being_written("{name}/{file}")
       Skip(_) | json.Error(_) => return false

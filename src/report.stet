@@ -6,9 +6,10 @@ import ./flaws { Flaw }
 import ./gaps { Gap }
 import ./planner { Plan, Reasons, Verdict }
 import ./removal { Setback }
+import ./scene_folder { Skip }
 import ./scenes { Cell, Scene }
 import ./seasons { Calendar }
-import ./survey { Skip, Survey }
+import ./survey { Survey }
 import ./waiting { Event }
 
 // Writes neighbors in a row as one run, as in "r7c20-23 r8c20".

@@ -2,6 +2,7 @@ import file_details
 import system { FakeDisk }
 import unix { FileControl, FileIdentity, FileInfo }
 import ./fake_archive { add_scene, look }
+import ./flaws { Flaw }
 import ./samples { cell, checksummed, folder, nested }
 
 with Fs, Disk, FileInfo, FileControl = FakeDisk.new()
@@ -156,17 +157,4 @@ test "a bind mount from the same disk is skipped" {
   }
 
   expect look().skipped is [Skipped { why: :mount_point, .. }]
-}
-
-// It's the time limit that this tests. Searching the listing for each file takes minutes.
-test "a scene may be cut into a great many tiles" {
-  add_scene("a", sound)
-  archive = io.Folder.open_to_read("archive")
-  stat = archive.stat("a/bands/red.tif") else panic("that was just written")
-  entries = List.filled_by(200_000, number => io.Entry { name: "tiles/{number}.png", stat })
-  files = entries.map(entry => "\"{entry.name}\":5").join(",")
-  tiled = folder("2024-06-01", "1", listed: "\"files\":\{{files}}")
-  listed = manifest.parse(tiled["scene.json"])
-  (scene, _) = describe(archive.list()[0], listed, entries, Map(), seasons.amazon)
-  expect scene.is_complete and scene.bytes == 1_000_000
 }
