@@ -80,7 +80,6 @@ spec fn was_seen_unchanged(archive: io.Folder, found: Survey, index: Size) -> Bo
       found.calendar,
       found.scenes[index],
       found.inventories[index],
-      with_pictures: false,
     )
 }
 

@@ -56,33 +56,61 @@ spec fn is_faithful(
     and scene.is_complete == has_every_file(listed, inventory.entries, inventory.digests)
 }
 
-// Whether a scene and its inventory were read from the archive's folder of that name, and no file
-// in it was found to be open for writing. `with_pictures` asks the same of the digests.
+// A scene's open folder, with all that can be known of it without reading a picture.
+type Opened { folder: io.Folder, entries: List<io.Entry>, listed: Manifest }
+
+// Whether it's the archive's folder of that name, with that folder's listing and manifest, and no
+// file in it was found to be open for writing.
+spec fn Opened.is_from(self, archive: io.Folder, name: Str) -> Bool {
+  (any io.Folder.subfolder(parent, asked) returned folder {
+    parent == archive and asked == name and folder == @folder
+  })
+    and (any io.Folder.walk(walked, below) returned entries {
+      walked == @folder and below == "" and entries == @entries
+    })
+    and (any file_being_written(asked, entries) returned file {
+      asked == @folder and entries == @entries and file is none
+    })
+    and any io.Folder.read(from, file) returned bytes {
+      from == @folder
+        and file == manifest.file_name
+        and manifest.parse(bytes) returns listed
+        and identical(listed, @listed)
+    }
+}
+
+spec fn Opened.gave(
+  self,
+  archive: io.Folder,
+  calendar: Calendar,
+  scene: Scene,
+  inventory: Inventory,
+) -> Bool {
+  @is_from(archive, scene.name)
+    and inventory.entries == @entries
+    and is_faithful(scene, @listed, inventory, calendar)
+}
+
+// Whether a scene and its inventory, apart from the digests, were read from the archive.
 pub spec fn was_read(
   archive: io.Folder,
   calendar: Calendar,
   scene: Scene,
   inventory: Inventory,
-  with_pictures: Bool,
 ) -> Bool {
-  any io.Folder.subfolder(parent, name) returned folder {
-    parent == archive
-      and name == scene.name
-      and (any io.Folder.walk(walked, below) returned entries {
-        walked == folder and below == "" and entries == inventory.entries
-      })
-      and (any file_being_written(asked, entries) returned file {
-        asked == folder and entries == inventory.entries and file is none
-      })
-      and any io.Folder.read(from, file) returned bytes {
-        from == folder
-          and file == manifest.file_name
-          and manifest.parse(bytes) returns listed
-          and is_faithful(scene, listed, inventory, calendar)
-          and if with_pictures {
-            are_digests_of(inventory.digests, folder, listed, inventory.entries)
-          }
-      }
+  any open_scene returned opened { opened.gave(archive, calendar, scene, inventory) }
+}
+
+// Whether the digests were too.
+pub spec fn was_read_in_full(
+  archive: io.Folder,
+  calendar: Calendar,
+  scene: Scene,
+  inventory: Inventory,
+) -> Bool {
+  any open_scene returned opened {
+    opened.gave(archive, calendar, scene, inventory)
+      and are_digests_of(inventory.digests, opened.folder, opened.listed, opened.entries)
   }
 }
 
@@ -124,26 +152,15 @@ pub fn open_own_folder(archive: io.Folder, mount: Mount, entry: io.Entry) -> io.
   folder
 }
 
-// The pictures aren't read if their digests are already known.
-pub fn read_scene(
-  archive: io.Folder,
-  mount: Mount,
-  entry: io.Entry,
-  calendar: Calendar,
-  take known: Digests?,
-) -> (Scene, Inventory) {
-  claim if succeeds { result.0.name == entry.name }
-  claim if succeeds {
-    was_read(archive, calendar, result.0, result.1, (old known) is none)
-  }
+// A removal takes all that's below a scene's folder, so that mustn't include another scene.
+spec fn holds_no_scene(entries: [io.Entry]) -> Bool {
+  every below in entries { not below.name.ends_with("/{manifest.file_name}") }
+}
 
-  claim if (old known) is not none { checksums.digest_of never called }
-  claim digests_of.calls.size <= 1
-  claim if succeeds and result.0.is_complete { has_contents(result.1.entries) }
-
-  // A removal takes all that's below the folder, so that mustn't include another scene.
+// Fails with a Skip unless the folder is plainly one scene, which nobody is writing.
+fn open_scene(archive: io.Folder, mount: Mount, entry: io.Entry) -> Opened {
   claim if succeeds {
-    every below in result.1.entries { not below.name.ends_with("/{manifest.file_name}") }
+    result.is_from(archive, entry.name) and holds_no_scene(result.entries)
   }
 
   folder = open_own_folder(archive, mount, entry)
@@ -162,7 +179,27 @@ pub fn read_scene(
 
   if file_being_written(folder, entries) is some(file) { fail Skip.being_written(file) }
   listed = manifest.parse(folder.read(manifest.file_name))
-  digests = known else digests_of(folder, listed, entries)
+  Opened { folder, entries, listed }
+}
+
+// Reads a scene for the survey, along with each of its pictures that has a checksum.
+pub fn read_in_full(
+  archive: io.Folder,
+  mount: Mount,
+  entry: io.Entry,
+  calendar: Calendar,
+) -> (Scene, Inventory) {
+  claim if succeeds {
+    result.0.name == entry.name
+      and was_read_in_full(archive, calendar, result.0, result.1)
+      and holds_no_scene(result.1.entries)
+  }
+
+  claim digests_of.calls.size <= 1
+  claim if succeeds and result.0.is_complete { has_contents(result.1.entries) }
+
+  Opened { folder, entries, listed } = open_scene(archive, mount, entry)
+  digests = digests_of(folder, listed, entries)
   describe(entry, listed, entries, digests, calendar)
 }
 
@@ -175,9 +212,15 @@ pub fn read_again(
   digests: Digests,
 ) -> (Scene, Inventory)? {
   claim if succeeds and result is some((scene, inventory)) {
-    was_read(archive, calendar, scene, inventory, with_pictures: false)
+    scene.name == name
+      and was_read(archive, calendar, scene, inventory)
+      and holds_no_scene(inventory.entries)
+      and if scene.is_complete { has_contents(inventory.entries) }
   }
 
+  claim checksums.digest_of never called
+
   entry = io.Entry { name, stat: try archive.stat(name) }
-  read_scene(archive, mount_of(archive), entry, calendar, digests)
+  opened = open_scene(archive, mount_of(archive), entry)
+  describe(entry, opened.listed, opened.entries, digests, calendar)
 }

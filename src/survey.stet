@@ -54,13 +54,7 @@ pub fn survey(archive: io.Folder, calendar: Calendar) -> Survey {
   // Each scene's name, date, season, cells and completeness come from its folder and its files.
   claim if succeeds {
     every index, scene in result.scenes {
-      scene_folder.was_read(
-        archive,
-        calendar,
-        scene,
-        result.inventories[index],
-        with_pictures: true,
-      )
+      scene_folder.was_read_in_full(archive, calendar, scene, result.inventories[index])
     }
   }
 
@@ -90,7 +84,7 @@ pub fn survey(archive: io.Folder, calendar: Calendar) -> Survey {
         _ = scene_folder.open_own_folder(archive, mount, entry)
         found.leftovers.push(entry.name)
       } else if may_be_scene(entry) {
-        (scene, inventory) = scene_folder.read_scene(archive, mount, entry, calendar, known: none)
+        (scene, inventory) = scene_folder.read_in_full(archive, mount, entry, calendar)
         found.scenes.push(scene)
         found.inventories.push(inventory)
       }
