@@ -165,7 +165,7 @@ fn remove_scene(
   index: Size,
   stand_ins: [Size],
   list: ListFile,
-  is_first: Bool,
+  compare_list_text: Bool,
 ) {
   // A scene leaves the archive by a rename to a name that the next run knows for a leftover.
   claim before io.Folder.rename_new(_, _, hidden) { leftovers.is_leftover_name(hidden) }
@@ -173,10 +173,7 @@ fn remove_scene(
   claim (fails Obstacle.list_changed) == ListFile.is_unchanged returned false
 
   check_removable(archive, found, index, stand_ins)
-
-  // A list that was saved just before it was read may have been edited in the same tick of the
-  // disk's clock, which its times wouldn't show.
-  if not list.is_unchanged(compare_text: is_first) { fail Obstacle.list_changed }
+  if not list.is_unchanged(compare_list_text) { fail Obstacle.list_changed }
 
   hidden = leftovers.name_for(found.inventories[index].inode)
   name = found.scenes[index].name
@@ -212,93 +209,100 @@ spec fn is_redundant(archive: io.Folder, found: Survey, scene: Scene) -> Bool {
   }
 }
 
-// One scene's trouble doesn't stop the others, but a change to the list of clearings does.
+// Whether the folder of that name has no cell's last view in a season.
+spec fn takes_no_last_view(archive: io.Folder, found: Survey, name: Str) -> Bool {
+  every scene in found.scenes {
+    if scene.name == name { is_redundant(archive, found, scene) }
+  }
+}
+
+// Neither half says all of it. The first refuses a name that's no scene's, such as a skipped
+// folder's. The second refuses the name of any scene that stays, whatever else has that name.
+spec fn is_planned_removal(found: Survey, plan: Plan, name: Str) -> Bool {
+  (any index, scene in found.scenes {
+    scene.name == name and plan.verdicts.get(index) is some(:remove(_))
+  })
+    and every index, scene in found.scenes {
+      if scene.name == name { plan.verdicts.get(index) is some(:remove(_)) }
+    }
+}
+
+// Whether the latest check was of that scene and its stand-ins, and it passed.
+spec fn was_just_checked(archive: io.Folder, found: Survey, plan: Plan, name: Str) -> Bool {
+  last check_removable(folder, surveyed, index, stand_ins) returned _
+    and folder == archive
+    and surveyed == found
+    and found.scenes.get(index)?.name == name
+    and plan.verdicts.get(index) is some(:remove(planned))
+    and planned == stand_ins
+}
+
+// Whether the list has been found unchanged since that check, and was never found otherwise.
+spec fn is_list_still_unchanged(list: ListFile) -> Bool {
+  (after check_removable returned _ { ListFile.is_unchanged(list) returned true })
+    and ListFile.is_unchanged never returned false
+}
+
+// Whether a folder has been taken out, by this run or an earlier one. So a scene is never deleted
+// where it stands.
+spec fn is_out_of_view(found: Survey, name: Str) -> Bool {
+  (found.leftovers.has(name) or io.Folder.rename_new(to: name, durable: true) returned _)
+    and leftovers.is_hidden(name)
+    and every scene in found.scenes { scene.name != name }
+}
+
+// Whether a changed list is reported once, and only if it was found to have changed.
+spec fn Outcome.is_right_about_list(self) -> Bool {
+  @setbacks.count(setback => setback.why is :list_changed)
+    == if ListFile.is_unchanged returned false { 1 } else { 0 }
+}
+
+// Whether each scene that the plan removes is either removed or reported as a setback, unless it's
+// reported that the list has changed.
+spec fn Outcome.accounts_for(self, found: Survey, plan: Plan) -> Bool {
+  @setbacks.any(setback => setback.why is :list_changed) or every index, scene in found.scenes {
+    if plan.verdicts.get(index) is some(:remove(_)) { @removed.has(index) or @reports(scene.name) }
+  }
+}
+
+// One scene's trouble doesn't stop the others, but a change to the list of clearings does. The
+// claims follow the order of the work.
 pub fn carry_out(archive: io.Folder, found: Survey, plan: Plan, list: ListFile) -> Outcome {
   proved require plan.is_safe_for(found.scenes), plan.lists_its_removals()
 
-  // The folder that's taken out never has the last view of a cell in its season.
-  claim before io.Folder.rename_new(_, name, _, _, _) {
-    every scene in found.scenes {
-      if scene.name == name { is_redundant(archive, found, scene) }
-    }
-  }
-
-  // Only a scene that the plan removes is taken out of the archive, and never one that stays.
-  claim before io.Folder.rename_new(_, name, _, _, _) {
-    any index, scene in found.scenes {
-      scene.name == name and plan.verdicts.get(index) is some(:remove(_))
-    }
-  }
-
-  claim before io.Folder.rename_new(_, name, _, _, _) {
-    every index, scene in found.scenes {
-      if scene.name == name { plan.verdicts.get(index) is some(:remove(_)) }
-    }
-  }
-
-  // Files are deleted only from a folder that has been taken out, by this run or an earlier one.
-  claim before io.Folder.remove_tree(_, name, _) {
-    found.leftovers.has(name) or io.Folder.rename_new(to: name, durable: true) returned _
-  }
-
-  // A scene is never deleted where it stands.
-  claim before io.Folder.remove_tree(_, name, _) {
-    leftovers.is_hidden(name) and every scene in found.scenes { scene.name != name }
-  }
-
-  // Nothing goes until the survivors are synced. That's slow, so it comes before the checks too.
-  claim before io.Folder.rename_new { are_survivors_synced(archive, found, plan) }
-  claim before io.Folder.remove_tree { are_survivors_synced(archive, found, plan) }
+  // Checking a scene. Syncing is slow, so it comes first, and no picture is read.
   claim before check_removable { are_survivors_synced(archive, found, plan) }
-
-  // The latest check before each removal was of that scene and its stand-ins, and it passed.
-  claim before io.Folder.rename_new(_, name, _, _, _) {
-    last check_removable(folder, surveyed, index, stand_ins) returned _
-      and folder == archive
-      and surveyed == found
-      and found.scenes.get(index)?.name == name
-      and plan.verdicts.get(index) is some(:remove(planned))
-      and planned == stand_ins
-  }
-
-  // Since that check, the list of clearings has been found unchanged. It was never found otherwise.
-  claim before io.Folder.rename_new {
-    after check_removable returned _ { ListFile.is_unchanged(list) returned true }
-  }
-
-  claim before io.Folder.rename_new { ListFile.is_unchanged never returned false }
-
-  // A changed list is reported once, and only if it was found to have changed.
-  claim if succeeds {
-    result.setbacks.count(setback => setback.why is :list_changed)
-      == if ListFile.is_unchanged returned false { 1 } else { 0 }
-  }
-
-  // Those checks read no picture.
   claim checksums.digest_of never called
 
-  // It fails only if it has removed nothing.
-  claim if fails {
-    io.Folder.rename_new never called and io.Folder.remove_tree never called
+  // Taking it out of the archive.
+  claim before io.Folder.rename_new(folder, _, _, _, into) { folder == archive and into is none }
+  claim before io.Folder.rename_new { are_survivors_synced(archive, found, plan) }
+  claim before io.Folder.rename_new(from: name) { is_planned_removal(found, plan, name) }
+  claim before io.Folder.rename_new(from: name) { takes_no_last_view(archive, found, name) }
+  claim before io.Folder.rename_new(from: name) { was_just_checked(archive, found, plan, name) }
+  claim before io.Folder.rename_new { is_list_still_unchanged(list) }
+
+  // Deleting its files, or a leftover's.
+  claim before io.Folder.remove_tree(folder, name) {
+    folder == archive and is_out_of_view(found, name)
   }
 
-  // Each scene that the plan removes is either gone, files and all, or reported as a setback,
-  // unless it's reported that the list has changed.
-  claim if succeeds and not result.setbacks.any(setback => setback.why is :list_changed) {
-    every index, scene in found.scenes {
-      if plan.verdicts.get(index) is some(:remove(_)) {
-        result.removed.has(index) or result.reports(scene.name)
-      }
-    }
+  claim before io.Folder.remove_tree { are_survivors_synced(archive, found, plan) }
+
+  // Reporting. It fails only if it has removed nothing.
+  claim if succeeds {
+    result.accounts_for(found, plan) and result.is_right_about_list()
   }
 
   claim if succeeds {
     every index in result.removed { was_removed(found, index) }
   }
 
-  // All of that is done in the archive itself.
-  claim before io.Folder.rename_new(folder, _, _, _, into) { folder == archive and into is none }
-  claim before io.Folder.remove_tree(folder, _, _) { folder == archive }
+  claim if fails {
+    io.Folder.rename_new never called and io.Folder.remove_tree never called
+  }
+
+  // It changes files in no other way.
   claim never uses files except [
     files.read,
     FileControl.check_write_access_in,
@@ -350,14 +354,10 @@ pub fn carry_out(archive: io.Folder, found: Survey, plan: Plan, list: ListFile) 
       }
     }
 
-    remove_scene(
-      archive,
-      found,
-      index,
-      stand_ins,
-      list,
-      is_first: outcome.removed.is_empty(),
-    ) catch e {
+    // A list that was saved just before it was read may have been edited in the same tick of the
+    // disk's clock, which its times wouldn't show. So its text is compared until a scene has gone.
+    compare_list_text = outcome.removed.is_empty()
+    remove_scene(archive, found, index, stand_ins, list, compare_list_text) catch e {
       why: Obstacle = match e {
         Obstacle(obstacle) => obstacle
         io.Error(cause) => :failed(cause)
