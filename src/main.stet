@@ -5,6 +5,7 @@ import io
 import printf
 import system
 import time
+import unix { FileControl, FileInfo }
 import ./clearings
 import ./list_file { ListFile }
 import ./planner { Plan }
@@ -85,6 +86,72 @@ claim before removal.carry_out(archive, found, plan, list) {
       and was_announced(archive, options, found, plan, list)
   }
 }
+
+spec fn is_archive(path: Path) -> Bool {
+  any cli.read<Command> returned command {
+    match command {
+      :plan(archive, _) | :prune(archive, _) => path == archive.path()
+    }
+  }
+}
+
+spec fn is_list(path: Path) -> Bool {
+  any cli.read<Command> returned command {
+    match command {
+      :plan(_, options) | :prune(_, options) => path == options.clearings.path()
+    }
+  }
+}
+
+// Whether it's the name of the file that the list's links lead to.
+spec fn is_real_name_of_list(path: Path) -> Bool {
+  any io.real_path(given) returned name { is_list(given) and path == system.any_path(name) }
+}
+
+// Outside the archive, only the list of clearings is read. The limits in package.stet can't say so.
+// These are the only calls that take a path, and each is given the archive's or the list's.
+claim before io.Folder.open_to_read(path) { is_archive(path) }
+claim before io.Folder.open_to_edit(path) { is_archive(path) }
+claim before io.read_text(path) { is_list(path) }
+claim before io.real_path(path) { is_list(path) }
+claim before io.is_open_for_writing(path) { is_list(path) or is_real_name_of_list(path) }
+claim before file_details.metadata(path) { is_list(path) }
+claim before file_details.open_regular_file(path) { is_list(path) }
+
+claim never uses files except [
+  io.Folder.open_to_read,
+  io.Folder.open_to_edit,
+  io.read_text,
+  io.real_path,
+  io.is_open_for_writing,
+  file_details.metadata,
+  file_details.open_regular_file,
+
+  // The rest work on what those have opened, and no name can lead out of an open folder.
+  file_details.metadata_of,
+  io.File.read_all,
+  io.File.read_at,
+  io.Folder.exists,
+  io.Folder.is_open_for_writing,
+  io.Folder.list,
+  io.Folder.lock,
+  io.Folder.open,
+  io.Folder.read,
+  io.Folder.remove_tree,
+  io.Folder.rename_new,
+  io.Folder.stat,
+  io.Folder.subfolder,
+  io.Folder.sync,
+  io.Folder.sync_all,
+  io.Folder.walk,
+  io.Folder.with_parent,
+
+  // These read no file.
+  FileControl.check_write_access_in,
+  FileInfo.forget_causes,
+  FileInfo.id_of,
+  FileInfo.take_cause,
+]
 
 // A wait with no end would print the library's advice, which is to end whatever has the lock.
 claim before io.Folder.lock(_, wait, _) { wait < forever }
