@@ -29,10 +29,10 @@ pub fn find(
   ranges: [Range],
   outlook: Outlook,
 ) -> List<Gap> {
-  var of_dated = List<Gap>(), of_ranges = List<Gap>()
+  var gaps = List<Gap>(), of_ranges = List<Gap>()
   for at, clearing in clearings {
     day = Days { first: clearing.date, last: clearing.date }
-    of_dated.append(gaps_around(clearing.name, day, clearing.cell, scenes, bracketing[at]))
+    gaps.append(gaps_around(clearing.name, day, clearing.cell, scenes, bracketing[at]))
   }
 
   for range in ranges {
@@ -41,5 +41,6 @@ pub fn find(
   }
 
   of_ranges.sort_by(gap => (gap.name[..], gap.days.first, gap.days.last, gap.side is :after))
-  of_dated + of_ranges
+  gaps.append(of_ranges)
+  gaps
 }

@@ -10,7 +10,7 @@ import ./scene_folder { Skip }
 import ./scenes { Cell, Scene }
 import ./seasons { Calendar }
 import ./survey { Survey }
-import ./waiting { Event }
+import ./waiting { Days, Event }
 
 // Writes neighbors in a row as one run, as in "r7c20-23 r8c20".
 fn cells_text(cells: [Cell]) -> Text {
@@ -121,9 +121,14 @@ fn scene_lines(scene: Scene, flaws: [Flaw], verdict: Verdict, calendar: Calendar
 }
 
 fn gap_lines(gaps: [Gap]) -> List<Text> {
-  gaps.group_by(gap => (copy gap.name, gap.days, gap.side)).map((key, parts) => {
-    (name, days, side) = key
-    "gap    no view {side.name} {name} ({days}): {cells_text(parts.map(part => part.cell))}"
+  var cells_by_line = Map<(Text, Days, Side), List<Cell>>()
+  for gap in gaps {
+    cells_by_line.get_or_insert((copy gap.name, gap.days, gap.side), []).push(gap.cell)
+  }
+
+  cells_by_line.map((line, cells) => {
+    (name, days, side) = line
+    "gap    no view {side.name} {name} ({days}): {cells_text(cells)}"
   })
 }
 
