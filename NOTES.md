@@ -21,8 +21,6 @@
 
 ## Other rules
 ### Seasons and clearings
-- Each year has its own seasons, so a view from 2023 doesn't stand in for 2024. They begin in May
-  (dry) and November (wet), unless `--seasons` gives other months.
 - If a clearing's nearest views have the same date, all of them stay. A view from the day of the
   clearing stays too, in addition to the views from the days on either side.
 - A clearing is bracketed cell by cell, however many seasons away the nearest view is.
