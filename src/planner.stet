@@ -339,7 +339,6 @@ proof fn possible_views_may_be_needed(scenes: [Scene], unknowns: Unknowns, clear
     none => :unlisted(unknowns.listed_through else clearing.date)
   }
 
-  prove unknowns.has(event, clearing.cell) and event.can_be_on(clearing.date)
   prove every scene in scenes {
     if brackets.is_nearest_view(scenes, scene, clearing) {
       event.may_need(scenes, scene, clearing.cell)

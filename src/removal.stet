@@ -348,6 +348,7 @@ pub fn carry_out(archive: io.Folder, found: Survey, plan: Plan, list: ListFile) 
         and io.Folder.rename_new(from: found.scenes[other].name) never called
     }
 
+    // Between them, they show all of its cells in its season.
     prove every cell in scene.clear {
       any other in stand_ins {
         found.scenes[other].season == scene.season and found.scenes[other].clear.has(cell)
